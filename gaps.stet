@@ -1,0 +1,50 @@
+// The arithmetic of gaps. It's all in integers, so no rounding builds up however deep a gap is.
+
+// A circle as three numbers: its curvature, and its curvature times each coordinate of its center.
+// The group that it comes from chooses their units. A ring, which holds the other circles inside
+// it, has a negative bend. A line has a bend of 0, and x and y point to its solid side.
+pub data Disc { bend: i128, x: i128, y: i128 }
+
+// One of a gap's three walls.
+pub type Side = Int where 0 <= it < 3
+
+// The space between three touching circles, and the circle in it that touches them all.
+pub data Gap { walls: [Disc; 3], filler: Disc }
+
+// Exactly two circles touch three that touch each other. Given one, this returns the other.
+pub fn other_circle(a: Disc, b: Disc, c: Disc, known: Disc) -> Disc {
+  Disc {
+    bend: 2 * (a.bend + b.bend + c.bend) - known.bend,
+    x: 2 * (a.x + b.x + c.x) - known.x,
+    y: 2 * (a.y + b.y + c.y) - known.y,
+  }
+}
+
+// Returns one of the three gaps that the filler leaves: the one that it cuts off from a given wall.
+// The filler takes that wall's place.
+pub fn Gap.part(self, side: Side) -> Gap {
+  claim result.misfit() == @misfit()
+  claim if @is_narrow() { result.is_narrow() and result.filler.bend >= @filler.bend }
+
+  var walls = @walls
+  walls[side] = @filler
+  Gap { walls, filler: other_circle(walls[0], walls[1], walls[2], @walls[side]) }
+}
+
+// In a narrow gap, circles only get smaller. The others are a gap that runs more than halfway
+// around a ring, and the open space outside three circles.
+pub fn Gap.is_narrow(self) -> Bool {
+  a = @walls[0].bend
+  b = @walls[1].bend
+  c = @walls[2].bend
+  a + b >= 0 and a + c >= 0 and b + c >= 0 and @filler.bend >= a + b + c
+}
+
+// By Descartes' theorem, this is 0 exactly when circles of these curvatures can all touch.
+pub spec fn misfit(a: Int, b: Int, c: Int, d: Int) -> Int {
+  2 * (a * a + b * b + c * c + d * d) - (a + b + c + d) * (a + b + c + d)
+}
+
+pub spec fn Gap.misfit(self) -> Int {
+  misfit(@walls[0].bend, @walls[1].bend, @walls[2].bend, @filler.bend)
+}
