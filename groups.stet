@@ -1,0 +1,124 @@
+// Starting groups: checking their curvatures, and placing their circles in the plane.
+
+import arrays
+import big { Integer }
+import ./gaps { Disc, misfit }
+import ./plane { Point, Shape }
+
+// A Disc's x and y are counted in steps of 2^-80. An i128 then has room for circles a trillionth
+// the size of the figure, which is also about as fine as an F64 can place them.
+const fraction_bits = 80
+const one: i128 = 1 << fraction_bits
+
+// The figure is worked out from the group's circles, which magnifies their rounding by up to the
+// ratio of their sizes. Within this ratio, the error stays as small as an F64's own.
+const max_size_ratio = 1_000_000_000
+
+pub type GroupError = cannot_touch | too_uneven
+
+GroupError is Shown {
+  fn text(self) -> Text {
+    match self {
+      :cannot_touch => "circles of these curvatures can't all touch each other"
+      :too_uneven => "one starting circle is over a billion times the size of another"
+    }
+  }
+}
+
+// Four circles that all touch each other, in order of rising curvature.
+pub type Group { bends: [i128; 4] }
+  claim misfit(@bends[0], @bends[1], @bends[2], @bends[3]) == 0
+
+// Makes a group from four whole curvatures, in any order. A ring's curvature is negative, and a
+// line's is 0.
+pub fn Group.whole(a: Int, b: Int, c: Int, d: Int) -> Group fails GroupError {
+  claim if succeeds { misfit(a, b, c, d) == 0 }
+
+  // Descartes' equation also holds for four zeros, and for a real group with every sign flipped.
+  if a.sign() + b.sign() + c.sign() + d.sign() <= 0 or not meets_descartes(a, b, c, d) {
+    fail :cannot_touch
+  }
+
+  bends = in_order([a, b, c, d])
+  check_evenness(bends)
+  Group { bends }
+}
+
+fn meets_descartes(a: Int, b: Int, c: Int, d: Int) -> Bool {
+  claim result == (misfit(a, b, c, d) == 0)
+
+  sum = Integer.from_int(a).add_int(b).add_int(c).add_int(d)
+  squares = square(a).add(square(b)).add(square(c)).add(square(d))
+  sum.mul(sum).compare(squares.mul_int(2)) == 0
+}
+
+fn square(n: Int) -> Integer { Integer.from_int(n).mul_int(n) }
+
+fn in_order(bends: [i128; 4]) -> [i128; 4] {
+  claim result[0] <= result[1] <= result[2] <= result[3]
+  claim misfit(result[0], result[1], result[2], result[3])
+    == misfit(bends[0], bends[1], bends[2], bends[3])
+
+  (a, b) = low_and_high(bends[0], bends[1])
+  (c, d) = low_and_high(bends[2], bends[3])
+  (first, left) = low_and_high(a, c)
+  (right, last) = low_and_high(b, d)
+  (second, third) = low_and_high(left, right)
+  [first, second, third, last]
+}
+
+fn low_and_high(a: i128, b: i128) -> (i128, i128) {
+  if a <= b { (a, b) } else { (b, a) }
+}
+
+fn check_evenness(bends: [i128; 4]) fails GroupError {
+  if bends[3] > largest_circle(bends) * max_size_ratio { fail :too_uneven }
+}
+
+// The bend of the largest circle that isn't a line, without its sign.
+fn largest_circle(bends: [i128; 4]) -> i128 {
+  (bends.first_where(bend => bend != 0) else panic("at most two circles are lines")).abs()
+}
+
+pub fn Group.curvatures(self) -> [F64; 4] { arrays.map(@bends, bend => F64(bend)) }
+
+// The exact curvatures.
+pub fn Group.whole_curvatures(self) -> [Int; 4] { arrays.map(@bends, bend => Int(bend)) }
+
+// Where the four circles are. A ring is centered on the origin, with the second circle at its
+// bottom. Without a ring, the first two circles touch at the origin, with the second on top.
+pub fn Group.shapes(self) -> [Shape; 4] { arrays.map(@discs(), disc => @shape_of(disc)) }
+
+internal fn Group.discs(self) -> [Disc; 4] {
+  [a, b, c, d] = @bends
+  below = Disc { bend: a, x: 0, y: -one }
+  above = Disc { bend: b, x: 0, y: one }
+  if a + b == 0 {
+    return [below, above, Disc { bend: c, x: 0, y: one }, Disc { bend: d, x: 2 * one, y: one }]
+  }
+
+  // Inverting about the origin turns the first two circles into parallel lines, and the others into
+  // equal circles between them. Undoing that gives these, with no square root to take.
+  x = fraction(d - a - b - c, a + b)
+  y = fraction(b - a, a + b)
+  discs = [below, above, Disc { bend: c, x, y }, Disc { bend: d, x: x + 2 * one, y }]
+  if a >= 0 { return discs }
+  arrays.map(discs, disc => Disc { ..disc, y: disc.y - fraction(disc.bend, -a) })
+}
+
+fn fraction(top: i128, bottom: i128) -> i128 {
+  top.mul_div(one, bottom, :half_even) else panic("a group's sizes are within max_size_ratio")
+}
+
+internal fn Group.shape_of(self, disc: Disc) -> Shape {
+  if disc.bend > 0 { return :disc(@center_of(disc), @radius_of(disc.bend)) }
+  if disc.bend < 0 { return :ring(@center_of(disc), @radius_of(-disc.bend)) }
+  :line(if disc.y < 0 { 0.0 } else { 2.0 * @radius_of(@bends[2]) })
+}
+
+internal fn Group.radius_of(self, bend: i128) -> F64 { 1.0 / F64(bend) }
+
+internal fn Group.center_of(self, disc: Disc) -> Point {
+  divisor = F64(disc.bend) * F64(one)
+  Point { x: F64(disc.x) / divisor, y: F64(disc.y) / divisor }
+}

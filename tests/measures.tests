@@ -1,0 +1,20 @@
+// School geometry on the shapes that a caller sees. It uses none of the package's arithmetic.
+
+import apollonian { Point, Shape }
+
+// The room between two shapes, which is 0 if they touch and negative if they overlap.
+pub fn clearance(first: Shape, second: Shape) -> F64 {
+  match (first, second) {
+    (:disc(p, r), :disc(q, s)) => distance(p, q) - r - s
+    (:disc(p, r), :ring(q, s)) | (:ring(q, s), :disc(p, r)) => s - r - distance(p, q)
+    (:disc(p, r), :line(y)) | (:line(y), :disc(p, r)) => (p.y - y).abs() - r
+    (:line(_), :line(_)) => 0.0  // They touch at infinity.
+    else => panic("a ring holds only discs")
+  }
+}
+
+pub fn distance(p: Point, q: Point) -> F64 { (p.x - q.x).hypot(p.y - q.y) }
+
+pub fn all_touch(shapes: [Shape], tolerance: F64) -> Bool {
+  shapes.size.all_below(i => i.all_below(j => clearance(shapes[i], shapes[j]).abs() <= tolerance))
+}
