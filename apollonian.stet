@@ -3,9 +3,21 @@
 pub module
 
 import ./groups
+import ./packings
 import ./plane
 
+pub type Circle = packings.Circle
+pub type FillError = packings.FillError
 pub type Group = groups.Group
 pub type GroupError = groups.GroupError
+pub type Packing = packings.Packing
 pub type Point = plane.Point
 pub type Shape = plane.Shape
+
+// Fills a group's gaps with every circle whose radius is at least smallest_radius. Halving that
+// makes about 2.5 times as many. To stop after a certain number instead, use `Packing.add_next`.
+pub fn fill(group: Group, smallest_radius: F64) -> Packing fails FillError {
+  var packing = Packing.new(group, smallest_radius)
+  while packing.add_next() is not none {}
+  packing
+}

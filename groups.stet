@@ -2,13 +2,14 @@
 
 import arrays
 import big { Integer }
-import ./gaps { Disc, misfit }
+import ./gaps { Disc, Gap, misfit, other_circle }
 import ./plane { Point, Shape }
 
 // A Disc's x and y are counted in steps of 2^-80. An i128 then has room for circles a trillionth
 // the size of the figure, which is also about as fine as an F64 can place them.
 const fraction_bits = 80
 const one: i128 = 1 << fraction_bits
+const finest_share = 1e-12
 
 // The figure is worked out from the group's circles, which magnifies their rounding by up to the
 // ratio of their sizes. Within this ratio, the error stays as small as an F64's own.
@@ -88,6 +89,27 @@ pub fn Group.whole_curvatures(self) -> [Int; 4] { arrays.map(@bends, bend => Int
 // Where the four circles are. A ring is centered on the origin, with the second circle at its
 // bottom. Without a ring, the first two circles touch at the origin, with the second on top.
 pub fn Group.shapes(self) -> [Shape; 4] { arrays.map(@discs(), disc => @shape_of(disc)) }
+
+// The smallest radius that can be asked for. It's a trillionth of the largest circle's, unless the
+// curvature would then be too large for an Int.
+pub fn Group.finest_radius(self) -> F64 {
+  max(@radius_of(largest_circle(@bends)) * finest_share, 1.0 / 9e18)
+}
+
+// The gaps that the four circles close in.
+internal fn Group.gaps(self) -> List<Gap> {
+  [a, b, c, d] = @discs()
+  var gaps: List<Gap> = [gap_facing(b, c, d, a), gap_facing(a, c, d, b), gap_facing(a, b, d, c)]
+
+  // Beyond the three largest circles is open space, unless it's closed by a ring or by two lines.
+  if a.bend < 0 or b.bend == 0 { gaps.push(gap_facing(a, b, c, d)) }
+  gaps
+}
+
+// The gap on the far side of three circles from a fourth.
+fn gap_facing(a: Disc, b: Disc, c: Disc, behind: Disc) -> Gap {
+  Gap { walls: [a, b, c], filler: other_circle(a, b, c, behind) }
+}
 
 internal fn Group.discs(self) -> [Disc; 4] {
   [a, b, c, d] = @bends
