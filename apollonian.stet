@@ -2,6 +2,7 @@
 
 pub module
 
+import ./family
 import ./groups
 import ./packings
 import ./plane
@@ -10,6 +11,7 @@ pub type Circle = packings.Circle
 pub type FillError = packings.FillError
 pub type Group = groups.Group
 pub type GroupError = groups.GroupError
+pub type Letter = family.Letter
 pub type Packing = packings.Packing
 pub type Point = plane.Point
 pub type Shape = plane.Shape

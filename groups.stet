@@ -2,6 +2,7 @@
 
 import arrays
 import big { Integer }
+import ./family { Letter }
 import ./gaps { Disc, Gap, misfit, other_circle }
 import ./plane { Point, Shape }
 
@@ -96,13 +97,17 @@ pub fn Group.finest_radius(self) -> F64 {
   max(@radius_of(largest_circle(@bends)) * finest_share, 1.0 / 9e18)
 }
 
-// The gaps that the four circles close in.
-internal fn Group.gaps(self) -> List<Gap> {
+// The gaps that the four circles close in, each with the letters of its walls.
+internal fn Group.gaps(self) -> List<(Gap, [Letter; 3])> {
   [a, b, c, d] = @discs()
-  var gaps: List<Gap> = [gap_facing(b, c, d, a), gap_facing(a, c, d, b), gap_facing(a, b, d, c)]
+  var gaps: List<(Gap, [Letter; 3])> = [
+    (gap_facing(b, c, d, a), [:b, :c, :d]),
+    (gap_facing(a, c, d, b), [:a, :c, :d]),
+    (gap_facing(a, b, d, c), [:a, :b, :d]),
+  ]
 
   // Beyond the three largest circles is open space, unless it's closed by a ring or by two lines.
-  if a.bend < 0 or b.bend == 0 { gaps.push(gap_facing(a, b, c, d)) }
+  if a.bend < 0 or b.bend == 0 { gaps.push((gap_facing(a, b, c, d), [:a, :b, :c])) }
   gaps
 }
 

@@ -1,15 +1,19 @@
 // Filling a group's gaps, from the largest circle to the smallest.
 
-import ./gaps { Disc, Gap }
+import arrays
+import ./family { Family, Id, Letter }
+import ./gaps { Disc, Gap, Side }
 import ./groups { Group }
 import ./plane { Shape }
 
 pub type Circle {
-  pub readonly index: Int,  // Its position in its Packing's circles.
+  pub readonly index: Int,      // Its position in its Packing's circles.
+  pub readonly letter: Letter,  // Circles that touch never share one, so it can pick a color.
   pub readonly shape: Shape,
   pub readonly radius: F64,  // A line's is infinite.
   pub readonly whole_curvature: Int,
   bend: i128,
+  id: Id,
 }
 
 pub Circle is Equal
@@ -27,10 +31,18 @@ FillError is Shown {
 
 // A figure that's being filled. Its circles are the four of the starting group, and then those
 // that have been added to gaps, largest first.
-pub type Packing { pub readonly circles: List<Circle>, job: Job, waiting: Heap<Gap> }
+pub type Packing {
+  pub readonly circles: List<Circle>,
+  job: Job,
+  family: Family,
+  waiting: Heap<Site>,
+}
 
 // What the caller asked for.
 data Job { group: Group, smallest_radius: F64 }
+
+// A gap, and the ids of its walls and its filler.
+data Site { gap: Gap, walls: [Id; 3], filler: Id }
 
 // Begins with just the starting group. Circles of exactly the smallest radius will be included.
 pub fn Packing.new(group: Group, smallest_radius: F64) -> Packing fails FillError {
@@ -38,48 +50,88 @@ pub fn Packing.new(group: Group, smallest_radius: F64) -> Packing fails FillErro
   if smallest_radius < group.finest_radius() { fail :too_fine(group.finest_radius()) }
 
   job = Job { group, smallest_radius }
-  var circles = List<Circle>(), waiting = Heap<Gap>()
-  for index, disc in group.discs() { circles.push(job.circle(index, disc)) }
+  var circles = List<Circle>(), family = Family.new(), waiting = Heap<Site>()
+  for index, disc in group.discs() {
+    circles.push(job.show(edit family, family.starter(Letter.all[index]), disc, index))
+  }
+
+  var unsorted = List<Site>()
+  for (gap, letters) in group.gaps() {
+    walls = arrays.map(letters, letter => family.starter(letter))
+    unsorted.push(Site { gap, walls, filler: family.add(walls) })
+  }
 
   // A wide gap can lead to circles that are larger than its own filler. So it's split now, before
   // any circle has been added, and from then on every gap that's split is narrow.
-  var unsorted = group.gaps()
-  while unsorted.pop() is some(gap) {
-    job.offer(edit waiting, gap)
-    if not gap.is_narrow() {
-      for side in 0..3 { unsorted.push(gap.part(side)) }
+  while unsorted.pop() is some(site) {
+    if job.wants(site.gap) { waiting.push(site, has_larger_filler) }
+    if not site.gap.is_narrow() {
+      for side in 0..3 {
+        unsorted.push(site.part(edit family, side, site.gap.part(side)))
+      }
     }
   }
 
-  Packing { circles, job, waiting }
+  Packing { circles, job, family, waiting }
 }
 
 // Adds the largest circle that's still missing and returns it, or returns none if there are no
 // more.
 pub fn Packing.add_next(edit self) -> Circle? {
-  gap = try @waiting.pop(has_larger_filler)
-  if gap.is_narrow() {
-    for side in 0..3 { @job.offer(edit @waiting, gap.part(side)) }
+  site = try @waiting.pop(has_larger_filler)
+  if site.gap.is_narrow() {
+    for side in 0..3 {
+      part = site.gap.part(side)
+      if @job.wants(part) {
+        @waiting.push(site.part(edit @family, side, part), has_larger_filler)
+      }
+    }
   }
 
-  circle = @job.circle(@circles.size, gap.filler)
+  circle = @job.show(edit @family, site.filler, site.gap.filler, @circles.size)
   @circles.push(circle)
   circle
 }
 
-fn has_larger_filler(a: Gap, b: Gap) -> Bool { a.filler.bend < b.filler.bend }
+// The starting circles are "A" to "D", and those that fill the group's own gaps are "a" to "d".
+// Any other has the address of the circle that left its gap, followed by its own letter.
+pub fn Packing.address(self, circle: Circle) -> Text {
+  require @has(circle)
 
-// Queues a gap if its filler is large enough.
-fn Job.offer(self, edit waiting: Heap<Gap>, gap: Gap) {
-  if @group.radius_of(gap.filler.bend) >= @smallest_radius { waiting.push(gap, has_larger_filler) }
+  @family.address(circle.id)
 }
 
-fn Job.circle(self, index: Int, disc: Disc) -> Circle {
+// The circles that touch this one, out of those that have been added so far, and in the same order.
+pub fn Packing.contacts(self, circle: Circle) -> List<Circle> {
+  require @has(circle)
+
+  @family.contacts(circle.id).map(index => @circles[index])
+}
+
+// Whether a circle is one of this packing's.
+pub fn Packing.has(self, circle: Circle) -> Bool { @circles.get(circle.index) == circle }
+
+fn has_larger_filler(a: Site, b: Site) -> Bool { a.gap.filler.bend < b.gap.filler.bend }
+
+// Gives ids to the part of this gap that's cut off from one side.
+fn Site.part(self, edit family: Family, side: Side, gap: Gap) -> Site {
+  var walls = @walls
+  walls[side] = @filler
+  Site { gap, walls, filler: family.add(walls) }
+}
+
+fn Job.wants(self, gap: Gap) -> Bool { @group.radius_of(gap.filler.bend) >= @smallest_radius }
+
+// Makes the Circle that the caller sees, and notes its position for the contact lists.
+fn Job.show(self, edit family: Family, id: Id, disc: Disc, index: Int) -> Circle {
+  family.show(id, index)
   Circle {
     index,
+    letter: family.letter(id),
     shape: @group.shape_of(disc),
     radius: @group.radius_of(disc.bend.abs()),
     whole_curvature: Int(disc.bend),
     bend: disc.bend,
+    id,
   }
 }
