@@ -15,11 +15,13 @@ pub type Letter = family.Letter
 pub type Packing = packings.Packing
 pub type Point = plane.Point
 pub type Shape = plane.Shape
+pub type Window = plane.Window
 
-// Fills a group's gaps with every circle whose radius is at least smallest_radius. Halving that
-// makes about 2.5 times as many. To stop after a certain number instead, use `Packing.add_next`.
-pub fn fill(group: Group, smallest_radius: F64) -> Packing fails FillError {
-  var packing = Packing.new(group, smallest_radius)
+// Fills a group's gaps with every circle that reaches the window and whose radius is at least
+// smallest_radius. Halving that makes about 2.5 times as many circles. To stop after a certain
+// number instead, use `Packing.new` and `Packing.add_next`.
+pub fn fill(group: Group, window: Window, smallest_radius: F64) -> Packing fails FillError {
+  var packing = Packing.new(group, window, smallest_radius)
   while packing.add_next() is not none {}
   packing
 }

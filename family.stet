@@ -47,6 +47,8 @@ pub fn Family.add(edit self, walls: [Id; 3]) -> Id {
   id
 }
 
+pub fn Family.gap_count(self) -> Int { @members.size - group_size }
+
 pub fn Family.show(edit self, id: Id, index: Int) { @members[id].index = index }
 
 pub fn Family.letter(self, id: Id) -> Letter { @members[id].letter }

@@ -4,7 +4,7 @@ import arrays
 import big { Integer }
 import ./family { Letter }
 import ./gaps { Disc, Gap, misfit, other_circle }
-import ./plane { Point, Shape }
+import ./plane { Point, Shape, Window }
 
 // A Disc's x and y are counted in steps of 2^-80. An i128 then has room for circles a trillionth
 // the size of the figure, which is also about as fine as an F64 can place them.
@@ -91,11 +91,22 @@ pub fn Group.whole_curvatures(self) -> [Int; 4] { arrays.map(@bends, bend => Int
 // bottom. Without a ring, the first two circles touch at the origin, with the second on top.
 pub fn Group.shapes(self) -> [Shape; 4] { arrays.map(@discs(), disc => @shape_of(disc)) }
 
-// The smallest radius that can be asked for. It's a trillionth of the largest circle's, unless the
+// The smallest radius that can be asked for. It's a trillionth of the figure's extent, unless the
 // curvature would then be too large for an Int.
-pub fn Group.finest_radius(self) -> F64 {
-  max(@radius_of(largest_circle(@bends)) * finest_share, 1.0 / 9e18)
+pub fn Group.finest_radius(self, window: Window) -> F64 {
+  max(@extent(window) * finest_share, 1.0 / 9e18)
 }
+
+// Roughly the largest number that's needed to place a circle, so rounding is in proportion to it.
+internal fn Group.extent(self, window: Window) -> F64 {
+  if not @is_strip() { return @largest_radius() }
+  max(@largest_radius(), max(window.left.abs(), window.right.abs()))
+}
+
+internal fn Group.largest_radius(self) -> F64 { @radius_of(largest_circle(@bends)) }
+
+// Between two lines, the figure goes on forever to the left and right.
+internal fn Group.is_strip(self) -> Bool { @bends[1] == 0 }
 
 // The gaps that the four circles close in, each with the letters of its walls.
 internal fn Group.gaps(self) -> List<(Gap, [Letter; 3])> {
@@ -107,7 +118,7 @@ internal fn Group.gaps(self) -> List<(Gap, [Letter; 3])> {
   ]
 
   // Beyond the three largest circles is open space, unless it's closed by a ring or by two lines.
-  if a.bend < 0 or b.bend == 0 { gaps.push((gap_facing(a, b, c, d), [:a, :b, :c])) }
+  if a.bend < 0 or @is_strip() { gaps.push((gap_facing(a, b, c, d), [:a, :b, :c])) }
   gaps
 }
 
@@ -120,7 +131,7 @@ internal fn Group.discs(self) -> [Disc; 4] {
   [a, b, c, d] = @bends
   below = Disc { bend: a, x: 0, y: -one }
   above = Disc { bend: b, x: 0, y: one }
-  if a + b == 0 {
+  if @is_strip() {
     return [below, above, Disc { bend: c, x: 0, y: one }, Disc { bend: d, x: 2 * one, y: one }]
   }
 

@@ -4,7 +4,8 @@ import arrays
 import ./family { Family, Id, Letter }
 import ./gaps { Disc, Gap, Side }
 import ./groups { Group }
-import ./plane { Shape }
+import ./plane { Shape, Window }
+import ./views { View }
 
 pub type Circle {
   pub readonly index: Int,      // Its position in its Packing's circles.
@@ -18,19 +19,29 @@ pub type Circle {
 
 pub Circle is Equal
 
-pub type FillError = bad_smallest_radius | too_fine(F64)
+// Every circle on the way to the window is kept for the addresses, so a window that's far along a
+// strip would use up memory before it showed anything.
+const max_strip_radii = 1e7
+
+pub type FillError =
+  | bad_window
+  | bad_smallest_radius
+  | too_fine(F64)  // It holds the smallest radius that would be accepted.
+  | too_far_along_strip
 
 FillError is Shown {
   fn text(self) -> Text {
     match self {
+      :bad_window => "the window needs left <= right and bottom <= top"
       :bad_smallest_radius => "the smallest radius has to be more than 0"
       :too_fine(limit) => "in this figure, circles can't be placed below a radius of {limit}"
+      :too_far_along_strip => "between two lines, the window has to end within ten million radii"
     }
   }
 }
 
 // A figure that's being filled. Its circles are the four of the starting group, and then those
-// that have been added to gaps, largest first.
+// that have been added to gaps and reach the window, largest first.
 pub type Packing {
   pub readonly circles: List<Circle>,
   job: Job,
@@ -39,17 +50,14 @@ pub type Packing {
 }
 
 // What the caller asked for.
-data Job { group: Group, smallest_radius: F64 }
+data Job { group: Group, view: View, smallest_radius: F64 }
 
 // A gap, and the ids of its walls and its filler.
 data Site { gap: Gap, walls: [Id; 3], filler: Id }
 
 // Begins with just the starting group. Circles of exactly the smallest radius will be included.
-pub fn Packing.new(group: Group, smallest_radius: F64) -> Packing fails FillError {
-  if not smallest_radius > 0.0 { fail :bad_smallest_radius }
-  if smallest_radius < group.finest_radius() { fail :too_fine(group.finest_radius()) }
-
-  job = Job { group, smallest_radius }
+pub fn Packing.new(group: Group, window: Window, smallest_radius: F64) -> Packing fails FillError {
+  job = Job.new(group, window, smallest_radius)
   var circles = List<Circle>(), family = Family.new(), waiting = Heap<Site>()
   for index, disc in group.discs() {
     circles.push(job.show(edit family, family.starter(Letter.all[index]), disc, index))
@@ -78,20 +86,29 @@ pub fn Packing.new(group: Group, smallest_radius: F64) -> Packing fails FillErro
 // Adds the largest circle that's still missing and returns it, or returns none if there are no
 // more.
 pub fn Packing.add_next(edit self) -> Circle? {
-  site = try @waiting.pop(has_larger_filler)
-  if site.gap.is_narrow() {
-    for side in 0..3 {
-      part = site.gap.part(side)
-      if @job.wants(part) {
-        @waiting.push(site.part(edit @family, side, part), has_larger_filler)
+  while @waiting.pop(has_larger_filler) is some(site) {
+    if site.gap.is_narrow() {
+      for side in 0..3 {
+        part = site.gap.part(side)
+        if @job.wants(part) {
+          @waiting.push(site.part(edit @family, side, part), has_larger_filler)
+        }
       }
+    }
+
+    // The window may see part of a gap and not its filler.
+    if @job.view.sees_circle(site.gap.filler) {
+      circle = @job.show(edit @family, site.filler, site.gap.filler, @circles.size)
+      @circles.push(circle)
+      return circle
     }
   }
 
-  circle = @job.show(edit @family, site.filler, site.gap.filler, @circles.size)
-  @circles.push(circle)
-  circle
+  none
 }
+
+// How many gaps have been opened or are queued, which is what the time and the memory go by.
+pub fn Packing.gaps_opened(self) -> Int { @family.gap_count() }
 
 // The starting circles are "A" to "D", and those that fill the group's own gaps are "a" to "d".
 // Any other has the address of the circle that left its gap, followed by its own letter.
@@ -120,7 +137,20 @@ fn Site.part(self, edit family: Family, side: Side, gap: Gap) -> Site {
   Site { gap, walls, filler: family.add(walls) }
 }
 
-fn Job.wants(self, gap: Gap) -> Bool { @group.radius_of(gap.filler.bend) >= @smallest_radius }
+fn Job.new(group: Group, window: Window, smallest_radius: F64) -> Job fails FillError {
+  if window.is_empty() { fail :bad_window }
+  if not smallest_radius > 0.0 { fail :bad_smallest_radius }
+  if group.extent(window) > group.largest_radius() * max_strip_radii { fail :too_far_along_strip }
+  finest = group.finest_radius(window)
+  if smallest_radius < finest { fail :too_fine(finest) }
+  Job { group, view: View.new(group, window), smallest_radius }
+}
+
+// A wide gap is only queued for its filler's sake, since its parts are already known.
+fn Job.wants(self, gap: Gap) -> Bool {
+  @group.radius_of(gap.filler.bend) >= @smallest_radius
+    and if gap.is_narrow() { @view.sees_gap(gap) } else { @view.sees_circle(gap.filler) }
+}
 
 // Makes the Circle that the caller sees, and notes its position for the contact lists.
 fn Job.show(self, edit family: Family, id: Id, disc: Disc, index: Int) -> Circle {

@@ -1,4 +1,4 @@
-// Points and shapes, in the caller's own units. Up is the direction in which y grows.
+// Points, shapes and windows, in the caller's own units. Up is the direction in which y grows.
 
 pub data Point { x: F64, y: F64 }
 
@@ -8,3 +8,59 @@ pub type Shape =
   | line(F64)         // A circle of curvature 0 is a horizontal line, at this height.
 
 pub fn Point.distance_to(self, other: Point) -> F64 { (@x - other.x).hypot(@y - other.y) }
+
+// A rectangle, including its edges. They may be at infinity, and it may be just a line or a point.
+pub data Window { left: F64, bottom: F64, right: F64, top: F64 }
+
+// The square that reaches this far to each side of a point.
+pub fn Window.around(center: Point, reach: F64) -> Window {
+  Window { left: center.x, bottom: center.y, right: center.x, top: center.y }.grown_by(reach)
+}
+
+pub fn Window.everywhere() -> Window { Window.around(Point { x: 0.0, y: 0.0 }, F64.infinity()) }
+
+// A window with an edge that's NaN is empty too.
+pub fn Window.is_empty(self) -> Bool { not (@left <= @right and @bottom <= @top) }
+
+pub fn Window.has(self, point: Point) -> Bool {
+  @left <= point.x <= @right and @bottom <= point.y <= @top
+}
+
+internal fn Window.grown_by(self, margin: F64) -> Window {
+  Window {
+    left: @left - margin,
+    bottom: @bottom - margin,
+    right: @right + margin,
+    top: @top + margin,
+  }
+}
+
+internal fn Window.stretched_to(self, point: Point) -> Window {
+  Window {
+    left: min(@left, point.x),
+    bottom: min(@bottom, point.y),
+    right: max(@right, point.x),
+    top: max(@top, point.y),
+  }
+}
+
+internal fn Window.overlap(self, other: Window) -> Window {
+  Window {
+    left: max(@left, other.left),
+    bottom: max(@bottom, other.bottom),
+    right: min(@right, other.right),
+    top: min(@top, other.top),
+  }
+}
+
+// How far a point is from the window, which is 0 if it's inside.
+internal fn Window.least_distance(self, point: Point) -> F64 {
+  across = max(0.0, max(@left - point.x, point.x - @right))
+  up = max(0.0, max(@bottom - point.y, point.y - @top))
+  across.hypot(up)
+}
+
+// How far a point is from the window's farthest corner.
+internal fn Window.greatest_distance(self, point: Point) -> F64 {
+  max(point.x - @left, @right - point.x).hypot(max(point.y - @bottom, @top - point.y))
+}

@@ -1,39 +1,41 @@
-import apollonian { Group, Packing, fill }
+import apollonian { Group, Packing, Window, fill }
 import ./measures { clearance }
+
+const everywhere = Window.everywhere()
 
 fn curvatures(packing: Packing) -> List<Int> {
   packing.circles.map(circle => circle.whole_curvature)
 }
 
 test "the best-known packing has its published curvatures" {
-  expect curvatures(fill(Group.whole(-1, 2, 2, 3), 1.0 / 23.0)) == [
+  expect curvatures(fill(Group.whole(-1, 2, 2, 3), everywhere, 1.0 / 23.0)) == [
     -1, 2, 2, 3, 3, 6, 6, 6, 6, 11, 11, 11, 11, 14, 14, 14, 14, 15, 15, 18, 18, 18, 18, 23, 23, 23,
     23,
   ]
 }
 
 test "only the gaps that a group closes in are filled" {
-  expect curvatures(fill(Group.whole(2, 3, 6, 23), 0.015)) == [2, 3, 6, 23, 50, 59, 62]
-  expect curvatures(fill(Group.whole(0, 1, 1, 4), 0.07)) == [0, 1, 1, 4, 9, 9, 12]
+  expect curvatures(fill(Group.whole(2, 3, 6, 23), everywhere, 0.015)) == [2, 3, 6, 23, 50, 59, 62]
+  expect curvatures(fill(Group.whole(0, 1, 1, 4), everywhere, 0.07)) == [0, 1, 1, 4, 9, 9, 12]
 }
 
 test "the starting group is there whatever its size" {
-  expect curvatures(fill(Group.whole(-1, 2, 2, 3), 5.0)) == [-1, 2, 2, 3]
+  expect curvatures(fill(Group.whole(-1, 2, 2, 3), everywhere, 5.0)) == [-1, 2, 2, 3]
 }
 
 test "a gap that runs most of the way around a ring is filled largest first" {
   group = Group.whole(-1, 2, 27, 38)
-  found = curvatures(fill(group, 0.002))
+  found = curvatures(fill(group, everywhere, 0.002))
   expect found[4..10] == [2, 3, 3, 6, 6, 6] and found[4..].is_sorted()
-  expect found.sorted() == curvatures(fill(Group.whole(-1, 2, 2, 3), 0.002))
+  expect found.sorted() == curvatures(fill(Group.whole(-1, 2, 2, 3), everywhere, 0.002))
 
   // These lie beyond circles that are too small to be included.
-  expect curvatures(fill(group, 0.3)) == [-1, 2, 27, 38, 2, 3, 3]
+  expect curvatures(fill(group, everywhere, 0.3)) == [-1, 2, 27, 38, 2, 3, 3]
 }
 
 test "no two circles overlap" {
   group = each(Group.whole(-6, 11, 14, 15), Group.whole(-1, 6, 11, 30), Group.whole(0, 1, 4, 9))
-  circles = fill(group, 0.001).circles
+  circles = fill(group, everywhere, 0.001).circles
   expect circles.size > 50
   for index, circle in circles {
     expect circles[..index].all(earlier => clearance(earlier.shape, circle.shape) > -1e-14)
@@ -41,7 +43,7 @@ test "no two circles overlap" {
 }
 
 test "circles can be added one at a time" {
-  var packing = Packing.new(Group.whole(-2, 3, 6, 7), 0.1)
+  var packing = Packing.new(Group.whole(-2, 3, 6, 7), everywhere, 0.1)
   expect packing.add_next()?.whole_curvature == 7
   expect packing.add_next() == packing.circles[5] and packing.circles[5].radius == 0.1
   expect packing.add_next()?.index == 6
@@ -51,14 +53,14 @@ test "circles can be added one at a time" {
 
 test "a size limit that can't be met is refused" {
   group = Group.whole(-1, 2, 2, 3)
-  expect fill(group, each(0.0, -1.0, F64.nan())) fails :bad_smallest_radius
-  expect fill(group, 9e-13) fails :too_fine(_)
-  expect group.finest_radius() == 1e-12
+  expect fill(group, everywhere, each(0.0, -1.0, F64.nan())) fails :bad_smallest_radius
+  expect fill(group, everywhere, 9e-13) fails :too_fine(_)
+  expect group.finest_radius(everywhere) == 1e-12
 }
 
 test "curvatures are exact up to the size of an Int" {
   n = 600_000_000_000_000_001
   group = Group.whole(-n, 2 * n, 2 * n, 3 * n)
-  expect curvatures(fill(group, group.finest_radius()))
+  expect curvatures(fill(group, everywhere, group.finest_radius(everywhere)))
     == [-1, 2, 2, 3, 3, 6, 6, 6, 6, 11, 11, 11, 11, 14, 14, 14, 14, 15, 15].map(k => k * n)
 }

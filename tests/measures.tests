@@ -1,6 +1,6 @@
 // School geometry on the shapes that a caller sees. It uses none of the package's arithmetic.
 
-import apollonian { Point, Shape }
+import apollonian { Point, Shape, Window }
 
 // The room between two shapes, which is 0 if they touch and negative if they overlap.
 pub fn clearance(first: Shape, second: Shape) -> F64 {
@@ -17,4 +17,15 @@ pub fn distance(p: Point, q: Point) -> F64 { (p.x - q.x).hypot(p.y - q.y) }
 
 pub fn all_touch(shapes: [Shape], tolerance: F64) -> Bool {
   shapes.size.all_below(i => i.all_below(j => clearance(shapes[i], shapes[j]).abs() <= tolerance))
+}
+
+// The room between a disc and a window, which is at most 0 if the disc reaches it.
+pub fn room_to(window: Window, shape: Shape) -> F64 {
+  :disc(center, radius) = shape else panic("only discs are added to gaps")
+  nearest = Point {
+    x: center.x.clamp(window.left, window.right),
+    y: center.y.clamp(window.bottom, window.top),
+  }
+
+  distance(center, nearest) - radius
 }

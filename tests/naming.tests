@@ -1,5 +1,7 @@
-import apollonian { Group, Packing, fill }
+import apollonian { Group, Packing, Window, fill }
 import ./measures { clearance }
+
+const everywhere = Window.everywhere()
 
 fn curvatures_by_address(packing: Packing) -> Map<Text, Int> {
   Map.of(packing.circles, circle => (packing.address(circle), circle.whole_curvature))
@@ -13,7 +15,7 @@ fn contacts_of(packing: Packing, address: Str) -> List<Text> {
 }
 
 test "an address spells the way to its circle" {
-  expect curvatures_by_address(fill(Group.whole(-1, 2, 2, 3), 0.15)) == Map.of_pairs([
+  expect curvatures_by_address(fill(Group.whole(-1, 2, 2, 3), everywhere, 0.15)) == Map.of_pairs([
     ("A", -1),
     ("B", 2),
     ("C", 2),
@@ -28,16 +30,16 @@ test "an address spells the way to its circle" {
 
 test "no address is used twice, or changes with the size limit" {
   group = each(Group.whole(-2, 3, 6, 7), Group.whole(-1, 2, 27, 38))
-  fine = fill(group, 0.002)
+  fine = fill(group, everywhere, 0.002)
   named = curvatures_by_address(fine)
   expect named.size == fine.circles.size
-  for address, curvature in curvatures_by_address(fill(group, 0.1)) {
+  for address, curvature in curvatures_by_address(fill(group, everywhere, 0.1)) {
     expect named.get(address) == curvature
   }
 }
 
 test "a contact list grows as circles are added" {
-  var packing = Packing.new(Group.whole(-1, 2, 2, 3), 0.01)
+  var packing = Packing.new(Group.whole(-1, 2, 2, 3), everywhere, 0.01)
   expect contacts_of(packing, "B") == ["A", "C", "D"]
   _ = packing.add_next()
   expect contacts_of(packing, "B") == ["A", "C", "D", "d"]
@@ -46,7 +48,7 @@ test "a contact list grows as circles are added" {
 
 test "contacts are exactly the circles that touch, and have other letters" {
   group = each(Group.whole(-6, 11, 14, 15), Group.whole(-1, 2, 27, 38), Group.whole(0, 1, 1, 4))
-  packing = fill(group, each(0.1, 0.003))
+  packing = fill(group, everywhere, each(0.1, 0.003))
   for circle in packing.circles {
     touching = packing.circles.filter(other => {
       other != circle and clearance(other.shape, circle.shape).abs() < 1e-12
@@ -58,7 +60,7 @@ test "contacts are exactly the circles that touch, and have other letters" {
 }
 
 test "a packing doesn't mistake another's circle for its own" {
-  first = fill(Group.whole(-1, 2, 2, 3), 0.1)
-  second = fill(Group.whole(-2, 3, 6, 7), 0.1)
+  first = fill(Group.whole(-1, 2, 2, 3), everywhere, 0.1)
+  second = fill(Group.whole(-2, 3, 6, 7), everywhere, 0.1)
   expect first.has(first.circles[4]) and not first.has(second.circles[4])
 }

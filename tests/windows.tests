@@ -1,0 +1,87 @@
+import apollonian { Group, Packing, Point, Shape, Window, fill }
+import ./measures { room_to }
+
+fn added(packing: Packing) -> List<Text> {
+  packing.circles[4..].map(circle => packing.address(circle)).sorted()
+}
+
+fn square(x: F64, y: F64, reach: F64) -> Window { Window.around(Point { x, y }, reach) }
+
+test "a window gets the circles that reach it, wherever it is" {
+  (group, size) = each(
+    (Group.whole(-1, 2, 2, 3), 1.0),
+    (Group.whole(-1, 2, 27, 38), 1.0),
+    (Group.whole(-6, 7, 42, 43), 0.15),
+    (Group.whole(0, 1, 4, 9), 0.8),
+  )
+
+  whole = fill(group, Window.everywhere(), size / 200.0)
+  for column in -7..=7 {
+    for row in -7..=7 {
+      window = square(F64(column) * size / 7.0, F64(row) * size / 7.0, size / 11.0)
+      expected = whole.circles[4..].filter(circle => room_to(window, circle.shape) <= 1e-15)
+      expect added(fill(group, window, size / 200.0))
+        == expected.map(circle => whole.address(circle)).sorted()
+    }
+  }
+}
+
+test "a circle that only touches the window, or covers all of it, reaches it" {
+  group = Group.whole(-1, 2, 2, 3)
+  expect added(fill(group, square(-1.0 / 3.0, 0.0, 0.0), 0.001)) == ["d", "da"]
+  expect added(fill(group, square(-0.6, 0.0, 0.01), 0.001)) == ["d"]
+}
+
+test "gaps that the window can't see aren't opened" {
+  group = Group.whole(-1, 2, 2, 3)
+
+  // Far away, inside a circle but close to a cusp, and just outside the ring.
+  window = each(square(5.0, 5.0, 1.0), square(0.0, 1e-6, 1e-7), square(0.6, 0.81, 0.001))
+  packing = fill(group, window, 1e-12)
+  expect packing.circles.size == 4 and packing.gaps_opened() <= 4
+}
+
+test "a strip is filled as far as the window goes" {
+  x = each(-1000.0, 0.0, 1000.0)
+  window = Window { left: x + 4.5, bottom: 0.9, right: x + 9.5, top: 1.1 }
+  expect fill(Group.whole(0, 0, 1, 1), window, 0.01).circles[4..]
+      .map(circle => circle.shape)
+      .sorted_by(shape => room_to(square(x, 1.0, 0.0), shape))
+    == [4.0, 6.0, 8.0, 10.0].map(along => Shape.disc(Point { x: x + along, y: 1.0 }, 1.0))
+}
+
+// The circles on the line are Ford's: one of curvature q^2 at 2p/q, for each fraction p/q.
+test "a deep zoom has every Ford circle, and opens few other gaps" {
+  x = each(0.6180339887498949, 1.4142135623730951)
+  window = Window { left: x, bottom: 0.0, right: x + 1e-9, top: 2e-10 }
+  packing = fill(Group.whole(0, 1, 1, 4), window, 1e-11)
+
+  var expected = List<Int>()
+  for q in 3..=316_227 {
+    p = (x / 2.0 * F64(q)).round()
+    radius = 1.0 / F64(q * q)
+    if room_to(window, :disc(Point { x: 2.0 * p / F64(q), y: radius }, radius)) <= 0.0
+        and p.to_int()?.gcd(q) == 1 {
+      expected.push(q * q)
+    }
+  }
+
+  on_line = packing.contacts(packing.circles[0]).filter(circle => circle.index >= 4)
+  expect expected.size > 10 and on_line.map(circle => circle.whole_curvature) == expected
+  expect packing.gaps_opened() < packing.circles.size + 100
+}
+
+test "a window that's inside out, or runs too far along a strip, is refused" {
+  group = Group.whole(-1, 2, 2, 3)
+  expect fill(group, square(0.0, 0.0, -1.0), 0.1) fails :bad_window
+  expect fill(group, square(0.0, F64.nan(), 1.0), 0.1) fails :bad_window
+
+  strip = Group.whole(0, 0, 1, 1)
+  expect fill(
+    strip,
+    each(Window.everywhere(), square(-2e7, 0.0, 1.0)),
+    0.1,
+  ) fails :too_far_along_strip
+
+  expect fill(strip, square(1e6, 0.0, 0.0), 1e-7) fails :too_fine(_)
+}
