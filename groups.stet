@@ -2,13 +2,15 @@
 
 import arrays
 import big { Integer }
+import ./completing { complete }
 import ./family { Letter }
 import ./gaps { Disc, Gap, misfit, other_circle }
 import ./plane { Point, Shape, Window }
 
-// A Disc's x and y are counted in steps of 2^-80. An i128 then has room for circles a trillionth
+// A Disc's x and y are counted in steps of 2^-80, and so is its bend, as a share of the largest
+// circle's, unless the group is whole. An i128 then has room for circles a trillionth
 // the size of the figure, which is also about as fine as an F64 can place them.
-const fraction_bits = 80
+internal const fraction_bits = 80
 const one: i128 = 1 << fraction_bits
 const finest_share = 1e-12
 
@@ -16,25 +18,33 @@ const finest_share = 1e-12
 // ratio of their sizes. Within this ratio, the error stays as small as an F64's own.
 const max_size_ratio = 1_000_000_000
 
-pub type GroupError = cannot_touch | too_uneven
+pub type GroupError = cannot_touch | no_ring | too_uneven | out_of_range
 
 GroupError is Shown {
   fn text(self) -> Text {
     match self {
       :cannot_touch => "circles of these curvatures can't all touch each other"
+      :no_ring => "no ring around these three circles touches them all"
+      :out_of_range => "a curvature has to be 0, or from 1e-100 to 1e100 with either sign"
       :too_uneven => "one starting circle is over a billion times the size of another"
     }
   }
 }
 
 // Four circles that all touch each other, in order of rising curvature.
-pub type Group { bends: [i128; 4] }
-  claim misfit(@bends[0], @bends[1], @bends[2], @bends[3]) == 0
+pub type Group {
+  bends: [i128; 4],
+  unit: F64,                    // The bend that stands for a curvature of 1.
+  pub readonly is_whole: Bool,  // Whether all four curvatures are whole numbers.
+}
+  claim if @is_whole { misfit(@bends[0], @bends[1], @bends[2], @bends[3]) == 0 }
+
+pub Group is Equal
 
 // Makes a group from four whole curvatures, in any order. A ring's curvature is negative, and a
 // line's is 0.
 pub fn Group.whole(a: Int, b: Int, c: Int, d: Int) -> Group fails GroupError {
-  claim if succeeds { misfit(a, b, c, d) == 0 }
+  claim if succeeds { result.is_whole and misfit(a, b, c, d) == 0 }
 
   // Descartes' equation also holds for four zeros, and for a real group with every sign flipped.
   if a.sign() + b.sign() + c.sign() + d.sign() <= 0 or not meets_descartes(a, b, c, d) {
@@ -43,10 +53,30 @@ pub fn Group.whole(a: Int, b: Int, c: Int, d: Int) -> Group fails GroupError {
 
   bends = in_order([a, b, c, d])
   check_evenness(bends)
-  Group { bends }
+  Group { bends, unit: 1.0, is_whole: true }
 }
 
-fn meets_descartes(a: Int, b: Int, c: Int, d: Int) -> Bool {
+// Makes a group from three curvatures, in any order, and the circle in the gap between them. If one
+// is a ring they leave two gaps, and the fourth circle is the larger of the two that fit. The group
+// is whole if all four curvatures turn out to be.
+pub fn Group.of_three(a: F64, b: F64, c: F64) -> Group fails GroupError {
+  complete([a, b, c], :in_gap)
+}
+
+// The same, but the fourth circle is the ring around the three. There's none if one of them is so
+// small that it hides between the others.
+pub fn Group.in_ring(a: F64, b: F64, c: F64) -> Group fails GroupError {
+  complete([a, b, c], :ring)
+}
+
+// The bends have to meet Descartes' equation, apart from their last bit.
+internal fn Group.rounded(unsorted: [i128; 4], unit: F64) -> Group fails GroupError {
+  bends = in_order(unsorted)
+  check_evenness(bends)
+  Group { bends, unit, is_whole: false }
+}
+
+internal fn meets_descartes(a: Int, b: Int, c: Int, d: Int) -> Bool {
   claim result == (misfit(a, b, c, d) == 0)
 
   sum = Integer.from_int(a).add_int(b).add_int(c).add_int(d)
@@ -82,19 +112,22 @@ fn largest_circle(bends: [i128; 4]) -> i128 {
   (bends.first_where(bend => bend != 0) else panic("at most two circles are lines")).abs()
 }
 
-pub fn Group.curvatures(self) -> [F64; 4] { arrays.map(@bends, bend => F64(bend)) }
+pub fn Group.curvatures(self) -> [F64; 4] { arrays.map(@bends, bend => @curvature_of(bend)) }
 
-// The exact curvatures.
-pub fn Group.whole_curvatures(self) -> [Int; 4] { arrays.map(@bends, bend => Int(bend)) }
+// The exact curvatures, if the group is whole.
+pub fn Group.whole_curvatures(self) -> [Int; 4]? {
+  if @is_whole { arrays.map(@bends, bend => Int(bend)) } else { none }
+}
 
 // Where the four circles are. A ring is centered on the origin, with the second circle at its
 // bottom. Without a ring, the first two circles touch at the origin, with the second on top.
 pub fn Group.shapes(self) -> [Shape; 4] { arrays.map(@discs(), disc => @shape_of(disc)) }
 
-// The smallest radius that can be asked for. It's a trillionth of the figure's extent, unless the
-// curvature would then be too large for an Int.
+// The smallest radius that can be asked for. It's a trillionth of the figure's extent, unless a
+// whole curvature would then be too large for an Int.
 pub fn Group.finest_radius(self, window: Window) -> F64 {
-  max(@extent(window) * finest_share, 1.0 / 9e18)
+  finest = @extent(window) * finest_share
+  if @is_whole { max(finest, 1.0 / 9e18) } else { finest }
 }
 
 // Roughly the largest number that's needed to place a circle, so rounding is in proportion to it.
@@ -154,9 +187,11 @@ internal fn Group.shape_of(self, disc: Disc) -> Shape {
   :line(if disc.y < 0 { 0.0 } else { 2.0 * @radius_of(@bends[2]) })
 }
 
-internal fn Group.radius_of(self, bend: i128) -> F64 { 1.0 / F64(bend) }
+internal fn Group.curvature_of(self, bend: i128) -> F64 { F64(bend) / @unit }
+
+internal fn Group.radius_of(self, bend: i128) -> F64 { @unit / F64(bend) }
 
 internal fn Group.center_of(self, disc: Disc) -> Point {
-  divisor = F64(disc.bend) * F64(one)
+  divisor = @curvature_of(disc.bend) * F64(one)
   Point { x: F64(disc.x) / divisor, y: F64(disc.y) / divisor }
 }

@@ -11,8 +11,9 @@ pub type Circle {
   pub readonly index: Int,      // Its position in its Packing's circles.
   pub readonly letter: Letter,  // Circles that touch never share one, so it can pick a color.
   pub readonly shape: Shape,
-  pub readonly radius: F64,  // A line's is infinite.
-  pub readonly whole_curvature: Int,
+  pub readonly radius: F64,            // A line's is infinite.
+  pub readonly curvature: F64,         // One over the radius, and negative for a ring.
+  pub readonly whole_curvature: Int?,  // The exact curvature, if the starting group is whole.
   bend: i128,
   id: Id,
 }
@@ -160,7 +161,8 @@ fn Job.show(self, edit family: Family, id: Id, disc: Disc, index: Int) -> Circle
     letter: family.letter(id),
     shape: @group.shape_of(disc),
     radius: @group.radius_of(disc.bend.abs()),
-    whole_curvature: Int(disc.bend),
+    curvature: @group.curvature_of(disc.bend),
+    whole_curvature: if @group.is_whole { Int(disc.bend) } else { none },
     bend: disc.bend,
     id,
   }

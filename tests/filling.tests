@@ -1,11 +1,9 @@
 import apollonian { Group, Packing, Window, fill }
-import ./measures { clearance }
+import ./measures { clearance, whole }
 
 const everywhere = Window.everywhere()
 
-fn curvatures(packing: Packing) -> List<Int> {
-  packing.circles.map(circle => circle.whole_curvature)
-}
+fn curvatures(packing: Packing) -> List<Int> { packing.circles.map(whole) }
 
 test "the best-known packing has its published curvatures" {
   expect curvatures(fill(Group.whole(-1, 2, 2, 3), everywhere, 1.0 / 23.0)) == [

@@ -1,6 +1,6 @@
 // School geometry on the shapes that a caller sees. It uses none of the package's arithmetic.
 
-import apollonian { Point, Shape, Window }
+import apollonian { Circle, Point, Shape, Window }
 
 // The room between two shapes, which is 0 if they touch and negative if they overlap.
 pub fn clearance(first: Shape, second: Shape) -> F64 {
@@ -29,3 +29,5 @@ pub fn room_to(window: Window, shape: Shape) -> F64 {
 
   distance(center, nearest) - radius
 }
+
+pub fn whole(circle: Circle) -> Int { circle.whole_curvature else panic("the group isn't whole") }

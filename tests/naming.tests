@@ -1,10 +1,10 @@
 import apollonian { Group, Packing, Window, fill }
-import ./measures { clearance }
+import ./measures { clearance, whole }
 
 const everywhere = Window.everywhere()
 
 fn curvatures_by_address(packing: Packing) -> Map<Text, Int> {
-  Map.of(packing.circles, circle => (packing.address(circle), circle.whole_curvature))
+  Map.of(packing.circles, circle => (packing.address(circle), whole(circle)))
 }
 
 fn contacts_of(packing: Packing, address: Str) -> List<Text> {

@@ -1,5 +1,5 @@
 import apollonian { Group, Packing, Point, Shape, Window, fill }
-import ./measures { room_to }
+import ./measures { room_to, whole }
 
 fn added(packing: Packing) -> List<Text> {
   packing.circles[4..].map(circle => packing.address(circle)).sorted()
@@ -15,13 +15,13 @@ test "a window gets the circles that reach it, wherever it is" {
     (Group.whole(0, 1, 4, 9), 0.8),
   )
 
-  whole = fill(group, Window.everywhere(), size / 200.0)
+  full = fill(group, Window.everywhere(), size / 200.0)
   for column in -7..=7 {
     for row in -7..=7 {
       window = square(F64(column) * size / 7.0, F64(row) * size / 7.0, size / 11.0)
-      expected = whole.circles[4..].filter(circle => room_to(window, circle.shape) <= 1e-15)
+      expected = full.circles[4..].filter(circle => room_to(window, circle.shape) <= 1e-15)
       expect added(fill(group, window, size / 200.0))
-        == expected.map(circle => whole.address(circle)).sorted()
+        == expected.map(circle => full.address(circle)).sorted()
     }
   }
 }
@@ -67,7 +67,7 @@ test "a deep zoom has every Ford circle, and opens few other gaps" {
   }
 
   on_line = packing.contacts(packing.circles[0]).filter(circle => circle.index >= 4)
-  expect expected.size > 10 and on_line.map(circle => circle.whole_curvature) == expected
+  expect expected.size > 10 and on_line.map(whole) == expected
   expect packing.gaps_opened() < packing.circles.size + 100
 }
 
