@@ -2,6 +2,7 @@
 
 pub module
 
+import ./catalog
 import ./family
 import ./groups
 import ./packings
@@ -14,6 +15,7 @@ pub type GroupError = groups.GroupError
 pub type Letter = family.Letter
 pub type Packing = packings.Packing
 pub type Point = plane.Point
+pub type RingCurvature = catalog.RingCurvature
 pub type Shape = plane.Shape
 pub type Window = plane.Window
 
@@ -24,4 +26,16 @@ pub fn fill(group: Group, window: Window, smallest_radius: F64) -> Packing fails
   var packing = Packing.new(group, window, smallest_radius)
   while packing.add_next() is not none {}
   packing
+}
+
+// One starting group for each whole-number packing whose ring has curvature -ring, in order of
+// their curvatures. Each is its packing's four largest circles, and has no common factor. The time
+// grows with the square of ring.
+pub fn whole_groups_in(ring: RingCurvature) -> List<Group> { catalog.groups_in(ring) }
+
+// The same for every ring up to a limit, beginning with the strip 0, 0, 1, 1.
+pub fn whole_groups(up_to: RingCurvature) -> List<Group> {
+  var all = List<Group>()
+  for ring in 0..=up_to { all.append(whole_groups_in(ring)) }
+  all
 }
