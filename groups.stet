@@ -1,6 +1,5 @@
 // Starting groups: checking their curvatures, and placing their circles in the plane.
 
-import arrays
 import big { Integer }
 import ./completing { complete }
 import ./family { Letter }
@@ -112,16 +111,16 @@ fn largest_circle(bends: [i128; 4]) -> i128 {
   (bends.first_where(bend => bend != 0) else panic("at most two circles are lines")).abs()
 }
 
-pub fn Group.curvatures(self) -> [F64; 4] { arrays.map(@bends, bend => @curvature_of(bend)) }
+pub fn Group.curvatures(self) -> [F64; 4] { map_four(@bends, bend => @curvature_of(bend)) }
 
 // The exact curvatures, if the group is whole.
 pub fn Group.whole_curvatures(self) -> [Int; 4]? {
-  if @is_whole { arrays.map(@bends, bend => Int(bend)) } else { none }
+  if @is_whole { map_four(@bends, bend => Int(bend)) } else { none }
 }
 
 // Where the four circles are. A ring is centered on the origin, with the second circle at its
 // bottom. Without a ring, the first two circles touch at the origin, with the second on top.
-pub fn Group.shapes(self) -> [Shape; 4] { arrays.map(@discs(), disc => @shape_of(disc)) }
+pub fn Group.shapes(self) -> [Shape; 4] { map_four(@discs(), disc => @shape_of(disc)) }
 
 // The smallest radius that can be asked for. It's a trillionth of the figure's extent, unless a
 // whole curvature would then be too large for an Int.
@@ -174,7 +173,7 @@ internal fn Group.discs(self) -> [Disc; 4] {
   y = fraction(b - a, a + b)
   discs = [below, above, Disc { bend: c, x, y }, Disc { bend: d, x: x + 2 * one, y }]
   if a >= 0 { return discs }
-  arrays.map(discs, disc => Disc { ..disc, y: disc.y - fraction(disc.bend, -a) })
+  map_four(discs, disc => Disc { ..disc, y: disc.y - fraction(disc.bend, -a) })
 }
 
 fn fraction(top: i128, bottom: i128) -> i128 {
@@ -194,4 +193,8 @@ internal fn Group.radius_of(self, bend: i128) -> F64 { @unit / F64(bend) }
 internal fn Group.center_of(self, disc: Disc) -> Point {
   divisor = @curvature_of(disc.bend) * F64(one)
   Point { x: F64(disc.x) / divisor, y: F64(disc.y) / divisor }
+}
+
+fn map_four<T, U>(items: [T; 4], f: fn(T) -> U) -> [U; 4] {
+  [f(items[0]), f(items[1]), f(items[2]), f(items[3])]
 }

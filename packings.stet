@@ -1,6 +1,5 @@
 // Filling a group's gaps, from the largest circle to the smallest.
 
-import arrays
 import ./family { Family, Id, Letter }
 import ./gaps { Disc, Gap, Side }
 import ./groups { Group }
@@ -65,8 +64,8 @@ pub fn Packing.new(group: Group, window: Window, smallest_radius: F64) -> Packin
   }
 
   var unsorted = List<Site>()
-  for (gap, letters) in group.gaps() {
-    walls = arrays.map(letters, letter => family.starter(letter))
+  for (gap, [a, b, c]) in group.gaps() {
+    walls = [family.starter(a), family.starter(b), family.starter(c)]
     unsorted.push(Site { gap, walls, filler: family.add(walls) })
   }
 
