@@ -142,6 +142,8 @@ internal fn Group.is_strip(self) -> Bool { @bends[1] == 0 }
 
 // The gaps that the four circles close in, each with the letters of its walls.
 internal fn Group.gaps(self) -> List<(Gap, [Letter; 3])> {
+  claim every start in result { @fits(start.0) }
+
   [a, b, c, d] = @discs()
   var gaps: List<(Gap, [Letter; 3])> = [
     (gap_facing(b, c, d, a), [:b, :c, :d]),
@@ -154,12 +156,17 @@ internal fn Group.gaps(self) -> List<(Gap, [Letter; 3])> {
   gaps
 }
 
+// If the group is whole, the gap's filler meets Descartes' equation with its walls exactly.
+internal spec fn Group.fits(self, gap: Gap) -> Bool { not @is_whole or gap.misfit() == 0 }
+
 // The gap on the far side of three circles from a fourth.
 fn gap_facing(a: Disc, b: Disc, c: Disc, behind: Disc) -> Gap {
   Gap { walls: [a, b, c], filler: other_circle(a, b, c, behind) }
 }
 
 internal fn Group.discs(self) -> [Disc; 4] {
+  claim every at in 0..4 { result[at].bend == @bends[at] }
+
   [a, b, c, d] = @bends
   below = Disc { bend: a, x: 0, y: -one }
   above = Disc { bend: b, x: 0, y: one }
@@ -182,13 +189,13 @@ fn fraction(top: i128, bottom: i128) -> i128 {
 
 internal fn Group.shape_of(self, disc: Disc) -> Shape {
   if disc.bend > 0 { return :disc(@center_of(disc), @radius_of(disc.bend)) }
-  if disc.bend < 0 { return :ring(@center_of(disc), @radius_of(-disc.bend)) }
+  if disc.bend < 0 { return :ring(@center_of(disc), @radius_of(disc.bend)) }
   :line(if disc.y < 0 { 0.0 } else { 2.0 * @radius_of(@bends[2]) })
 }
 
 internal fn Group.curvature_of(self, bend: i128) -> F64 { F64(bend) / @unit }
 
-internal fn Group.radius_of(self, bend: i128) -> F64 { @unit / F64(bend) }
+internal fn Group.radius_of(self, bend: i128) -> F64 { @unit / F64(bend).abs() }
 
 internal fn Group.center_of(self, disc: Disc) -> Point {
   divisor = @curvature_of(disc.bend) * F64(one)

@@ -1,7 +1,7 @@
 // Filling a group's gaps, from the largest circle to the smallest.
 
 import ./family { Family, Id, Letter }
-import ./gaps { Disc, Gap, Side }
+import ./gaps { Disc, Gap, Side, misfit }
 import ./groups { Group }
 import ./plane { Shape, Window }
 import ./views { View }
@@ -18,6 +18,14 @@ pub type Circle {
 }
 
 pub Circle is Equal
+
+spec fn Circle.is_exact(self, group: Group) -> Bool {
+  if @whole_curvature is some(whole) {
+    group.is_whole and whole == @bend
+  } else {
+    not group.is_whole
+  }
+}
 
 // Every circle on the way to the window is kept for the addresses, so a window that's far along a
 // strip would use up memory before it showed anything.
@@ -48,6 +56,21 @@ pub type Packing {
   family: Family,
   waiting: Heap<Site>,
 }
+  // No added circle is larger than the one before it, and none that's still to come will be.
+  claim @circles.size >= 4
+  claim every at in 5..@circles.size { @circles[at - 1].bend <= @circles[at].bend }
+  claim is_heap(@waiting.items(), has_larger_filler)
+  claim if @circles.size > 4 {
+    every site in @waiting.items() { @circles[@circles.size - 1].bend <= site.gap.filler.bend }
+  }
+
+  // No added circle is under the size limit.
+  claim every at in 4..@circles.size { @circles[at].radius >= @job.smallest_radius }
+  claim every site in @waiting.items() { @job.is_large_enough(site.gap.filler) }
+
+  // In a whole group, every circle has a whole curvature that's exactly right for its gap.
+  claim every circle in @circles { circle.is_exact(@job.group) }
+  claim every site in @waiting.items() { @job.group.fits(site.gap) }
 
 // What the caller asked for.
 data Job { group: Group, view: View, smallest_radius: F64 }
@@ -65,6 +88,8 @@ pub fn Packing.new(group: Group, window: Window, smallest_radius: F64) -> Packin
 
   var unsorted = List<Site>()
   for (gap, [a, b, c]) in group.gaps() {
+    invariant every other in unsorted { group.fits(other.gap) }
+
     walls = [family.starter(a), family.starter(b), family.starter(c)]
     unsorted.push(Site { gap, walls, filler: family.add(walls) })
   }
@@ -72,9 +97,14 @@ pub fn Packing.new(group: Group, window: Window, smallest_radius: F64) -> Packin
   // A wide gap can lead to circles that are larger than its own filler. So it's split now, before
   // any circle has been added, and from then on every gap that's split is narrow.
   while unsorted.pop() is some(site) {
+    invariant every other in unsorted { group.fits(other.gap) }
+    invariant every other in waiting.items() { group.fits(other.gap) }
+
     if job.wants(site.gap) { waiting.push(site, has_larger_filler) }
     if not site.gap.is_narrow() {
       for side in 0..3 {
+        invariant every other in unsorted { group.fits(other.gap) }
+
         unsorted.push(site.part(edit family, side, site.gap.part(side)))
       }
     }
@@ -86,6 +116,12 @@ pub fn Packing.new(group: Group, window: Window, smallest_radius: F64) -> Packin
 // Adds the largest circle that's still missing and returns it, or returns none if there are no
 // more.
 pub fn Packing.add_next(edit self) -> Circle? {
+  claim if result is some(circle) {
+    identical(@circles, old @circles + [circle])
+  } else {
+    identical(@circles, old @circles) and @waiting.is_empty()
+  }
+
   while @waiting.pop(has_larger_filler) is some(site) {
     if site.gap.is_narrow() {
       for side in 0..3 {
@@ -98,7 +134,7 @@ pub fn Packing.add_next(edit self) -> Circle? {
 
     // The window may see part of a gap and not its filler.
     if @job.view.sees_circle(site.gap.filler) {
-      circle = @job.show(edit @family, site.filler, site.gap.filler, @circles.size)
+      circle = @job.show_filler(edit @family, site, @circles.size)
       @circles.push(circle)
       return circle
     }
@@ -132,6 +168,8 @@ fn has_larger_filler(a: Site, b: Site) -> Bool { a.gap.filler.bend < b.gap.fille
 
 // Gives ids to the part of this gap that's cut off from one side.
 fn Site.part(self, edit family: Family, side: Side, gap: Gap) -> Site {
+  claim result.gap == gap
+
   var walls = @walls
   walls[side] = @filler
   Site { gap, walls, filler: family.add(walls) }
@@ -148,8 +186,22 @@ fn Job.new(group: Group, window: Window, smallest_radius: F64) -> Job fails Fill
 
 // A wide gap is only queued for its filler's sake, since its parts are already known.
 fn Job.wants(self, gap: Gap) -> Bool {
-  @group.radius_of(gap.filler.bend) >= @smallest_radius
+  @is_large_enough(gap.filler)
     and if gap.is_narrow() { @view.sees_gap(gap) } else { @view.sees_circle(gap.filler) }
+}
+
+fn Job.is_large_enough(self, disc: Disc) -> Bool { @group.radius_of(disc.bend) >= @smallest_radius }
+
+fn Job.show_filler(self, edit family: Family, site: Site, index: Int) -> Circle {
+  spec walls = site.gap.walls
+
+  proved require @group.fits(site.gap)
+  claim if @group.is_whole {
+    result.whole_curvature is some(whole)
+      and misfit(walls[0].bend, walls[1].bend, walls[2].bend, whole) == 0
+  }
+
+  @show(edit family, site.filler, site.gap.filler, index)
 }
 
 // Makes the Circle that the caller sees, and notes its position for the contact lists.
@@ -159,7 +211,7 @@ fn Job.show(self, edit family: Family, id: Id, disc: Disc, index: Int) -> Circle
     index,
     letter: family.letter(id),
     shape: @group.shape_of(disc),
-    radius: @group.radius_of(disc.bend.abs()),
+    radius: @group.radius_of(disc.bend),
     curvature: @group.curvature_of(disc.bend),
     whole_curvature: if @group.is_whole { Int(disc.bend) } else { none },
     bend: disc.bend,

@@ -56,7 +56,7 @@ fn View.bulge(self, gap: Gap) -> F64 {
   ring = gap.walls[side]
   start = @meeting_point(ring, gap.walls[(side + 1) % 3])
   half_chord = start.distance_to(@meeting_point(ring, gap.walls[(side + 2) % 3])) / 2.0
-  half_chord * half_chord / @group.radius_of(-ring.bend)
+  half_chord * half_chord / @group.radius_of(ring.bend)
 }
 
 // Two circles touch at the mean of their centers, weighted by curvature.
