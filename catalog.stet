@@ -32,9 +32,6 @@ fn roots(n: RingCurvature) -> List<Inner> {
 
   var found = List<Inner>()
   for k in 1..greatest_k(n) + 1 {
-    invariant every root in found { is_root(n, root.0, root.1, root.2) }
-    invariant every done in 1..k { has_searched(found, n, done, done / 2 + 1) }
-
     for s in 0..k / 2 + 1 {
       invariant every root in found { is_root(n, root.0, root.1, root.2) }
       invariant every done in 1..k { has_searched(found, n, done, done / 2 + 1) }
@@ -94,6 +91,5 @@ pub proof fn no_root_is_missed(n: RingCurvature, b: Int, c: Int, d: Int) {
   } else {
     prove b == 0 and c == d
     prove n.gcd(b).gcd(c) == c
-    prove c.gcd(c) == c
   }
 }
