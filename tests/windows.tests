@@ -1,5 +1,5 @@
 import apollonian { Group, Packing, Point, Shape, Window, fill }
-import ./measures { room_to, whole }
+import ./measures { clearance, room_to, whole }
 
 fn added(packing: Packing) -> List<Text> {
   packing.circles[4..].map(circle => packing.address(circle)).sorted()
@@ -84,4 +84,51 @@ test "a window that's inside out, or runs too far along a strip, is refused" {
   ) fails :too_far_along_strip
 
   expect fill(strip, square(1e6, 0.0, 0.0), 1e-7) fails :too_fine(_)
+}
+
+test "rounding doesn't lose a circle whose rim the window is on" {
+  group = each(Group.in_ring(1.0, 1.1, 1.7), Group.whole(-6, 11, 14, 15))
+  full = fill(group, Window.everywhere(), 1.0 / group.curvatures()[1] / 20.0)
+  for circle in full.circles[4..] {
+    :disc(center, radius) = circle.shape else panic("only discs are added to gaps")
+    for turn in 0..8 {
+      angle = F64(turn * 45).to_radians()
+      point = square(center.x + radius * angle.cos(), center.y + radius * angle.sin(), 0.0)
+      expect added(fill(group, point, radius)).has(full.address(circle))
+    }
+  }
+}
+
+test "zooming in to the finest radius, circles still touch and none is lost" {
+  group = each(
+    Group.in_ring(1.0, 1.1, 1.7),
+    Group.of_three(0.7, 0.7, 0.9),
+    Group.of_three(0.0, 0.0, 0.3),
+    Group.of_three(-1.0, 40.1, 77.7),
+    Group.whole(-6_000_000, 11_000_000, 14_000_000, 15_000_000),
+  )
+
+  size = 1.0 / (group.curvatures().first_where(k => k != 0.0) else panic("four lines")).abs()
+  var window = square(0.0, 0.0, size), smallest = size / 50.0
+  loop {
+    packing = fill(group, window, smallest)
+    for circle in packing.circles[4..] {
+      expect packing.contacts(circle)
+        .all(other => { clearance(circle.shape, other.shape).abs() < size * 2e-15 })
+    }
+
+    if smallest == group.finest_radius(window) { break }
+
+    // The next window is on the rim of a middling circle, away from the cusps.
+    :disc(center, radius) = packing.circles[4 + (packing.circles.size - 4) / 4].shape
+      else panic("only discs are added to gaps")
+
+    window = square(center.x + radius * 1.0.cos(), center.y + radius * 1.0.sin(), radius)
+    found = added(fill(group, window, smallest))
+    expect packing.circles[4..].all(circle => {
+      room_to(window, circle.shape) > 0.0 or found.has(packing.address(circle))
+    })
+
+    smallest = max(radius / 50.0, group.finest_radius(window))
+  }
 }
