@@ -65,7 +65,7 @@ A million circles take about 2 seconds and a few hundred megabytes. A zoom costs
 - No added circle has a lower curvature than the one before it. That's the exact curvature that the package works with. Rounding it to an F64 is only tested.
 - No added circle's radius is under the size limit.
 - In a whole group, every circle has a whole curvature, and an added one meets Descartes' equation exactly with the three around its gap.
-- Inside a gap, no circle has a lower curvature than the one that fills it, so dropping a gap for its size loses nothing. That leaves out gaps that run more than halfway around a ring, which are never dropped.
+- If a gap is narrow, no circle in it has a lower curvature than the one that fills it, so dropping it for its size loses nothing. That every gap is narrow unless it runs more than halfway around a ring, and that those are filled in full, are only tested.
 - The search for whole groups finds exactly the curvatures that can touch, are the four largest of their packing and share no factor. Making Groups of them, and that none is listed twice, are only tested.
 
 The proofs cover calls that return. Overflow is checked at run time, and the limits are chosen to keep clear of it.
