@@ -64,3 +64,13 @@ test "a packing doesn't mistake another's circle for its own" {
   second = fill(Group.whole(-2, 3, 6, 7), everywhere, 0.1)
   expect first.has(first.circles[4]) and not first.has(second.circles[4])
 }
+
+test "nor one of the same size and index that's somewhere else" {
+  group = Group.whole(-1, 2, 2, 3)
+  upper = fill(group, Window { left: 0.5, bottom: 0.1, right: 1.0, top: 1.0 }, 0.1)
+  lower = fill(group, Window { left: 0.5, bottom: -1.0, right: 1.0, top: -0.1 }, 0.1)
+  stranger = lower.circles[4]
+  expect upper.circles[4].curvature == stranger.curvature
+  expect not upper.has(stranger)
+  expect upper.has(lower.circles[3])
+}
