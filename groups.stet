@@ -37,13 +37,25 @@ pub type Group {
   pub readonly is_whole: Bool,  // Whether all four curvatures are whole numbers.
 }
   claim if @is_whole { misfit(@bends[0], @bends[1], @bends[2], @bends[3]) == 0 }
+  claim @bends[0] <= @bends[1] <= @bends[2] <= @bends[3]
+  claim if @is_whole {
+    @unit == 1.0 and Int.min_value() <= @bends[0] and @bends[3] <= Int.max_value()
+  }
 
 pub Group is Equal
 
 // Makes a group from four whole curvatures, in any order. A ring's curvature is negative, and a
 // line's is 0.
 pub fn Group.whole(a: Int, b: Int, c: Int, d: Int) -> Group fails GroupError {
+  spec can_touch = misfit(a, b, c, d) == 0 and a + b + c + d > 0
+
   claim if succeeds { result.is_whole and misfit(a, b, c, d) == 0 }
+  claim if succeeds {
+    result.whole_curvatures() is some(kept) and is_permutation(kept, [a, b, c, d])
+  }
+
+  claim (fails :cannot_touch) == not can_touch
+  claim if can_touch and [a, b, c, d].all(k => k <= 1_000_000_000) { succeeds }
 
   // Descartes' equation also holds for four zeros, and for a real group with every sign flipped.
   if a.sign() + b.sign() + c.sign() + d.sign() <= 0 or not meets_descartes(a, b, c, d) {
@@ -87,6 +99,7 @@ fn square(n: Int) -> Integer { Integer.from_int(n).mul_int(n) }
 
 fn in_order(bends: [i128; 4]) -> [i128; 4] {
   claim result[0] <= result[1] <= result[2] <= result[3]
+  claim is_permutation(result, bends)
   claim misfit(result[0], result[1], result[2], result[3])
     == misfit(bends[0], bends[1], bends[2], bends[3])
 

@@ -81,3 +81,11 @@ test "any three floats are refused, or give four circles that touch" (a: F64, b:
   largest = group.curvatures().first_where(k => k != 0.0) else panic("four lines")
   expect all_touch(group.shapes(), 2e-15 / largest.abs())
 }
+
+// These are all within a factor of 2 of each other, so none is refused.
+test "a group has the very curvatures that it was given" (i: u16, j: u16, k: u16, power: i8) {
+  given = [i, j, k].map(n => (1.0 + F64(n) / 65_537.0) * 3.0.powi(power))
+  [a, b, c] = given else panic("there are three")
+  expect Group.of_three(a, b, c).curvatures()[..3] == given.sorted()
+  expect Group.in_ring(a, b, c).curvatures()[1..] == given.sorted()
+}
