@@ -23,6 +23,12 @@ pub type Window = plane.Window
 // smallest_radius. Halving that makes about 2.5 times as many circles. To stop after a certain
 // number instead, use `Packing.new` and `Packing.add_next`.
 pub fn fill(group: Group, window: Window, smallest_radius: F64) -> Packing fails FillError {
+  claim if succeeds {
+    result.is_for(group, window, smallest_radius) and result.is_full()
+  }
+
+  claim succeeds == (Packing.new(group, window, smallest_radius) succeeds)
+
   var packing = Packing.new(group, window, smallest_radius)
   while packing.add_next() is not none {}
   packing

@@ -24,7 +24,7 @@ pub fn other_circle(a: Disc, b: Disc, c: Disc, known: Disc) -> Disc {
 // The filler takes that wall's place.
 pub fn Gap.part(self, side: Side) -> Gap {
   claim result.misfit() == @misfit()
-  claim if @is_narrow() { result.is_narrow() and result.filler.bend >= @filler.bend }
+  claim if narrow(self) { narrow(result) and result.filler.bend >= @filler.bend }
 
   var walls = @walls
   walls[side] = @filler
@@ -34,10 +34,18 @@ pub fn Gap.part(self, side: Side) -> Gap {
 // In a narrow gap, circles only get smaller. The others are a gap that runs more than halfway
 // around a ring, and the open space outside three circles.
 pub fn Gap.is_narrow(self) -> Bool {
+  claim result == narrow(self)
+
   a = @walls[0].bend
   b = @walls[1].bend
   c = @walls[2].bend
   a + b >= 0 and a + c >= 0 and b + c >= 0 and @filler.bend >= a + b + c
+}
+
+// The same for claims, where no sum can overflow.
+pub spec fn narrow(gap: Gap) -> Bool {
+  (a, b, c) = (gap.walls[0].bend, gap.walls[1].bend, gap.walls[2].bend)
+  min(a + b, min(a + c, b + c)) >= 0 and gap.filler.bend >= a + b + c
 }
 
 // By Descartes' theorem, this is 0 exactly when circles of these curvatures can all touch.

@@ -1,9 +1,12 @@
 // Filling a group's gaps, from the largest circle to the smallest.
 
+part proofs/packings
+
 import ./family { Family, Id, Letter }
-import ./gaps { Disc, Gap, Side, misfit }
+import ./gaps { Disc, Gap, Side, misfit, narrow }
 import ./groups { Group }
 import ./plane { Shape, Window }
+import ./routes { Route, gap_at }
 import ./views { View }
 
 pub type Circle {
@@ -25,6 +28,16 @@ spec fn Circle.is_exact(self, group: Group) -> Bool {
   } else {
     not group.is_whole
   }
+}
+
+// Whether this is how a caller sees a disc.
+spec fn Circle.shows(self, group: Group, disc: Disc) -> Bool {
+  opaque
+
+  @bend == disc.bend
+    and identical(@shape, group.shape_of(disc))
+    and identical(@radius, group.radius_of(disc.bend))
+    and identical(@curvature, group.curvature_of(disc.bend))
 }
 
 // Every circle on the way to the window is kept for the addresses, so a window that's far along a
@@ -55,6 +68,7 @@ pub type Packing {
   job: Job,
   family: Family,
   waiting: Heap<Site>,
+  internal readonly routes: ProofOnly<List<Route>>,  // One for each added circle.
 }
   // No added circle is larger than the one before it, and none that's still to come will be.
   claim @circles.size >= 4
@@ -72,45 +86,48 @@ pub type Packing {
   claim every circle in @circles { circle.is_exact(@job.group) }
   claim every site in @waiting.items() { @job.group.fits(site.gap) }
 
+  // Each added circle is one that's due.
+  claim @circles.size == 4 + @routes.size
+  claim every at, route in @routes {
+    @job.is_due(route)
+      and gap_at(@job.group, route) is some(gap)
+      and @circles[4 + at].shows(@job.group, gap.filler)
+  }
+
+  // Each one that's due has been added once, or else is in just one of the gaps that are waiting.
+  claim @job.can_wait(@waiting.items())
+  claim every route: Route {
+    if @job.is_due(route) { @routes.count_of(route) + owed(@waiting.items(), route) == 1 }
+  }
+
+// Whether it was made with these arguments.
+internal spec fn Packing.is_for(self, group: Group, window: Window, smallest_radius: F64) -> Bool {
+  identical(@job, Job { group, view: View.new(group, window), smallest_radius })
+}
+
+// Whether `add_next` has nothing more to add.
+internal spec fn Packing.is_full(self) -> Bool { @waiting.is_empty() }
+
 // What the caller asked for.
 data Job { group: Group, view: View, smallest_radius: F64 }
 
 // A gap, and the ids of its walls and its filler.
-data Site { gap: Gap, walls: [Id; 3], filler: Id }
+data Site { gap: Gap, walls: [Id; 3], filler: Id, route: ProofOnly<Route> }
 
 // Begins with just the starting group. Circles of exactly the smallest radius will be included.
 pub fn Packing.new(group: Group, window: Window, smallest_radius: F64) -> Packing fails FillError {
+  claim if succeeds {
+    result.is_for(group, window, smallest_radius) and result.circles.size == 4
+  }
+
   job = Job.new(group, window, smallest_radius)
-  var circles = List<Circle>(), family = Family.new(), waiting = Heap<Site>()
+  var circles = List<Circle>(), family = Family.new()
   for index, disc in group.discs() {
     circles.push(job.show(edit family, family.starter(Letter.all[index]), disc, index))
   }
 
-  var unsorted = List<Site>()
-  for (gap, [a, b, c]) in group.gaps() {
-    invariant every other in unsorted { group.fits(other.gap) }
-
-    walls = [family.starter(a), family.starter(b), family.starter(c)]
-    unsorted.push(Site { gap, walls, filler: family.add(walls) })
-  }
-
-  // A wide gap can lead to circles that are larger than its own filler. So it's split now, before
-  // any circle has been added, and from then on every gap that's split is narrow.
-  while unsorted.pop() is some(site) {
-    invariant every other in unsorted { group.fits(other.gap) }
-    invariant every other in waiting.items() { group.fits(other.gap) }
-
-    if job.wants(site.gap) { waiting.push(site, has_larger_filler) }
-    if not site.gap.is_narrow() {
-      for side in 0..3 {
-        invariant every other in unsorted { group.fits(other.gap) }
-
-        unsorted.push(site.part(edit family, side, site.gap.part(side)))
-      }
-    }
-  }
-
-  Packing { circles, job, family, waiting }
+  waiting = job.first_queue(edit family)
+  Packing { circles, job, family, waiting, routes: proof_only([]) }
 }
 
 // Adds the largest circle that's still missing and returns it, or returns none if there are no
@@ -119,23 +136,28 @@ pub fn Packing.add_next(edit self) -> Circle? {
   claim if result is some(circle) {
     identical(@circles, old @circles + [circle])
   } else {
-    identical(@circles, old @circles) and @waiting.is_empty()
+    identical(@circles, old @circles) and @is_full()
   }
 
+  claim identical(@job, old @job)
+
   while @waiting.pop(has_larger_filler) is some(site) {
-    if site.gap.is_narrow() {
-      for side in 0..3 {
-        part = site.gap.part(side)
-        if @job.wants(part) {
-          @waiting.push(site.part(edit @family, side, part), has_larger_filler)
-        }
-      }
+    invariant @job.can_wait(@waiting.items())
+    invariant if @circles.size > 4 {
+      none_before(@circles[@circles.size - 1].bend, @waiting.items())
     }
+
+    invariant every route: Route {
+      if @job.is_due(route) { @routes.count_of(route) + owed(@waiting.items(), route) == 1 }
+    }
+
+    @job.queue_parts(site, edit @family, edit @waiting)
 
     // The window may see part of a gap and not its filler.
     if @job.view.sees_circle(site.gap.filler) {
       circle = @job.show_filler(edit @family, site, @circles.size)
       @circles.push(circle)
+      @routes = proof_only(@routes + [site.route])
       return circle
     }
   }
@@ -168,11 +190,11 @@ fn has_larger_filler(a: Site, b: Site) -> Bool { a.gap.filler.bend < b.gap.fille
 
 // Gives ids to the part of this gap that's cut off from one side.
 fn Site.part(self, edit family: Family, side: Side, gap: Gap) -> Site {
-  claim result.gap == gap
+  claim result.gap == gap and result.route == @route.then(side)
 
   var walls = @walls
   walls[side] = @filler
-  Site { gap, walls, filler: family.add(walls) }
+  Site { gap, walls, filler: family.add(walls), route: proof_only(@route.then(side)) }
 }
 
 fn Job.new(group: Group, window: Window, smallest_radius: F64) -> Job fails FillError {
@@ -184,8 +206,126 @@ fn Job.new(group: Group, window: Window, smallest_radius: F64) -> Job fails Fill
   Job { group, view: View.new(group, window), smallest_radius }
 }
 
+// The group's own gaps.
+fn Job.first_sites(self, edit family: Family) -> List<Site> {
+  claim every site in result { @reaches(site) }
+  claim every route: Route {
+    if @is_due(route) { holding(result, route) == 1 }
+  }
+
+  var sites = List<Site>()
+  starts = @group.gaps()
+  for start, (gap, [a, b, c]) in starts {
+    invariant every site in sites { @reaches(site) }
+    invariant every route: Route { holding(sites, route) == Int(0 <= route.start < start) }
+
+    walls = [family.starter(a), family.starter(b), family.starter(c)]
+    route: ProofOnly<Route> = proof_only(Route { start, sides: [] })
+    sites.push(Site { gap, walls, filler: family.add(walls), route })
+  }
+
+  prove every route: Route {
+    if @is_due(route) { 0 <= route.start < starts.size }
+  } by {
+    outer_is_opened(self, route.first(0), route)
+  }
+
+  sites
+}
+
+// A wide gap can lead to circles that are larger than its own filler. So it's split now, before
+// any circle has been added, and from then on every gap that's split is narrow.
+fn Job.first_queue(self, edit family: Family) -> Heap<Site> {
+  claim @can_wait(result.items())
+  claim every route: Route {
+    if @is_due(route) { owed(result.items(), route) == 1 }
+  }
+
+  var unsorted = @first_sites(edit family), waiting = Heap<Site>()
+  while unsorted.pop() is some(site) {
+    invariant @can_wait(waiting.items()) and every other in unsorted { @reaches(other) }
+    invariant every route: Route {
+      if @is_due(route) { holding(unsorted, route) + owed(waiting.items(), route) == 1 }
+    }
+
+    prove every route: Route {
+      if @is_due(route) and site.route.leads_to(route) and not @is_wanted(site.gap) {
+        not site.owes(route)
+      }
+    } by {
+      outer_is_opened(self, site.route, route)
+    }
+
+    if @wants(site.gap) { @enqueue(site, edit waiting) }
+    if not site.gap.is_narrow() {
+      for side in 0..3 {
+        invariant every other in unsorted { @reaches(other) }
+        invariant every route: Route {
+          if @is_due(route) {
+            holding(unsorted, route) + owed(waiting.items(), route) + site.left(side, route) == 1
+          }
+        }
+
+        part = site.gap.part(side)
+        proof part_is_reached(self, site, side)
+        unsorted.push(site.part(edit family, side, part))
+      }
+    }
+  }
+
+  waiting
+}
+
+// Queues the parts that are wanted of a gap that has just left the queue.
+fn Job.queue_parts(self, site: Site, edit family: Family, edit waiting: Heap<Site>) {
+  proved require @reaches(site), @is_wanted(site.gap), @can_wait(waiting.items())
+  proved require none_before(site.gap.filler.bend, waiting.items())
+  claim @can_wait(waiting.items()), none_before(site.gap.filler.bend, waiting.items())
+  claim every route: Route {
+    if @is_due(route) {
+      owed(waiting.items(), route) + Int(route == site.route)
+        == owed((old waiting).items(), route) + Int(site.owes(route))
+    }
+  }
+
+  if not site.gap.is_narrow() { return }
+  for side in 0..3 {
+    invariant @can_wait(waiting.items()), none_before(site.gap.filler.bend, waiting.items())
+    invariant every route: Route {
+      if @is_due(route) {
+        owed(waiting.items(), route) + site.left(side, route)
+          == owed((old waiting).items(), route) + site.left(0, route)
+      }
+    }
+
+    part = site.gap.part(side)
+    proof part_is_reached(self, site, side)
+    prove every route: Route {
+      if @is_due(route) and site.route.then(side).leads_to(route) { @is_wanted(part) }
+    } by {
+      outer_is_opened(self, site.route.then(side), route)
+    }
+
+    if @wants(part) { @enqueue(site.part(edit family, side, part), edit waiting) }
+  }
+}
+
+inline fn Job.enqueue(self, site: Site, edit waiting: Heap<Site>) {
+  proved require @reaches(site), @is_wanted(site.gap), @can_wait(waiting.items())
+  proved require @is_large_enough(site.gap.filler)
+  claim @can_wait(waiting.items())
+  claim every other in waiting.items() { other == site or (old waiting).items().has(other) }
+  claim every route: Route {
+    owed(waiting.items(), route) == owed((old waiting).items(), route) + Int(site.owes(route))
+  }
+
+  waiting.push(site, has_larger_filler)
+}
+
 // A wide gap is only queued for its filler's sake, since its parts are already known.
 fn Job.wants(self, gap: Gap) -> Bool {
+  claim if result { @is_large_enough(gap.filler) }
+
   @is_large_enough(gap.filler)
     and if gap.is_narrow() { @view.sees_gap(gap) } else { @view.sees_circle(gap.filler) }
 }

@@ -1,0 +1,92 @@
+// The bookkeeping and the lemmas behind Packing's claims.
+
+part of packings
+
+spec fn Job.is_wanted(self, gap: Gap) -> Bool {
+  opaque
+
+  @wants(gap) returns _ and @wants(gap)
+}
+
+spec fn Job.is_seen(self, disc: Disc) -> Bool {
+  opaque
+
+  @view.sees_circle(disc) returns _ and @view.sees_circle(disc)
+}
+
+// A wide gap is always split, and a narrow one is if it's wanted.
+spec fn Job.opens(self, gap: Gap) -> Bool { not narrow(gap) or @is_wanted(gap) }
+
+// Whether that's so of every gap before the one at the end of a route.
+spec fn Job.opens_all(self, route: Route) -> Bool {
+  decreases route.sides.size
+
+  if route.sides.is_empty() { return true }
+  outer = route.first(route.sides.size - 1)
+  @opens_all(outer) and gap_at(@group, outer) is some(gap) and @opens(gap)
+}
+
+spec fn Job.reaches(self, site: Site) -> Bool {
+  gap_at(@group, site.route) == site.gap and @opens_all(site.route) and @group.fits(site.gap)
+}
+
+// Whether the circle at the end of a route is one to add.
+spec fn Job.is_due(self, route: Route) -> Bool {
+  @opens_all(route)
+    and gap_at(@group, route) is some(gap)
+    and @is_wanted(gap)
+    and @is_seen(gap.filler)
+}
+
+// A wide gap is only queued for its filler's sake, and a narrow one for all that's in it.
+spec fn Site.owes(self, route: Route) -> Bool {
+  if narrow(@gap) { @route.leads_to(route) } else { @route == route }
+}
+
+spec fn owed(waiting: [Site], route: Route) -> Int { waiting.count(site => site.owes(route)) }
+
+spec fn holding(sites: [Site], route: Route) -> Int {
+  sites.count(site => site.route.leads_to(route))
+}
+
+// 1 if a route goes into a part of this gap from this side on.
+spec fn Site.left(self, side: Int, route: Route) -> Int {
+  Int(@route.turns_toward(route) is some(turn) and turn >= side)
+}
+
+spec fn Job.can_wait(self, waiting: [Site]) -> Bool {
+  is_heap(waiting, has_larger_filler) and every site in waiting {
+    @reaches(site) and @is_wanted(site.gap) and @is_large_enough(site.gap.filler)
+  }
+}
+
+spec fn none_before(bend: Int, waiting: [Site]) -> Bool {
+  every site in waiting { bend <= site.gap.filler.bend }
+}
+
+// Going one gap further in.
+proof fn part_is_reached(job: Job, site: Site, side: Side) {
+  require job.reaches(site), job.opens(site.gap), site.gap.part(side) returns _
+  claim gap_at(job.group, site.route.then(side)) == site.gap.part(side)
+  claim job.opens_all(site.route.then(side))
+  claim every route: Route {
+    site.left(side, route)
+      == site.left(side + 1, route) + Int(site.route.then(side).leads_to(route))
+  }
+
+  prove site.route.then(side).first(site.route.sides.size) == site.route
+}
+
+// Each gap on the way to a circle that's due is opened.
+proof fn outer_is_opened(job: Job, outer: Route, route: Route) {
+  decreases route.sides.size
+  claim if job.opens_all(route) and outer.leads_to(route) and outer != route {
+    gap_at(job.group, outer) is some(gap) and job.opens(gap)
+  }
+
+  if route.sides.size > 0 {
+    outer_is_opened(job, outer, route.first(route.sides.size - 1))
+  }
+}
+
+internal proof fn Packing.has_at_most_one(self, route: Route) { claim @routes.count_of(route) <= 1 }

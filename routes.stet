@@ -1,0 +1,43 @@
+// What a group's packing is, before any window, size limit or queue comes into it. Only claims use
+// this file.
+
+import ./gaps { Gap, Side }
+import ./groups { Group }
+
+// The way to a gap, and so to the circle that fills it. It begins at one of the group's own gaps,
+// and each side picks one of the three parts that a filler leaves.
+pub spec data Route { start: Int, sides: List<Side> }
+
+pub spec fn Route.then(self, side: Side) -> Route {
+  Route { start: @start, sides: @sides + [side] }
+}
+
+pub spec fn Route.first(self, count: Int) -> Route {
+  require 0 <= count <= @sides.size
+
+  Route { start: @start, sides: @sides[..count] }
+}
+
+// Whether another route is this one, or goes on from it.
+pub spec fn Route.leads_to(self, other: Route) -> Bool {
+  @start == other.start and @sides.is_prefix_of(other.sides)
+}
+
+// The side that another route takes next, if it goes on from this one.
+pub spec fn Route.turns_toward(self, other: Route) -> Side? {
+  if @leads_to(other) { other.sides.get(@sides.size) } else { none }
+}
+
+// It's none if the group has no such start, or if the gap's numbers don't fit in a Disc.
+pub spec fn gap_at(group: Group, route: Route) -> Gap? {
+  decreases route.sides.size
+
+  if route.sides.last() is some(side) {
+    outer = gap_at(group, route.first(route.sides.size - 1)) else return none
+    if outer.part(side) returns inner { return inner }
+  } else {
+    if group.gaps() returns starts { return starts.get(route.start)?.0 }
+  }
+
+  none
+}
