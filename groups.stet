@@ -30,10 +30,12 @@ GroupError is Shown {
   }
 }
 
+type Unit = F64 where 0.0 < it <= F64.max_value()
+
 // Four circles that all touch each other, in order of rising curvature.
 pub type Group {
   bends: [i128; 4],
-  unit: F64,                    // The bend that stands for a curvature of 1.
+  unit: Unit,                   // The bend that stands for a curvature of 1.
   pub readonly is_whole: Bool,  // Whether all four curvatures are whole numbers.
 }
   claim if @is_whole { misfit(@bends[0], @bends[1], @bends[2], @bends[3]) == 0 }
@@ -81,7 +83,7 @@ pub fn Group.in_ring(a: F64, b: F64, c: F64) -> Group fails GroupError {
 }
 
 // The bends have to meet Descartes' equation, apart from their last bit.
-internal fn Group.rounded(unsorted: [i128; 4], unit: F64) -> Group fails GroupError {
+internal fn Group.rounded(unsorted: [i128; 4], unit: Unit) -> Group fails GroupError {
   bends = in_order(unsorted)
   check_evenness(bends)
   Group { bends, unit, is_whole: false }
@@ -209,6 +211,21 @@ internal fn Group.shape_of(self, disc: Disc) -> Shape {
 internal fn Group.curvature_of(self, bend: i128) -> F64 { F64(bend) / @unit }
 
 internal fn Group.radius_of(self, bend: i128) -> F64 { @unit / F64(bend).abs() }
+
+// Rounding never puts two integers out of order. The prover knows that only of those that fit in an
+// Int, so claims about larger ones suppose it, and groups.tests tries it.
+internal spec fn rounding_keeps_order() -> Bool {
+  every low: i128 {
+    every high: i128 {
+      if 0 <= low <= high { 0.0 <= F64(low) <= F64(high) }
+    }
+  }
+}
+
+internal proof fn Group.sizes_follow_bends(self, low: i128, high: i128) {
+  require 0 <= low <= high, high <= Int.max_value() or rounding_keeps_order()
+  claim @radius_of(low) >= @radius_of(high) and @curvature_of(low) <= @curvature_of(high)
+}
 
 internal fn Group.center_of(self, disc: Disc) -> Point {
   divisor = @curvature_of(disc.bend) * F64(one)

@@ -4,7 +4,7 @@ part proofs/packings
 
 import ./family { Family, Id, Letter }
 import ./gaps { Disc, Gap, Side, misfit, narrow }
-import ./groups { Group }
+import ./groups { Group, rounding_keeps_order }
 import ./plane { Shape, Window }
 import ./routes { Route, gap_at }
 import ./views { View }
@@ -72,6 +72,7 @@ pub type Packing {
 }
   // No added circle is larger than the one before it, and none that's still to come will be.
   claim @circles.size >= 4
+  claim every at in 4..@circles.size { @circles[at].bend >= 0 }
   claim every at in 5..@circles.size { @circles[at - 1].bend <= @circles[at].bend }
   claim is_heap(@waiting.items(), has_larger_filler)
   claim if @circles.size > 4 {
@@ -256,8 +257,10 @@ fn Job.first_queue(self, edit family: Family) -> Heap<Site> {
       outer_is_opened(self, site.route, route)
     }
 
+    is_wide = not site.gap.is_narrow()
+    if is_wide and site.gap.filler.bend <= 0 { panic("a wide gap is in a ring, and holds a disc") }
     if @wants(site.gap) { @enqueue(site, edit waiting) }
-    if not site.gap.is_narrow() {
+    if is_wide {
       for side in 0..3 {
         invariant every other in unsorted { @reaches(other) }
         invariant every route: Route {
@@ -312,7 +315,7 @@ fn Job.queue_parts(self, site: Site, edit family: Family, edit waiting: Heap<Sit
 
 inline fn Job.enqueue(self, site: Site, edit waiting: Heap<Site>) {
   proved require @reaches(site), @is_wanted(site.gap), @can_wait(waiting.items())
-  proved require @is_large_enough(site.gap.filler)
+  proved require @is_large_enough(site.gap.filler), site.gap.filler.bend >= 0
   claim @can_wait(waiting.items())
   claim every other in waiting.items() { other == site or (old waiting).items().has(other) }
   claim every route: Route {

@@ -1,6 +1,7 @@
 // Laws about several calls. This file is only here for its proofs.
 
 import ./gaps { Gap, Side, narrow }
+import ./groups { rounding_keeps_order }
 import ./packings { Packing }
 
 // However far into a narrow gap you go, no circle is larger than its filler. That's why a gap whose
@@ -24,4 +25,22 @@ pub proof fn none_comes_twice(packing: Packing, first: Int, second: Int) {
   claim packing.routes[first] != packing.routes[second]
 
   packing.has_at_most_one(packing.routes[first])
+}
+
+// No added circle is larger than an earlier one, by any of the numbers that a caller can read.
+pub proof fn none_is_out_of_order(packing: Packing, first: Int, second: Int) {
+  spec earlier = packing.circles[first]
+  spec later = packing.circles[second]
+
+  require 4 <= first <= second < packing.circles.size
+
+  claim if later.whole_curvature is not none or rounding_keeps_order() {
+    earlier.radius >= later.radius and earlier.curvature <= later.curvature
+  }
+
+  claim if earlier.whole_curvature is some(low) and later.whole_curvature is some(high) {
+    low <= high
+  }
+
+  packing.sizes_are_in_order(first, second)
 }

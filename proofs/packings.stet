@@ -56,7 +56,10 @@ spec fn Site.left(self, side: Int, route: Route) -> Int {
 
 spec fn Job.can_wait(self, waiting: [Site]) -> Bool {
   is_heap(waiting, has_larger_filler) and every site in waiting {
-    @reaches(site) and @is_wanted(site.gap) and @is_large_enough(site.gap.filler)
+    @reaches(site)
+      and @is_wanted(site.gap)
+      and @is_large_enough(site.gap.filler)
+      and site.gap.filler.bend >= 0
   }
 }
 
@@ -90,3 +93,24 @@ proof fn outer_is_opened(job: Job, outer: Route, route: Route) {
 }
 
 internal proof fn Packing.has_at_most_one(self, route: Route) { claim @routes.count_of(route) <= 1 }
+
+internal proof fn Packing.sizes_are_in_order(self, first: Int, second: Int) {
+  spec earlier = @circles[first]
+  spec later = @circles[second]
+
+  require 4 <= first <= second < @circles.size
+
+  claim if later.whole_curvature is not none or rounding_keeps_order() {
+    earlier.radius >= later.radius and earlier.curvature <= later.curvature
+  }
+
+  claim if earlier.whole_curvature is some(low) and later.whole_curvature is some(high) {
+    low <= high
+  }
+
+  prove every at in first..second + 1 { earlier.bend <= @circles[at].bend }
+  prove @job.is_due(@routes[first - 4]) and @job.is_due(@routes[second - 4])
+  if later.whole_curvature is not none or rounding_keeps_order() {
+    @job.group.sizes_follow_bends(earlier.bend, later.bend)
+  }
+}

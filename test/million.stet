@@ -5,23 +5,22 @@ import apollonian { Group, Window, fill }
 
 const greatest = 80_000
 
-// Counts the circles beyond a, b and c from the one behind them.
-fn count_gap(a: Int, b: Int, c: Int, behind: Int, edit counts: List<Int>) {
-  filler = 2 * (a + b + c) - behind
-  if filler > greatest { return }
-  counts[filler] += 1
-  count_gap(filler, b, c, a, edit counts)
-  count_gap(a, filler, c, b, edit counts)
-  count_gap(a, b, filler, c, edit counts)
+// Each piece of work is a gap's three walls, and then the circle on their other side.
+fn plain_counts() -> List<Int> {
+  var counts = List.filled(greatest + 1, 0)
+  var work: List<[Int; 4]> = [[2, 2, 3, -1], [-1, 2, 3, 2], [-1, 2, 3, 2], [-1, 2, 2, 3]]
+  while work.pop() is some([a, b, c, behind]) {
+    filler = 2 * (a + b + c) - behind
+    if filler > greatest { continue }
+    counts[filler] += 1
+    work.extend([[filler, b, c, a], [a, filler, c, b], [a, b, filler, c]])
+  }
+
+  counts
 }
 
 fn main() {
-  var expected = List.filled(greatest + 1, 0), found = List.filled(greatest + 1, 0)
-  count_gap(2, 2, 3, -1, edit expected)
-  count_gap(-1, 2, 3, 2, edit expected)
-  count_gap(-1, 2, 3, 2, edit expected)
-  count_gap(-1, 2, 2, 3, edit expected)
-
+  var found = List.filled(greatest + 1, 0)
   packing = fill(Group.whole(-1, 2, 2, 3), Window.everywhere(), 1.0 / F64(greatest))
   added = packing.circles[4..]
   for circle in added {
@@ -29,6 +28,6 @@ fn main() {
   }
 
   if added.size < 1_000_000 { panic("there are only {added.size} circles") }
-  if found != expected { panic("some curvature has too many circles or too few") }
+  if found != plain_counts() { panic("some curvature has too many circles or too few") }
   if not added.map(circle => -circle.radius).is_sorted() { panic("the radii are out of order") }
 }
