@@ -23,7 +23,8 @@ pub fn other_circle(a: Disc, b: Disc, c: Disc, known: Disc) -> Disc {
 // Returns one of the three gaps that the filler leaves: the one that it cuts off from a given wall.
 // The filler takes that wall's place.
 pub fn Gap.part(self, side: Side) -> Gap {
-  claim result.misfit() == @misfit()
+  claim result.walls == @walls.with_item_at(side, @filler)
+  claim result.is_opposite(@walls[side]) and result.misfit() == @misfit()
   claim if narrow(self) { narrow(result) and result.filler.bend >= @filler.bend }
 
   var walls = @walls
@@ -46,6 +47,14 @@ pub fn Gap.is_narrow(self) -> Bool {
 pub spec fn narrow(gap: Gap) -> Bool {
   (a, b, c) = (gap.walls[0].bend, gap.walls[1].bend, gap.walls[2].bend)
   min(a + b, min(a + c, b + c)) >= 0 and gap.filler.bend >= a + b + c
+}
+
+// Descartes' equation has two answers for a gap's walls, which add up to twice the walls. This says
+// that the filler is one and a given circle is the other.
+pub spec fn Gap.is_opposite(self, other: Disc) -> Bool {
+  @filler.bend + other.bend == 2 * @walls.sum(wall => wall.bend)
+    and @filler.x + other.x == 2 * @walls.sum(wall => wall.x)
+    and @filler.y + other.y == 2 * @walls.sum(wall => wall.y)
 }
 
 // By Descartes' theorem, this is 0 exactly when circles of these curvatures can all touch.

@@ -158,6 +158,10 @@ internal fn Group.is_strip(self) -> Bool { @bends[1] == 0 }
 // The gaps that the four circles close in, each with the letters of its walls.
 internal fn Group.gaps(self) -> List<(Gap, [Letter; 3])> {
   claim every start in result { @fits(start.0) }
+  claim result.size == if @bends[0] < 0 or @bends[1] == 0 { 4 } else { 3 }
+  claim every at, start in result {
+    start.0.walls == @discs().without(at) and start.0.is_opposite(@discs()[at])
+  }
 
   [a, b, c, d] = @discs()
   var gaps: List<(Gap, [Letter; 3])> = [

@@ -6,7 +6,7 @@ import ./family { Family, Id, Letter }
 import ./gaps { Disc, Gap, Side, misfit, narrow }
 import ./groups { Group, rounding_keeps_order }
 import ./plane { Shape, Window }
-import ./routes { Route, gap_at }
+import ./routes { Route, gap_at, is_in_sight }
 import ./views { View }
 
 pub type Circle {
@@ -31,7 +31,7 @@ spec fn Circle.is_exact(self, group: Group) -> Bool {
 }
 
 // Whether this is how a caller sees a disc.
-spec fn Circle.shows(self, group: Group, disc: Disc) -> Bool {
+internal spec fn Circle.shows(self, group: Group, disc: Disc) -> Bool {
   opaque
 
   @bend == disc.bend

@@ -1,8 +1,12 @@
 // Laws about several calls. This file is only here for its proofs.
 
+import ./apollonian { fill }
 import ./gaps { Gap, Side, narrow }
-import ./groups { rounding_keeps_order }
+import ./groups { Group, rounding_keeps_order }
 import ./packings { Packing }
+import ./plane { Window }
+import ./routes { Route, gap_at, is_in_sight }
+import ./views { View }
 
 // However far into a narrow gap you go, no circle is larger than its filler. That's why a gap whose
 // filler is too small can be dropped.
@@ -43,4 +47,38 @@ pub proof fn none_is_out_of_order(packing: Packing, first: Int, second: Int) {
   }
 
   packing.sizes_are_in_order(first, second)
+}
+
+// Take any circle of the packing that meets the size limit. It's in what `fill` returns, unless the
+// window's own tests turn down that circle or a narrow gap around it.
+pub proof fn none_is_skipped(group: Group, window: Window, smallest: F64, route: Route, gap: Gap) {
+  spec view = View.new(group, window)
+
+  require gap_at(group, route) == gap, group.radius_of(gap.filler.bend) >= smallest
+  require view.admits_circle(gap.filler), is_in_sight(view, group, route)
+  require gap.filler.bend <= Int.max_value() or rounding_keeps_order()
+
+  claim if fill(group, window, smallest) returns packing {
+    any at in 4..packing.circles.size {
+      packing.routes[at - 4] == route and packing.circles[at].shows(group, gap.filler)
+    }
+  }
+
+  if fill(group, window, smallest) returns packing { packing.has_added(route, gap) }
+}
+
+// Each added circle is the one at the end of its route, meets the size limit and passes the
+// window's test.
+pub proof fn none_is_made_up(
+  packing: Packing,
+  group: Group,
+  window: Window,
+  smallest: F64,
+  at: Int,
+) {
+  require packing.is_for(group, window, smallest), 4 <= at < packing.circles.size
+  claim gap_at(group, packing.routes[at - 4]) is some(gap)
+    and packing.circles[at].shows(group, gap.filler)
+    and View.new(group, window).admits_circle(gap.filler)
+  claim packing.circles[at].radius >= smallest
 }

@@ -1,8 +1,8 @@
-// What a group's packing is, before any window, size limit or queue comes into it. Only claims use
-// this file.
+// What a group's packing is, with no queue or size limit. Only claims use this file.
 
-import ./gaps { Gap, Side }
+import ./gaps { Gap, Side, narrow }
 import ./groups { Group }
+import ./views { View }
 
 // The way to a gap, and so to the circle that fills it. It begins at one of the group's own gaps,
 // and each side picks one of the three parts that a filler leaves.
@@ -40,4 +40,11 @@ pub spec fn gap_at(group: Group, route: Route) -> Gap? {
   }
 
   none
+}
+
+// Whether a view admits each narrow gap along a route, including the last.
+pub spec fn is_in_sight(view: View, group: Group, route: Route) -> Bool {
+  every count in 0..route.sides.size + 1 {
+    if gap_at(group, route.first(count)) is some(gap) and narrow(gap) { view.admits_gap(gap) }
+  }
 }

@@ -31,6 +31,19 @@ pub fn View.sees_gap(self, gap: Gap) -> Bool {
   not seen.is_empty() and not gap.walls.any(wall => @is_hidden_by(wall, seen))
 }
 
+// For claims: the two tests above don't say "no".
+pub spec fn View.admits_circle(self, disc: Disc) -> Bool {
+  opaque
+
+  if @sees_circle(disc) returns answer { answer }
+}
+
+pub spec fn View.admits_gap(self, gap: Gap) -> Bool {
+  opaque
+
+  if @sees_gap(gap) returns answer { answer }
+}
+
 // A gap lies within the triangle of its corners, except where a ring bulges out of it.
 fn View.box_around(self, gap: Gap) -> Window {
   var box = Window.around(@group.center_of(gap.filler), 0.0)

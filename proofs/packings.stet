@@ -5,13 +5,7 @@ part of packings
 spec fn Job.is_wanted(self, gap: Gap) -> Bool {
   opaque
 
-  @wants(gap) returns _ and @wants(gap)
-}
-
-spec fn Job.is_seen(self, disc: Disc) -> Bool {
-  opaque
-
-  @view.sees_circle(disc) returns _ and @view.sees_circle(disc)
+  if @wants(gap) returns answer { answer }
 }
 
 // A wide gap is always split, and a narrow one is if it's wanted.
@@ -35,7 +29,7 @@ spec fn Job.is_due(self, route: Route) -> Bool {
   @opens_all(route)
     and gap_at(@group, route) is some(gap)
     and @is_wanted(gap)
-    and @is_seen(gap.filler)
+    and @view.admits_circle(gap.filler)
 }
 
 // A wide gap is only queued for its filler's sake, and a narrow one for all that's in it.
@@ -113,4 +107,42 @@ internal proof fn Packing.sizes_are_in_order(self, first: Int, second: Int) {
   if later.whole_curvature is not none or rounding_keeps_order() {
     @job.group.sizes_follow_bends(earlier.bend, later.bend)
   }
+}
+
+// Nothing on the way to a circle that meets the size limit is dropped for its size.
+proof fn way_is_open(job: Job, route: Route, gap: Gap, bend: i128) {
+  require gap_at(job.group, route) == gap, is_in_sight(job.view, job.group, route)
+  require job.group.radius_of(bend) >= job.smallest_radius
+  require bend <= Int.max_value() or rounding_keeps_order()
+  require if narrow(gap) { gap.filler.bend <= bend }
+  decreases route.sides.size
+  claim job.opens_all(route) and job.opens(gap)
+
+  prove route.first(route.sides.size) == route
+
+  if narrow(gap) {
+    job.group.sizes_follow_bends(gap.filler.bend, bend)
+    prove job.view.admits_gap(gap)
+  }
+
+  if route.sides.size > 0 {
+    outer = route.first(route.sides.size - 1)
+    prove every count in 0..route.sides.size { outer.first(count) == route.first(count) }
+    if gap_at(job.group, outer) is some(around) { way_is_open(job, outer, around, bend) }
+  }
+}
+
+internal proof fn Packing.has_added(self, route: Route, gap: Gap) {
+  require @is_full(), gap_at(@job.group, route) == gap
+  require @job.group.radius_of(gap.filler.bend) >= @job.smallest_radius
+  require gap.filler.bend <= Int.max_value() or rounding_keeps_order()
+  require @job.view.admits_circle(gap.filler), is_in_sight(@job.view, @job.group, route)
+  claim any at in 4..@circles.size {
+    @routes[at - 4] == route and @circles[at].shows(@job.group, gap.filler)
+  }
+
+  way_is_open(@job, route, gap, gap.filler.bend)
+  prove @job.is_due(route)
+  prove @routes.has(route)
+  if @routes.find(route) is some(at) { prove @circles[4 + at].shows(@job.group, gap.filler) }
 }
