@@ -34,7 +34,7 @@ type Unit = F64 where 0.0 < it <= F64.max_value()
 
 // Four circles that all touch each other, in order of rising curvature.
 pub type Group {
-  bends: [i128; 4],
+  internal readonly bends: [i128; 4],
   unit: Unit,                   // The bend that stands for a curvature of 1.
   pub readonly is_whole: Bool,  // Whether all four curvatures are whole numbers.
 }
@@ -160,7 +160,9 @@ internal fn Group.gaps(self) -> List<(Gap, [Letter; 3])> {
   claim every start in result { @fits(start.0) }
   claim result.size == if @bends[0] < 0 or @bends[1] == 0 { 4 } else { 3 }
   claim every at, start in result {
-    start.0.walls == @discs().without(at) and start.0.is_opposite(@discs()[at])
+    start.1 == Letter.all.without(at)
+      and start.0.walls == @discs().without(at)
+      and start.0.is_opposite(@discs()[at])
   }
 
   [a, b, c, d] = @discs()

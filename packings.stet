@@ -2,7 +2,7 @@
 
 part proofs/packings
 
-import ./family { Family, Id, Letter }
+import ./family { Family, Id, Letter, Place, touch }
 import ./gaps { Disc, Gap, Side, misfit, narrow }
 import ./groups { Group, rounding_keeps_order }
 import ./plane { Shape, Window }
@@ -101,6 +101,10 @@ pub type Packing {
     if @job.is_due(route) { @routes.count_of(route) + owed(@waiting.items(), route) == 1 }
   }
 
+  // The first four circles are the group's, and the family knows each circle and each waiting gap.
+  claim every at in 0..4 { @circles[at].bend == @job.group.bends[at] }
+  claim @job.has_shown(@family, @circles) and @job.has_named(@family, @waiting.items())
+
 // Whether it was made with these arguments.
 internal spec fn Packing.is_for(self, group: Group, window: Window, smallest_radius: F64) -> Bool {
   identical(@job, Job { group, view: View.new(group, window), smallest_radius })
@@ -122,8 +126,16 @@ pub fn Packing.new(group: Group, window: Window, smallest_radius: F64) -> Packin
   }
 
   job = Job.new(group, window, smallest_radius)
-  var circles = List<Circle>(), family = Family.new()
-  for index, disc in group.discs() {
+  discs = group.discs()
+  var circles = List<Circle>(), family = Family.new(discs)
+  for index, disc in discs {
+    invariant circles.size == index and job.has_shown(family, circles) and job.has_named(family, [])
+    invariant family.places.size == 4
+      and every at, place in family.places { place.gap.filler == discs[at] }
+    invariant every at, circle in circles {
+      circle.bend == discs[at].bend and circle.is_exact(group)
+    }
+
     circles.push(job.show(edit family, family.starter(Letter.all[index]), disc, index))
   }
 
@@ -143,7 +155,9 @@ pub fn Packing.add_next(edit self) -> Circle? {
   claim identical(@job, old @job)
 
   while @waiting.pop(has_larger_filler) is some(site) {
-    invariant @job.can_wait(@waiting.items())
+    invariant identical(@circles, old @circles) and @routes == old @routes
+    invariant identical(@job, old @job) and @job.can_wait(@waiting.items())
+    invariant @job.has_shown(@family, @circles) and @job.has_named(@family, @waiting.items())
     invariant if @circles.size > 4 {
       none_before(@circles[@circles.size - 1].bend, @waiting.items())
     }
@@ -152,13 +166,21 @@ pub fn Packing.add_next(edit self) -> Circle? {
       if @job.is_due(route) { @routes.count_of(route) + owed(@waiting.items(), route) == 1 }
     }
 
+    prove @job.can_wait(@waiting.items()) and @job.has_named(@family, @waiting.items())
+    prove @job.reaches(site) and site.gap.filler.bend >= 0 and @job.is_large_enough(site.gap.filler)
     @job.queue_parts(site, edit @family, edit @waiting)
+
+    prove @job.has_shown(@family, @circles) and site.is_in(@family.places)
 
     // The window may see part of a gap and not its filler.
     if @job.view.sees_circle(site.gap.filler) {
-      circle = @job.show_filler(edit @family, site, @circles.size)
+      circle = @job.show_filler(edit @family, site, @circles)
+      prove circle.bend == site.gap.filler.bend and circle.shows(@job.group, site.gap.filler)
+      prove circle.is_exact(@job.group) and circle.radius >= @job.smallest_radius
+      prove @job.is_due(site.route)
       @circles.push(circle)
       @routes = proof_only(@routes + [site.route])
+      prove @job.has_shown(@family, @circles)
       return circle
     }
   }
@@ -180,22 +202,48 @@ pub fn Packing.address(self, circle: Circle) -> Text {
 // The circles that touch this one, out of those that have been added so far, and in the same order.
 pub fn Packing.contacts(self, circle: Circle) -> List<Circle> {
   require @has(circle)
+  claim every other in result {
+    @circles.get(other.index) is some(own) and identical(own, other) and @touch(circle, other)
+  }
+
+  claim every other in @circles {
+    if @touch(circle, other) {
+      any listed in result { identical(listed, other) }
+    }
+  }
 
   @family.contacts(circle.id).map(index => @circles[index])
 }
 
+// Whether either circle is one of the three around the other's gap.
+internal spec fn Packing.touch(self, first: Circle, second: Circle) -> Bool {
+  touch(@family.places, Int(first.id), Int(second.id))
+}
+
 // Whether a circle is one of this packing's.
-pub fn Packing.has(self, circle: Circle) -> Bool { @circles.get(circle.index) == circle }
+pub fn Packing.has(self, circle: Circle) -> Bool {
+  claim result == @circles.has(circle)
+
+  @circles.get(circle.index) == circle
+}
 
 fn has_larger_filler(a: Site, b: Site) -> Bool { a.gap.filler.bend < b.gap.filler.bend }
 
 // Gives ids to the part of this gap that's cut off from one side.
 fn Site.part(self, edit family: Family, side: Side, gap: Gap) -> Site {
+  proved require @is_in(family.places), gap.walls == @gap.walls.with_item_at(side, @gap.filler)
   claim result.gap == gap and result.route == @route.then(side)
+  claim result.is_in(family.places) and family.adds_to(old family)
+  claim family.places == old family.places + [Place { gap, walls: result.walls }]
 
   var walls = @walls
   walls[side] = @filler
-  Site { gap, walls, filler: family.add(walls), route: proof_only(@route.then(side)) }
+  Site {
+    gap,
+    walls,
+    filler: family.add(walls, proof_only(gap)),
+    route: proof_only(@route.then(side)),
+  }
 }
 
 fn Job.new(group: Group, window: Window, smallest_radius: F64) -> Job fails FillError {
@@ -209,6 +257,8 @@ fn Job.new(group: Group, window: Window, smallest_radius: F64) -> Job fails Fill
 
 // The group's own gaps.
 fn Job.first_sites(self, edit family: Family) -> List<Site> {
+  proved require @has_begun(family)
+  claim @has_named(family, result) and family.adds_to(old family)
   claim every site in result { @reaches(site) }
   claim every route: Route {
     if @is_due(route) { holding(result, route) == 1 }
@@ -217,12 +267,13 @@ fn Job.first_sites(self, edit family: Family) -> List<Site> {
   var sites = List<Site>()
   starts = @group.gaps()
   for start, (gap, [a, b, c]) in starts {
+    invariant @has_named(family, sites) and family.adds_to(old family)
     invariant every site in sites { @reaches(site) }
     invariant every route: Route { holding(sites, route) == Int(0 <= route.start < start) }
 
     walls = [family.starter(a), family.starter(b), family.starter(c)]
     route: ProofOnly<Route> = proof_only(Route { start, sides: [] })
-    sites.push(Site { gap, walls, filler: family.add(walls), route })
+    sites.push(Site { gap, walls, filler: family.add(walls, proof_only(gap)), route })
   }
 
   prove every route: Route {
@@ -237,6 +288,8 @@ fn Job.first_sites(self, edit family: Family) -> List<Site> {
 // A wide gap can lead to circles that are larger than its own filler. So it's split now, before
 // any circle has been added, and from then on every gap that's split is narrow.
 fn Job.first_queue(self, edit family: Family) -> Heap<Site> {
+  proved require @has_begun(family)
+  claim @has_named(family, result.items()) and family.adds_to(old family)
   claim @can_wait(result.items())
   claim every route: Route {
     if @is_due(route) { owed(result.items(), route) == 1 }
@@ -244,6 +297,8 @@ fn Job.first_queue(self, edit family: Family) -> Heap<Site> {
 
   var unsorted = @first_sites(edit family), waiting = Heap<Site>()
   while unsorted.pop() is some(site) {
+    invariant @has_named(family, waiting.items()) and @has_named(family, unsorted)
+    invariant family.adds_to(old family)
     invariant @can_wait(waiting.items()) and every other in unsorted { @reaches(other) }
     invariant every route: Route {
       if @is_due(route) { holding(unsorted, route) + owed(waiting.items(), route) == 1 }
@@ -262,6 +317,8 @@ fn Job.first_queue(self, edit family: Family) -> Heap<Site> {
     if @wants(site.gap) { @enqueue(site, edit waiting) }
     if is_wide {
       for side in 0..3 {
+        invariant @has_named(family, waiting.items()) and @has_named(family, unsorted)
+        invariant site.is_in(family.places) and family.adds_to(old family)
         invariant every other in unsorted { @reaches(other) }
         invariant every route: Route {
           if @is_due(route) {
@@ -283,6 +340,8 @@ fn Job.first_queue(self, edit family: Family) -> Heap<Site> {
 fn Job.queue_parts(self, site: Site, edit family: Family, edit waiting: Heap<Site>) {
   proved require @reaches(site), @is_wanted(site.gap), @can_wait(waiting.items())
   proved require none_before(site.gap.filler.bend, waiting.items())
+  proved require @has_named(family, waiting.items()), site.is_in(family.places)
+  claim @has_named(family, waiting.items()) and family.adds_to(old family)
   claim @can_wait(waiting.items()), none_before(site.gap.filler.bend, waiting.items())
   claim every route: Route {
     if @is_due(route) {
@@ -293,6 +352,7 @@ fn Job.queue_parts(self, site: Site, edit family: Family, edit waiting: Heap<Sit
 
   if not site.gap.is_narrow() { return }
   for side in 0..3 {
+    invariant @has_named(family, waiting.items()) and family.adds_to(old family)
     invariant @can_wait(waiting.items()), none_before(site.gap.filler.bend, waiting.items())
     invariant every route: Route {
       if @is_due(route) {
@@ -335,20 +395,31 @@ fn Job.wants(self, gap: Gap) -> Bool {
 
 fn Job.is_large_enough(self, disc: Disc) -> Bool { @group.radius_of(disc.bend) >= @smallest_radius }
 
-fn Job.show_filler(self, edit family: Family, site: Site, index: Int) -> Circle {
+fn Job.show_filler(self, edit family: Family, site: Site, circles: [Circle]) -> Circle {
   spec walls = site.gap.walls
 
   proved require @group.fits(site.gap)
+  proved require @has_shown(family, circles), site.is_in(family.places)
+  claim @has_shown(family, circles + [result]) and family.places == old family.places
+  claim result.shows(@group, site.gap.filler) and result.bend == site.gap.filler.bend
+  claim result.is_exact(@group) and identical(result.radius, @group.radius_of(result.bend))
   claim if @group.is_whole {
     result.whole_curvature is some(whole)
       and misfit(walls[0].bend, walls[1].bend, walls[2].bend, whole) == 0
   }
 
-  @show(edit family, site.filler, site.gap.filler, index)
+  @show(edit family, site.filler, site.gap.filler, circles.size)
 }
 
 // Makes the Circle that the caller sees, and notes its position for the contact lists.
 fn Job.show(self, edit family: Family, id: Id, disc: Disc, index: Int) -> Circle {
+  claim result.shows(@group, disc) and result.bend == disc.bend and result.is_exact(@group)
+  claim result.index == index
+    and result.id == id
+    and identical(result.radius, @group.radius_of(disc.bend))
+  claim family.places == old family.places and (old family).positions().get(Int(id)) is some(none)
+  claim family.positions() == (old family).positions().with_item_at(Int(id), index)
+
   family.show(id, index)
   Circle {
     index,

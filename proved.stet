@@ -1,9 +1,9 @@
 // Laws about several calls. This file is only here for its proofs.
 
 import ./apollonian { fill }
-import ./gaps { Gap, Side, narrow }
+import ./gaps { Gap, Side, misfit, narrow }
 import ./groups { Group, rounding_keeps_order }
-import ./packings { Packing }
+import ./packings { Circle, Packing }
 import ./plane { Window }
 import ./routes { Route, gap_at, is_in_sight }
 import ./views { View }
@@ -81,4 +81,53 @@ pub proof fn none_is_made_up(
     and packing.circles[at].shows(group, gap.filler)
     and View.new(group, window).admits_circle(gap.filler)
   claim packing.circles[at].radius >= smallest
+}
+
+// A packing begins with the whole curvatures that the caller gave.
+pub proof fn the_given_come_first(a: Int, b: Int, c: Int, d: Int, window: Window, smallest: F64) {
+  claim if Group.whole(a, b, c, d) returns group and fill(group, window, smallest) returns packing {
+    group.whole_curvatures() is some(given)
+      and is_permutation(given, [a, b, c, d])
+      and (every at in 0..4 { packing.circles[at].whole_curvature == given[at] })
+      and every circle in packing.circles { circle.whole_curvature is not none }
+  }
+}
+
+pub proof fn contact_is_mutual(packing: Packing, a: Circle, b: Circle) {
+  require packing.has(a), packing.has(b)
+  claim if packing.contacts(a) returns of_a and packing.contacts(b) returns of_b {
+    of_a.has(b) == of_b.has(a)
+  }
+
+  packing.lists_touching(a, b)
+  packing.lists_touching(b, a)
+}
+
+// Any four whole curvatures that are in each other's contact lists meet Descartes' equation.
+pub proof fn contacts_fit_exactly(packing: Packing, a: Circle, b: Circle, c: Circle, d: Circle) {
+  require packing.has(a), packing.has(b), packing.has(c), packing.has(d)
+  claim if packing.contacts(a) returns of_a
+      and of_a.has(b)
+      and of_a.has(c)
+      and of_a.has(d)
+      and packing.contacts(b) returns of_b
+      and of_b.has(c)
+      and of_b.has(d)
+      and packing.contacts(c) returns of_c
+      and of_c.has(d)
+      and a.whole_curvature is some(p) {
+    b.whole_curvature is some(q)
+      and c.whole_curvature is some(r)
+      and d.whole_curvature is some(s)
+      and misfit(p, q, r, s) == 0
+  }
+
+  if packing.touch(a, b)
+      and packing.touch(a, c)
+      and packing.touch(a, d)
+      and packing.touch(b, c)
+      and packing.touch(b, d)
+      and packing.touch(c, d) {
+    packing.four_fit(a, b, c, d)
+  }
 }

@@ -61,6 +61,38 @@ spec fn none_before(bend: Int, waiting: [Site]) -> Bool {
   every site in waiting { bend <= site.gap.filler.bend }
 }
 
+spec fn Site.is_in(self, places: [Place]) -> Bool {
+  places.get(Int(@filler)) == Place { gap: @gap, walls: @walls }
+}
+
+spec fn Job.has_begun(self, family: Family) -> Bool {
+  @has_named(family, [])
+    and family.places.size == 4
+    and if @group.discs() returns discs {
+      every at in 0..4 { family.places[at].gap.filler == discs[at] }
+    }
+}
+
+spec fn Job.has_named(self, family: Family, sites: [Site]) -> Bool {
+  (every place in family.places { @group.fits(place.gap) })
+    and every site in sites { site.is_in(family.places) }
+}
+
+// The circles and the family point to each other.
+spec fn Job.has_shown(self, family: Family, circles: [Circle]) -> Bool {
+  opaque
+
+  (every at, circle in circles {
+    circle.index == at
+      and family.places.get(Int(circle.id)) is some(place)
+      and family.positions()[Int(circle.id)] == at
+      and circle.shows(@group, place.gap.filler)
+  })
+    and every id, position in family.positions() {
+      if position is some(at) { circles.get(at) is some(circle) and Int(circle.id) == id }
+    }
+}
+
 // Going one gap further in.
 proof fn part_is_reached(job: Job, site: Site, side: Side) {
   require job.reaches(site), job.opens(site.gap), site.gap.part(side) returns _
@@ -145,4 +177,42 @@ internal proof fn Packing.has_added(self, route: Route, gap: Gap) {
   prove @job.is_due(route)
   prove @routes.has(route)
   if @routes.find(route) is some(at) { prove @circles[4 + at].shows(@job.group, gap.filler) }
+}
+
+internal proof fn Packing.four_fit(self, a: Circle, b: Circle, c: Circle, d: Circle) {
+  require @has(a), @has(b), @has(c), @has(d)
+  require @touch(a, b), @touch(a, c), @touch(a, d), @touch(b, c), @touch(b, d), @touch(c, d)
+  claim if a.whole_curvature is some(p) {
+    b.whole_curvature is some(q)
+      and c.whole_curvature is some(r)
+      and d.whole_curvature is some(s)
+      and misfit(p, q, r, s) == 0
+  }
+
+  (i, j, k, l) = (Int(a.id), Int(b.id), Int(c.id), Int(d.id))
+  @is_placed(a)
+  @is_placed(b)
+  @is_placed(c)
+  @is_placed(d)
+  prove i != j and i != k and i != l and j != k and j != l and k != l
+  newest = max(max(i, j), max(k, l))
+  if newest == i { @family.four_make_a_gap(j, k, l, i) }
+  if newest == j { @family.four_make_a_gap(i, k, l, j) }
+  if newest == k { @family.four_make_a_gap(i, j, l, k) }
+  if newest == l { @family.four_make_a_gap(i, j, k, l) }
+  prove @job.group.fits(@family.places[newest].gap)
+  prove misfit(a.bend, b.bend, c.bend, d.bend) == @family.places[newest].gap.misfit()
+}
+
+proof fn Packing.is_placed(self, circle: Circle) {
+  require @has(circle)
+  claim Int(circle.id) < @family.places.size and circle.bend == @family.bend(Int(circle.id))
+  claim circle.is_exact(@job.group)
+}
+
+internal proof fn Packing.lists_touching(self, circle: Circle, other: Circle) {
+  require @has(circle), @has(other)
+  claim if @contacts(circle) returns listed { listed.has(other) == @touch(circle, other) }
+
+  prove @circles[other.index] == other
 }
