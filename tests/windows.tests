@@ -132,3 +132,10 @@ test "zooming in to the finest radius, circles still touch and none is lost" {
     smallest = max(radius / 50.0, group.finest_radius(window))
   }
 }
+
+test "a window has its edges and corners" {
+  window = Window { left: -1.0, bottom: 2.0, right: 3.0, top: 4.0 }
+  expect window.has(Point { x: each(-1.0, 0.0, 3.0), y: each(2.0, 3.0, 4.0) })
+  expect not window.has(Point { x: each(-1.01, 3.01), y: 3.0 })
+  expect not window.has(Point { x: 0.0, y: each(1.99, 4.01) })
+}
