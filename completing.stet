@@ -2,13 +2,13 @@
 // done in big integers, to far more bits than are kept.
 
 import big { Integer }
-import ./groups { Group, GroupError, fraction_bits, meets_descartes }
+import ./groups { Group, GroupError, bend_bits, meets_descartes }
 
 // Beyond these, a figure's coordinates could leave the range of an F64.
 const least_curvature = 1e-100
 const greatest_curvature = 1e100
 
-const working_bits = 2 * fraction_bits
+const working_bits = 2 * bend_bits
 
 // Curvatures that are within 2^-48 of spanning a ring exactly are taken to.
 const tolerance_bits = 48
@@ -33,7 +33,7 @@ pub fn complete(given: [F64; 3], fourth: Fourth) -> Group fails GroupError {
 
   // The fourth circle may be the largest, so only now can the unit be chosen.
   widths = four.filter(bend => not bend.is_zero()).map(bend => bend.magnitude.bit_length())
-  dropped = max((widths.min() else panic("c isn't 0")) - fraction_bits, 0)
+  dropped = max((widths.min() else panic("c isn't 0")) - bend_bits, 0)
   var bends = [i128(0); 4]
   for at, bend in four {
     bends[at] = bend.shr(dropped).to_i128() else fail :too_uneven

@@ -6,10 +6,11 @@ import ./family { Letter }
 import ./gaps { Disc, Gap, misfit, other_circle }
 import ./plane { Point, Shape, Window }
 
-// A Disc's x and y are counted in steps of 2^-80, and so is its bend, as a share of the largest
-// circle's, unless the group is whole. An i128 then has room for circles a trillionth
-// the size of the figure, which is also about as fine as an F64 can place them.
-internal const fraction_bits = 80
+// A Disc's x and y are counted in steps of 2^-80, and unless the group is whole, the largest
+// circle's bend has 84 bits. An i128 then has room for circles a trillionth the size of the
+// figure, which is also about as fine as an F64 can place them.
+const fraction_bits = 80
+internal const bend_bits = 84
 const one: i128 = 1 << fraction_bits
 const finest_share = 1e-12
 

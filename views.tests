@@ -18,6 +18,8 @@ const samples = [
   Group.of_three(-1e80, 1e80 / 0.3, 1e80 / 0.7),
   Group.in_ring(1.0, 1.1, 1.7),
   Group.in_ring(1.0, 1.0, 3.999),
+  Group.in_ring(1e9, 1e9, 1.07),
+  Group.of_three(-1.99999, 4.1, 4.2),  // Its bends have the least room to grow.
 ]
 
 // Cutting off two sides by turns leads into the cusp, or along the strip, that's opposite them.

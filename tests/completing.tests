@@ -89,3 +89,10 @@ test "a group has the very curvatures that it was given" (i: u16, j: u16, k: u16
   expect Group.of_three(a, b, c).curvatures()[..3] == given.sorted()
   expect Group.in_ring(a, b, c).curvatures()[1..] == given.sorted()
 }
+
+// The ring's curvature nearly cancels the large circle's, which magnifies its rounding.
+test "two tiny circles fit between a large one and its ring" {
+  large = each(1.0736742395017207, 1.0000001, 1.01, 1.3, 1.9999)
+  tiny = each(1e9, 9.7e8, 8.1e8)
+  expect all_touch(Group.in_ring(tiny, tiny, large).shapes(), 5e-16 / large)
+}

@@ -104,6 +104,7 @@ test "zooming in to the finest radius, circles still touch and none is lost" {
     Group.in_ring(1.0, 1.1, 1.7),
     Group.of_three(0.7, 0.7, 0.9),
     Group.of_three(0.0, 0.0, 0.3),
+    Group.of_three(-1.99999, 4.1, 4.2),
     Group.of_three(-1.0, 40.1, 77.7),
     Group.whole(-6_000_000, 11_000_000, 14_000_000, 15_000_000),
   )
