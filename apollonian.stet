@@ -37,7 +37,11 @@ pub fn fill(group: Group, window: Window, smallest_radius: F64) -> Packing fails
 // One starting group for each whole-number packing whose ring has curvature -ring, in order of
 // their curvatures. Each is its packing's four largest circles, and has no common factor. The time
 // grows with the square of ring.
-pub fn whole_groups_in(ring: RingCurvature) -> List<Group> { catalog.groups_in(ring) }
+pub fn whole_groups_in(ring: RingCurvature) -> List<Group> {
+  claim same as catalog.groups_in
+
+  catalog.groups_in(ring)
+}
 
 // The same for every ring up to a limit, beginning with the strip 0, 0, 1, 1.
 pub fn whole_groups(up_to: RingCurvature) -> List<Group> {

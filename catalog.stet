@@ -18,6 +18,11 @@ pub type RingCurvature = Int where 0 <= it <= 999_999_998
 type Inner = (Int, Int, Int)
 
 pub fn groups_in(ring: RingCurvature) -> List<Group> {
+  claim result.size == roots(ring).size
+  claim every at, root in roots(ring) {
+    result[at].is_whole and result[at].bends == [-ring, root.0, root.1, root.2]
+  }
+
   roots(ring).map(((b, c, d)) => {
     Group.whole(-ring, b, c, d) catch e { panic("a root was refused: {e}") }
   })
@@ -27,15 +32,21 @@ fn roots(n: RingCurvature) -> List<Inner> {
   claim every root in result { is_root(n, root.0, root.1, root.2) }
   claim every k in 1..greatest_k(n) + 1 { has_searched(result, n, k, k / 2 + 1) }
   claim if n == 0 { result.has((0, 1, 1)) }
+  claim is_rising(result)
 
   if n == 0 { return [(0, 1, 1)] }
 
   var found = List<Inner>()
   for k in 1..greatest_k(n) + 1 {
+    invariant is_rising(found) and every root in found { root.0 < n + k }
+
     for s in 0..k / 2 + 1 {
       invariant every root in found { is_root(n, root.0, root.1, root.2) }
       invariant every done in 1..k { has_searched(found, n, done, done / 2 + 1) }
       invariant has_searched(found, n, k, s)
+      invariant is_rising(found) and every root in found {
+        root.0 < n + k or (root.0 == n + k and k * (root.1 - n) < n * n + s * s)
+      }
 
       if root_at(n, k, s) is some(root) { found.push(root) }
     }
@@ -50,6 +61,7 @@ fn greatest_k(n: RingCurvature) -> Int { (4 * n * n / 3).isqrt() }
 fn root_at(n: RingCurvature, k: Int, s: Int) -> Inner? {
   require 1 <= k <= 2 * n, 0 <= 2 * s <= k
   claim if result is some((b, c, d)) { is_root(n, b, c, d) }
+  claim if result is some((b, c, _)) { b == n + k and k * (c - n) == n * n + s * s }
 
   product = n * n + s * s
   if product % k != 0 { return none }
@@ -64,6 +76,15 @@ spec fn is_root(n: RingCurvature, b: Int, c: Int, d: Int) -> Bool {
     and 0 <= b <= c <= d <= b + c - n
     and d <= Int.max_value()
     and n.gcd(b).gcd(c).gcd(d) == 1
+}
+
+// Each comes strictly after those before it, so none is there twice.
+spec fn is_rising(found: [Inner]) -> Bool {
+  every at, later in found {
+    every earlier in found[..at] {
+      earlier.0 < later.0 or (earlier.0 == later.0 and earlier.1 < later.1)
+    }
+  }
 }
 
 spec fn has_searched(found: [Inner], n: RingCurvature, k: Int, end: Int) -> Bool {

@@ -57,6 +57,7 @@ pub fn Group.whole(a: Int, b: Int, c: Int, d: Int) -> Group fails GroupError {
     result.whole_curvatures() is some(kept) and is_permutation(kept, [a, b, c, d])
   }
 
+  claim if succeeds and a <= b <= c <= d { result.bends == [a, b, c, d] }
   claim (fails :cannot_touch) == not can_touch
   claim if can_touch and [a, b, c, d].all(k => k <= 1_000_000_000) { succeeds }
 
