@@ -38,10 +38,7 @@ fn roots(n: RingCurvature) -> List<Inner> {
 
   var found = List<Inner>()
   for k in 1..greatest_k(n) + 1 {
-    invariant is_rising(found) and every root in found { root.0 < n + k }
-
     for s in 0..k / 2 + 1 {
-      invariant every root in found { is_root(n, root.0, root.1, root.2) }
       invariant every done in 1..k { has_searched(found, n, done, done / 2 + 1) }
       invariant has_searched(found, n, k, s)
       invariant is_rising(found) and every root in found {

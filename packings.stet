@@ -130,8 +130,6 @@ pub fn Packing.new(group: Group, window: Window, smallest_radius: F64) -> Packin
   var circles = List<Circle>(), family = Family.new(discs)
   for index, disc in discs {
     invariant circles.size == index and job.has_shown(family, circles) and job.has_named(family, [])
-    invariant family.places.size == 4
-      and every at, place in family.places { place.gap.filler == discs[at] }
     invariant every at, circle in circles {
       circle.bend == discs[at].bend and circle.is_exact(group)
     }
@@ -267,8 +265,9 @@ fn Job.first_sites(self, edit family: Family) -> List<Site> {
   var sites = List<Site>()
   starts = @group.gaps()
   for start, (gap, [a, b, c]) in starts {
-    invariant @has_named(family, sites) and family.adds_to(old family)
     invariant every site in sites { @reaches(site) }
+
+    // Every route begins in just one of them.
     invariant every route: Route { holding(sites, route) == Int(0 <= route.start < start) }
 
     walls = [family.starter(a), family.starter(b), family.starter(c)]

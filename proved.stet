@@ -27,8 +27,6 @@ pub fn deep_inside(gap: Gap, route: [Side]) -> Gap {
 pub proof fn none_comes_twice(packing: Packing, first: Int, second: Int) {
   require 0 <= first < second < packing.routes.size
   claim packing.routes[first] != packing.routes[second]
-
-  packing.has_at_most_one(packing.routes[first])
 }
 
 // No added circle is larger than an earlier one, by any of the numbers that a caller can read.
@@ -98,9 +96,6 @@ pub proof fn contact_is_mutual(packing: Packing, a: Circle, b: Circle) {
   claim if packing.contacts(a) returns of_a and packing.contacts(b) returns of_b {
     of_a.has(b) == of_b.has(a)
   }
-
-  packing.lists_touching(a, b)
-  packing.lists_touching(b, a)
 }
 
 // Any four whole curvatures that are in each other's contact lists meet Descartes' equation.

@@ -37,13 +37,15 @@ spec fn Site.owes(self, route: Route) -> Bool {
   if narrow(@gap) { @route.leads_to(route) } else { @route == route }
 }
 
+// How many of the waiting gaps will lead to a circle.
 spec fn owed(waiting: [Site], route: Route) -> Int { waiting.count(site => site.owes(route)) }
 
+// The same for gaps that haven't been sorted into narrow and wide.
 spec fn holding(sites: [Site], route: Route) -> Int {
   sites.count(site => site.route.leads_to(route))
 }
 
-// 1 if a route goes into a part of this gap from this side on.
+// It's 1 if a route goes into the part at this side or a later one, and otherwise 0.
 spec fn Site.left(self, side: Int, route: Route) -> Int {
   Int(@route.turns_toward(route) is some(turn) and turn >= side)
 }
@@ -65,6 +67,7 @@ spec fn Site.is_in(self, places: [Place]) -> Bool {
   places.get(Int(@filler)) == Place { gap: @gap, walls: @walls }
 }
 
+// The family has just the starting group.
 spec fn Job.has_begun(self, family: Family) -> Bool {
   @has_named(family, [])
     and family.places.size == 4
@@ -73,6 +76,7 @@ spec fn Job.has_begun(self, family: Family) -> Bool {
     }
 }
 
+// The family has these gaps under their ids, and each gap that it has meets Descartes' equation.
 spec fn Job.has_named(self, family: Family, sites: [Site]) -> Bool {
   (every place in family.places { @group.fits(place.gap) })
     and every site in sites { site.is_in(family.places) }
@@ -118,8 +122,6 @@ proof fn outer_is_opened(job: Job, outer: Route, route: Route) {
   }
 }
 
-internal proof fn Packing.has_at_most_one(self, route: Route) { claim @routes.count_of(route) <= 1 }
-
 internal proof fn Packing.sizes_are_in_order(self, first: Int, second: Int) {
   spec earlier = @circles[first]
   spec later = @circles[second]
@@ -134,8 +136,6 @@ internal proof fn Packing.sizes_are_in_order(self, first: Int, second: Int) {
     low <= high
   }
 
-  prove every at in first..second + 1 { earlier.bend <= @circles[at].bend }
-  prove @job.is_due(@routes[first - 4]) and @job.is_due(@routes[second - 4])
   if later.whole_curvature is not none or rounding_keeps_order() {
     @job.group.sizes_follow_bends(earlier.bend, later.bend)
   }
@@ -159,7 +159,6 @@ proof fn way_is_open(job: Job, route: Route, gap: Gap, bend: i128) {
 
   if route.sides.size > 0 {
     outer = route.first(route.sides.size - 1)
-    prove every count in 0..route.sides.size { outer.first(count) == route.first(count) }
     if gap_at(job.group, outer) is some(around) { way_is_open(job, outer, around, bend) }
   }
 }
@@ -174,11 +173,10 @@ internal proof fn Packing.has_added(self, route: Route, gap: Gap) {
   }
 
   way_is_open(@job, route, gap, gap.filler.bend)
-  prove @job.is_due(route)
   prove @routes.has(route)
-  if @routes.find(route) is some(at) { prove @circles[4 + at].shows(@job.group, gap.filler) }
 }
 
+// Whichever of the four is newest fills the gap between the others.
 internal proof fn Packing.four_fit(self, a: Circle, b: Circle, c: Circle, d: Circle) {
   require @has(a), @has(b), @has(c), @has(d)
   require @touch(a, b), @touch(a, c), @touch(a, d), @touch(b, c), @touch(b, d), @touch(c, d)
@@ -194,25 +192,16 @@ internal proof fn Packing.four_fit(self, a: Circle, b: Circle, c: Circle, d: Cir
   @is_placed(b)
   @is_placed(c)
   @is_placed(d)
-  prove i != j and i != k and i != l and j != k and j != l and k != l
   newest = max(max(i, j), max(k, l))
   if newest == i { @family.four_make_a_gap(j, k, l, i) }
   if newest == j { @family.four_make_a_gap(i, k, l, j) }
   if newest == k { @family.four_make_a_gap(i, j, l, k) }
   if newest == l { @family.four_make_a_gap(i, j, k, l) }
   prove @job.group.fits(@family.places[newest].gap)
-  prove misfit(a.bend, b.bend, c.bend, d.bend) == @family.places[newest].gap.misfit()
 }
 
 proof fn Packing.is_placed(self, circle: Circle) {
   require @has(circle)
   claim Int(circle.id) < @family.places.size and circle.bend == @family.bend(Int(circle.id))
   claim circle.is_exact(@job.group)
-}
-
-internal proof fn Packing.lists_touching(self, circle: Circle, other: Circle) {
-  require @has(circle), @has(other)
-  claim if @contacts(circle) returns listed { listed.has(other) == @touch(circle, other) }
-
-  prove @circles[other.index] == other
 }
