@@ -62,15 +62,26 @@ Centers are F64s, so the smallest radius can be as little as a trillionth of the
 A million circles take about 2 seconds and a few hundred megabytes. A zoom costs only what it shows, plus the circles on the way to it. bench/main.stet times both.
 
 ## What's proved
-- No added circle has a lower curvature than the one before it. That's the exact curvature that the package works with. Rounding it to an F64 is only tested.
-- No added circle's radius is under the size limit.
-- In a whole group, every circle has a whole curvature, and an added one meets Descartes' equation exactly with the three around its gap.
-- If a gap is narrow, no circle in it has a lower curvature than the one that fills it, so dropping it for its size loses nothing. That every gap is narrow unless it runs more than halfway around a ring, and that those are filled in full, are only tested.
-- The search for whole groups finds exactly the curvatures that can touch, are the four largest of their packing and share no factor. Making Groups of them, and that none is listed twice, are only tested.
+proved.stet states the main laws. They identify a circle by its *route*: which of the group's gaps it's in, and then which of the three smaller gaps at each step. They cover the calls that return, and the circles whose numbers fit in 128 bits.
 
-The proofs cover calls that return. Overflow is checked at run time, and the limits are chosen to keep clear of it.
+- **No circle comes twice.** No two added circles have the same route, and each is the circle at the end of its route. That different routes lead to circles that don't overlap is only tested.
+- **No circle is skipped.** `fill` returns every circle that meets the size limit, unless the window's own tests turn down that circle or a gap around it. That includes gaps that run more than halfway around a ring, and it holds however many circles there are. That the window's tests never turn down what reaches the window is only tested.
+- **No other circle is added.** Each has a `radius` that meets the size limit, and passed the window's test.
+- **Circles come largest first.** No added circle has a larger `radius`, a lower `curvature` or a lower `whole_curvature` than one that was added before it.
+- **Whole curvatures are exact.** `Group.whole` keeps the four curvatures that it's given, and says `cannot_touch` exactly when they don't meet Descartes' equation or their sum isn't positive. A packing begins with those four, and all its circles have whole curvatures. Each added one meets the equation with the three around its gap, and so do any four that are in each other's contact lists.
+- **A contact list follows the gaps.** It has just the produced circles that are around this one's gap, or that have this one around theirs, so contact is mutual. For a starting circle, the other three count as around it. That those are the circles that touch in the plane, and that each is listed once and in order, are only tested.
+- **`whole_groups_in` misses nothing.** It lists exactly the curvatures that can touch, are the four largest of their packing and share no factor, in order and once each. That each packing has just one such group is a published theorem, and joining the lists in `whole_groups` is only tested.
+
+For a curvature that's too large for an Int, or a group that isn't whole, the proofs that no circle is skipped and that `radius` and `curvature` are in order suppose one fact: that rounding an i128 to an F64 never puts two numbers out of order. That's tested.
+
+## What's checked at run time
+- Overflow. The limits are chosen to keep clear of it.
+- That the circle in a gap that runs more than halfway around a ring has a positive curvature. The order of the radii rests on that.
+- That no circle is given two positions in `packing.circles`. The contact lists rest on that.
 
 ## What's only tested
-- No circle that reaches the window and meets the size limit is skipped, and none is produced twice. This is compared with a plain version on generated groups and windows, and with Ford's circles in a zoom of a billion times.
-- Positions, that no circles overlap, addresses and contact lists.
-- The fourth circle that `of_three` and `in_ring` find.
+- The window's tests, which are in floats. They're tried on windows that just touch a circle, down to the finest radius. Whole fills are compared with a plain version on generated groups and windows, with Ford's circles in a zoom of a billion times, and with a plain count of a million circles.
+- Positions, and that no circles overlap. The proofs use the package's own formulas for a circle's shape, radius and curvature as F64s.
+- Addresses and letters.
+- The groups that `of_three` and `in_ring` make.
+- The limits in NOTES.md, and that a call within them returns.
