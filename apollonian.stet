@@ -38,7 +38,7 @@ pub fn fill(group: Group, window: Window, smallest_radius: F64) -> Packing fails
 // their curvatures. Each is its packing's four largest circles, and has no common factor. The time
 // grows with the square of ring.
 pub fn whole_groups_in(ring: RingCurvature) -> List<Group> {
-  claim same as catalog.groups_in
+  claim identical(result, catalog.groups_in(ring))
 
   catalog.groups_in(ring)
 }
