@@ -24,6 +24,11 @@ test "a group is whole only if its fourth curvature is too" {
     .all(circle => circle.whole_curvature is none)
 }
 
+test "whole circles that nearly span their ring are kept as they are" {
+  expect Group.of_three(-70_000.0, 70_001.0, 4_900_070_001.0).whole_curvatures()
+    == [-70_000, 70_001, 4_900_070_000, 4_900_070_001]
+}
+
 test "two circles that span a ring fit, though their sizes were rounded" {
   for hundredths in 1..100 {
     radius = F64(hundredths) / 100.0
