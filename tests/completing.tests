@@ -29,6 +29,35 @@ test "whole circles that nearly span their ring are kept as they are" {
     == [-70_000, 70_001, 4_900_070_000, 4_900_070_001]
 }
 
+type Small = Int where -3 <= it <= 3
+type Doublings = Int where 0 <= it <= 22
+
+// -n, n + k, n + m and n + k + m - 2s can touch whenever km = n² + s², and a product of two sums of
+// squares is always such a sum. Here n may be far larger than k and s, as it is in a lopsided
+// group.
+data Seed { u: Small, v: Small, i: Small, j: Small, doublings: Doublings }
+
+fn Seed.curvatures(self) -> List<Int> {
+  (u, v) = (Int(@u).abs() + 1, Int(@v))
+  (x, y) = (u * 2.pow(@doublings) + @i, v * 2.pow(@doublings) + @j)
+  (k, m, n, s) = (u * u + v * v, x * x + y * y, (u * x + v * y).abs(), u * y - v * x)
+  [-n, n + k, n + m, n + k + m - 2 * s]
+}
+
+test "any three circles of a whole group give a whole group" (seed: Seed) {
+  four = seed.curvatures()
+  at = each(0..4)
+  [a, b, c] = (four[..at] + four[at + 1..]) else panic("there are three")
+  (x, y, z) = (F64(a), F64(b), F64(c))
+
+  // These are the two circles that touch all three.
+  other = 2 * (a + b + c) - four[at]
+  (low, high) = (min(four[at], other), max(four[at], other))
+  is_in_ring = [a, b, c].any(k => k < 0)
+  expect Group.of_three(x, y, z) == Group.whole(a, b, c, if is_in_ring { low } else { high })
+  if low < 0 { expect Group.in_ring(x, y, z) == Group.whole(a, b, c, low) }
+}
+
 test "two circles that span a ring fit, though their sizes were rounded" {
   for hundredths in 1..100 {
     radius = F64(hundredths) / 100.0
