@@ -25,7 +25,8 @@
 - Between two lines, a window that goes more than ten million radii from the origin is refused.
 - A group is refused if one of its circles is over a billion times the size of another, not counting lines.
 - A curvature that's given as an F64 has to be 0, or from 1e-100 to 1e100 with either sign.
-- If two circles span a ring to within rounding, as radii 0.3 and 0.7 do in 1, the smaller is resized to span it exactly.
+- If two circles span a ring to within rounding, as radii 0.3 and 0.7 do in 1, the smaller is resized to span it exactly. Three circles of a whole group are never resized.
+- A group from `of_three` or `in_ring` is whole only if the curvatures that were given are exactly whole, and all four fit in an Int.
 - Given a ring and two circles, `Group.of_three` takes the larger of the two circles that fit as the fourth.
 - The list of whole groups leaves out multiples, such as -2, 4, 4, 6, though `Group.whole` accepts them.
 - Asking for the address or the contacts of another packing's circle is a caller's mistake, and panics unless this packing has an identical one.

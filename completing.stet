@@ -29,7 +29,9 @@ pub fn complete(given: [F64; 3], fourth: Fourth) -> Group fails GroupError {
 
   largest = curvatures.first_where(k => k != 0.0) else panic("c isn't 0")
   shift = working_bits - largest.frexp().1
-  four = solve(exactly(a.ldexp(shift)), exactly(b.ldexp(shift)), exactly(c.ldexp(shift)), fourth)
+  (first, second, third) =
+    (exactly(a.ldexp(shift)), exactly(b.ldexp(shift)), exactly(c.ldexp(shift)))
+  four = spanning(first, second, third) else solve(first, second, third, fourth)
 
   // The fourth circle may be the largest, so only now can the unit be chosen.
   widths = four.filter(bend => not bend.is_zero()).map(bend => bend.magnitude.bit_length())
@@ -59,17 +61,21 @@ fn as_whole(k: F64) -> Int? {
 
 fn exactly(k: F64) -> Integer { Integer.from_float(k) else panic("curvatures are finite") }
 
+fn sum_of_products(a: Integer, b: Integer, c: Integer) -> Integer { a.mul(b).add(c.mul(a.add(b))) }
+
+// Two circles that span a ring, such as 0.3 and 0.7 in 1, make the products add up to 0. Rounded to
+// floats they may not quite fit, so the smaller is given the exact size. It's none for any others.
+fn spanning(a: Integer, b: Integer, c: Integer) -> [Integer; 4]? {
+  miss = sum_of_products(a, b, c).abs()
+  if not a.negative or miss.shl(tolerance_bits).compare(b.mul(c)) > 0 { return none }
+
+  resized = a.mul(b).neg().div_rounded(a.add(b), :half_even) else panic("a + b is positive")
+  [a, b, resized, a.add(b).add(resized)]
+}
+
 // Solves Descartes' equation, where a <= b <= c: d = a + b + c ± 2√(ab + bc + ca).
 fn solve(a: Integer, b: Integer, c: Integer, fourth: Fourth) -> [Integer; 4] fails GroupError {
-  products = a.mul(b).add(c.mul(a.add(b)))
-
-  // Two circles that span a ring, such as 0.3 and 0.7 in 1, make the products add up to 0. Rounded
-  // to floats they may not quite fit, so the smaller is given the exact size.
-  if a.negative and products.abs().shl(tolerance_bits).compare(b.mul(c)) <= 0 {
-    spanning = a.mul(b).neg().div_rounded(a.add(b), :half_even) else panic("a + b is positive")
-    return [a, b, spanning, a.add(b).add(spanning)]
-  }
-
+  products = sum_of_products(a, b, c)
   if products.negative { fail :cannot_touch }
   root = products.magnitude.shl(2).sqrt().to_integer()
   sum = a.add(b).add(c)
