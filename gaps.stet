@@ -32,6 +32,17 @@ pub fn Gap.part(self, side: Side) -> Gap {
   Gap { walls, filler: other_circle(walls[0], walls[1], walls[2], @walls[side]) }
 }
 
+// The circle through the gap's three corners, which is solid on the side away from the gap. The gap
+// is just what this and the walls leave clear.
+pub fn Gap.fence(self) -> Disc {
+  [a, b, c] = @walls
+  Disc {
+    bend: (a.bend + b.bend + c.bend - @filler.bend) / 2,
+    x: (a.x + b.x + c.x - @filler.x) / 2,
+    y: (a.y + b.y + c.y - @filler.y) / 2,
+  }
+}
+
 // In a narrow gap, circles only get smaller. The others are a gap that runs more than halfway
 // around a ring, and the open space outside three circles.
 pub fn Gap.is_narrow(self) -> Bool {

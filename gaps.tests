@@ -24,6 +24,12 @@ test "the space outside three circles isn't narrow" {
   expect not Gap { walls: [left, right, top], filler: ring }.is_narrow()
 }
 
+test "a fence holds a narrow gap in, and a wide one out" {
+  expect upper_half.fence() == Disc { bend: 0, x: 0, y: -1 }
+  expect upper_half.part(1).fence() == Disc { bend: -1, x: -1, y: -1 }
+  expect Gap { walls: [ring, right, top], filler: left }.fence() == Disc { bend: 1, x: 1, y: 1 }
+}
+
 type Route = List<Side> where it.size <= 20
 
 test "a filler touches its three walls exactly, at any depth" (route: Route) {

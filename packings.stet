@@ -314,7 +314,7 @@ fn Job.first_queue(self, edit family: Family) -> Heap<Site> {
     is_wide = not site.gap.is_narrow()
     if is_wide and site.gap.filler.bend <= 0 { panic("a wide gap is in a ring, and holds a disc") }
     if @wants(site.gap) { @enqueue(site, edit waiting) }
-    if is_wide {
+    if is_wide and @splits(site.gap) {
       for side in 0..3 {
         invariant @has_named(family, waiting.items()) and @has_named(family, unsorted)
         invariant site.is_in(family.places) and family.adds_to(old family)
@@ -391,6 +391,9 @@ fn Job.wants(self, gap: Gap) -> Bool {
   @is_large_enough(gap.filler)
     and if gap.is_narrow() { @view.sees_gap(gap) } else { @view.sees_circle(gap.filler) }
 }
+
+// Whether a wide gap's parts may hold a circle that's wanted.
+fn Job.splits(self, gap: Gap) -> Bool { @view.sees_gap(gap) }
 
 fn Job.is_large_enough(self, disc: Disc) -> Bool { @group.radius_of(disc.bend) >= @smallest_radius }
 

@@ -5,10 +5,14 @@
 import ./gaps { Disc, Gap }
 import ./groups { Group }
 import ./plane { Point, Window }
+import ./solids { Solid, cover_outline }
 
 // As a share of the figure's extent, this is some tens of times the rounding of an F64, and a
 // hundredth of the finest radius.
 const slack_share = 1e-14
+
+// A fence that's nearly straight is far larger than the figure, and its rounding is in proportion.
+const fence_slack_share = 1e-12
 
 // The window has already been grown by the slack.
 pub type View { group: Group, window: Window, slack: F64 }
@@ -22,10 +26,14 @@ pub fn View.sees_circle(self, disc: Disc) -> Bool {
   @window.least_distance(@group.center_of(disc)) <= @group.radius_of(disc.bend)
 }
 
-// Whether any circle in a narrow gap might reach the window.
+// Whether any circle in a gap might reach the window.
 pub fn View.sees_gap(self, gap: Gap) -> Bool {
   // This settles most gaps, without working out their corners.
   if @window.has(@group.center_of(gap.filler)) { return true }
+
+  // A box around a ring's arc would take in much else. So the test is exact: a window that has some
+  // of the gap, but not all, has part of its outline there.
+  if gap.walls.any(wall => wall.bend < 0) { return not cover_outline(@solids_around(gap), @window) }
 
   seen = @window.overlap(@box_around(gap))
   not seen.is_empty() and not gap.walls.any(wall => @is_hidden_by(wall, seen))
@@ -44,7 +52,25 @@ pub spec fn View.admits_gap(self, gap: Gap) -> Bool {
   if @sees_gap(gap) returns answer { answer }
 }
 
-// A gap lies within the triangle of its corners, except where a ring bulges out of it.
+// All that isn't in a gap beside a ring, less some slack. A fence that's quite straight is left
+// out, so the window may see that one gap from its far side.
+fn View.solids_around(self, gap: Gap) -> List<Solid> {
+  var solids = gap.walls.map(wall => @solid(wall, @slack))
+  fence = gap.fence()
+  if fence.bend != 0 {
+    solids.push(@solid(fence, @slack + @group.radius_of(fence.bend) * fence_slack_share))
+  }
+
+  solids
+}
+
+fn View.solid(self, disc: Disc, slack: F64) -> Solid {
+  is_ring = disc.bend < 0
+  radius = @group.radius_of(disc.bend) + if is_ring { slack } else { -slack }
+  Solid { center: @group.center_of(disc), radius, is_ring }
+}
+
+// Without a ring, a gap lies within the triangle of its corners.
 fn View.box_around(self, gap: Gap) -> Window {
   var box = Window.around(@group.center_of(gap.filler), 0.0)
   for side, wall in gap.walls {
@@ -60,16 +86,7 @@ fn View.box_around(self, gap: Gap) -> Window {
     }
   }
 
-  box.grown_by(@bulge(gap))
-}
-
-// An arc that's at most half a circle rises above its chord by at most (chord / 2)^2 / radius.
-fn View.bulge(self, gap: Gap) -> F64 {
-  side = gap.walls.find_where(wall => wall.bend < 0) else return 0.0
-  ring = gap.walls[side]
-  start = @meeting_point(ring, gap.walls[(side + 1) % 3])
-  half_chord = start.distance_to(@meeting_point(ring, gap.walls[(side + 2) % 3])) / 2.0
-  half_chord * half_chord / @group.radius_of(ring.bend)
+  box
 }
 
 // Two circles touch at the mean of their centers, weighted by curvature.
@@ -77,11 +94,8 @@ fn View.meeting_point(self, a: Disc, b: Disc) -> Point {
   @group.center_of(Disc { bend: a.bend + b.bend, x: a.x + b.x, y: a.y + b.y })
 }
 
-// Whether an area is all on a wall's solid side.
+// Whether an area is all inside a wall. The box around a gap already stops at a line.
 fn View.is_hidden_by(self, wall: Disc, area: Window) -> Bool {
-  match @group.shape_of(wall) {
-    :disc(center, radius) => area.greatest_distance(center) < radius - @slack
-    :ring(center, radius) => area.least_distance(center) > radius + @slack
-    :line(_) => false  // The box around a gap already stops at a line.
-  }
+  @group.shape_of(wall) is :disc(center, radius)
+    and area.greatest_distance(center) < radius - @slack
 }

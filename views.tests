@@ -1,5 +1,5 @@
-// The proofs show that a circle is only skipped if a View turns down that circle, or a narrow gap
-// around it. These tests try that, at depths that no whole figure could be filled to.
+// The proofs show that a circle is only skipped if a View turns down that circle, or a gap around
+// it. These tests try that, at depths that no whole figure could be filled to.
 
 import ./gaps { Side }
 
@@ -20,6 +20,11 @@ const samples = [
   Group.in_ring(1.0, 1.0, 3.999),
   Group.in_ring(1e9, 1e9, 1.07),
   Group.of_three(-1.99999, 4.1, 4.2),  // Its bends have the least room to grow.
+
+  // Each of these has a gap that runs almost exactly halfway around its ring.
+  Group.of_three(-1.0, 1.00000001, 100_000_010.0),
+  Group.of_three(-1.0, 1.001, 1001.00000001),
+  Group.of_three(-0.3, 0.9, 1.8),
 ]
 
 // Cutting off two sides by turns leads into the cusp, or along the strip, that's opposite them.
@@ -80,7 +85,7 @@ fn expect_in_sight(group: Group, way: [Gap], angle: F64) {
     for window in windows_at(point, group.largest_radius()) {
       view = View.new(group, window)
       expect view.sees_circle(last.filler)
-      expect way.all(gap => not gap.is_narrow() or view.sees_gap(gap))
+      expect way.all(gap => view.sees_gap(gap))
     }
   }
 }
