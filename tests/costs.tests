@@ -88,3 +88,8 @@ test "a zoom costs only what it shows and the way there" (crescent: Crescent, pi
   window = each(Band.all).from(square_around(target, 1.5))
   expect_little_waste(fill(group, window, target.radius / 5.0))
 }
+
+test "a gap that runs most of the way around a ring isn't opened if it's too thin" {
+  packing = fill(Group.of_three(-1.0, 1.0001, 1e5), Window.everywhere(), 0.01)
+  expect packing.circles.size == 4 and packing.gaps_opened() <= 4
+}
