@@ -23,6 +23,11 @@ test "a gap that runs most of the way around a ring isn't opened unless it's see
   expect packing.circles.size == 4 and packing.gaps_opened() <= 4
 }
 
+test "a gap that runs most of the way around a ring isn't opened if it's too thin" {
+  packing = fill(Group.of_three(-1.0, 1.0001, 1e5), Window.everywhere(), 0.01)
+  expect packing.circles.size == 4 and packing.gaps_opened() <= 4
+}
+
 type Thinness = Int where 5 <= it <= 10
 type Stretch = Int where 0 <= it <= 24
 
@@ -89,7 +94,8 @@ test "a zoom costs only what it shows and the way there" (crescent: Crescent, pi
   expect_little_waste(fill(group, window, target.radius / 5.0))
 }
 
-test "a gap that runs most of the way around a ring isn't opened if it's too thin" {
-  packing = fill(Group.of_three(-1.0, 1.0001, 1e5), Window.everywhere(), 0.01)
-  expect packing.circles.size == 4 and packing.gaps_opened() <= 4
+// The limit goes from a little under the crescent's largest circle to far over it.
+test "so does a whole figure, whatever the size limit" (crescent: Crescent, step: u8) {
+  smallest = 2.0.powi(-crescent.thinness) * 1.02.powi(Int(step) - 30)
+  expect_little_waste(fill(crescent.group(), Window.everywhere(), smallest))
 }
