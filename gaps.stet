@@ -60,6 +60,46 @@ pub spec fn narrow(gap: Gap) -> Bool {
   min(a + b, min(a + c, b + c)) >= 0 and gap.filler.bend >= a + b + c
 }
 
+// A wide gap may be part of a crescent, between its ring and a circle that's larger than any that
+// the crescent has room for. If so, no circle in the gap has a lower bend than this.
+pub fn Gap.crescent_bend(self) -> i128? {
+  claim if result is some(least) { least > 0 and @has_none_below(least) }
+
+  (a, b, c) = @bends_in_order()
+  if a + b <= 0 { return none }
+
+  // The circles that touch both a and b form a chain, which begins with c and the filler. Its bends
+  // lie on a parabola, and this is the lowest point.
+  slope = c + a + b - @filler.bend
+  drop = slope.mul_div(slope, 4 * (a + b), :ceiling) else panic("the drop is less than c")
+  if c - drop >= b { c - drop } else { none }
+}
+
+fn Gap.bends_in_order(self) -> (i128, i128, i128) {
+  (a, b, c) = (@walls[0].bend, @walls[1].bend, @walls[2].bend)
+  (min(a, min(b, c)), max(min(a, b), min(max(a, b), c)), max(a, max(b, c)))
+}
+
+// Two reasons why no circle in a gap has a lower bend: the gap is narrow, or it's in a crescent.
+pub spec fn Gap.has_none_below(self, least: Int) -> Bool {
+  opaque
+
+  (a, b, c) = @bends_in_order()
+  (narrow(self) and @filler.bend >= least)
+    or (a + b > 0 and least >= b and chain_stays_over(least, a + b, c, @filler.bend))
+}
+
+spec fn chain_stays_over(least: Int, pair: Int, first: Int, second: Int) -> Bool {
+  4 * pair * (first - least) >= (first + pair - second) * (first + pair - second)
+}
+
+// Either reason bounds the filler, and leaves a reason for each part.
+pub proof fn Gap.parts_have_none_below(self, least: Int, side: Side) {
+  require @has_none_below(least)
+  claim @filler.bend >= least
+  claim if @part(side) returns part { part.has_none_below(least) }
+}
+
 // Descartes' equation has two answers for a gap's walls, which add up to twice the walls. This says
 // that the filler is one and a given circle is the other.
 pub spec fn Gap.is_opposite(self, other: Disc) -> Bool {

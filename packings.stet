@@ -311,6 +311,12 @@ fn Job.first_queue(self, edit family: Family) -> Heap<Site> {
       outer_is_opened(self, site.route, route)
     }
 
+    prove every route: Route {
+      if @is_due(route) and site.route.leads_to(route) and route != site.route { @opens(site.gap) }
+    } by {
+      outer_is_opened(self, site.route, route)
+    }
+
     is_wide = not site.gap.is_narrow()
     if is_wide and site.gap.filler.bend <= 0 { panic("a wide gap is in a ring, and holds a disc") }
     if @wants(site.gap) { @enqueue(site, edit waiting) }
@@ -393,7 +399,13 @@ fn Job.wants(self, gap: Gap) -> Bool {
 }
 
 // Whether a wide gap's parts may hold a circle that's wanted.
-fn Job.splits(self, gap: Gap) -> Bool { @view.sees_gap(gap) }
+fn Job.splits(self, gap: Gap) -> Bool {
+  if gap.crescent_bend() is some(least) and @group.radius_of(least) < @smallest_radius {
+    return false
+  }
+
+  @view.sees_gap(gap)
+}
 
 fn Job.is_large_enough(self, disc: Disc) -> Bool { @group.radius_of(disc.bend) >= @smallest_radius }
 

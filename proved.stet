@@ -48,7 +48,7 @@ pub proof fn none_is_out_of_order(packing: Packing, first: Int, second: Int) {
 }
 
 // Take any circle of the packing that meets the size limit. It's in what `fill` returns, unless the
-// window's own tests turn down that circle or a narrow gap around it.
+// window's own tests turn down that circle or a gap around it.
 pub proof fn none_is_skipped(group: Group, window: Window, smallest: F64, route: Route, gap: Gap) {
   spec view = View.new(group, window)
 

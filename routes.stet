@@ -1,6 +1,6 @@
 // What a group's packing is, with no queue or size limit. Only claims use this file.
 
-import ./gaps { Gap, Side, narrow }
+import ./gaps { Gap, Side }
 import ./groups { Group }
 import ./views { View }
 
@@ -42,9 +42,9 @@ pub spec fn gap_at(group: Group, route: Route) -> Gap? {
   none
 }
 
-// Whether a view admits each narrow gap along a route, including the last.
+// Whether a view admits each gap along a route, including the last.
 pub spec fn is_in_sight(view: View, group: Group, route: Route) -> Bool {
   every count in 0..route.sides.size + 1 {
-    if gap_at(group, route.first(count)) is some(gap) and narrow(gap) { view.admits_gap(gap) }
+    if gap_at(group, route.first(count)) is some(gap) { view.admits_gap(gap) }
   }
 }

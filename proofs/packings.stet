@@ -8,8 +8,16 @@ spec fn Job.is_wanted(self, gap: Gap) -> Bool {
   if @wants(gap) returns answer { answer }
 }
 
-// A wide gap is always split, and a narrow one is if it's wanted.
-spec fn Job.opens(self, gap: Gap) -> Bool { not narrow(gap) or @is_wanted(gap) }
+spec fn Job.is_split(self, gap: Gap) -> Bool {
+  opaque
+
+  if @splits(gap) returns answer { answer }
+}
+
+// Whether a gap's parts are looked at.
+spec fn Job.opens(self, gap: Gap) -> Bool {
+  if narrow(gap) { @is_wanted(gap) } else { @is_split(gap) }
+}
 
 // Whether that's so of every gap before the one at the end of a route.
 spec fn Job.opens_all(self, route: Route) -> Bool {
@@ -141,25 +149,49 @@ internal proof fn Packing.sizes_are_in_order(self, first: Int, second: Int) {
   }
 }
 
+// What bounds the circles in a gap does so however far in you go.
+proof fn bound_holds_inside(group: Group, outer: Route, route: Route, least: Int) {
+  require outer.leads_to(route),
+    gap_at(group, outer) is some(around) and around.has_none_below(least)
+  decreases route.sides.size
+  claim if gap_at(group, route) is some(gap) {
+    gap.has_none_below(least) and gap.filler.bend >= least
+  }
+
+  if route != outer {
+    before = route.first(route.sides.size - 1)
+    bound_holds_inside(group, outer, before, least)
+    if gap_at(group, before) is some(gap) {
+      gap.parts_have_none_below(least, route.sides[route.sides.size - 1])
+    }
+  }
+
+  if gap_at(group, route) is some(gap) { gap.parts_have_none_below(least, 0) }
+}
+
 // Nothing on the way to a circle that meets the size limit is dropped for its size.
-proof fn way_is_open(job: Job, route: Route, gap: Gap, bend: i128) {
+proof fn way_is_open(job: Job, route: Route, gap: Gap, goal: Route, bend: i128) {
   require gap_at(job.group, route) == gap, is_in_sight(job.view, job.group, route)
+  require route.leads_to(goal), gap_at(job.group, goal) is some(last) and last.filler.bend == bend
   require job.group.radius_of(bend) >= job.smallest_radius
   require bend <= Int.max_value() or rounding_keeps_order()
-  require if narrow(gap) { gap.filler.bend <= bend }
   decreases route.sides.size
   claim job.opens_all(route) and job.opens(gap)
 
   prove route.first(route.sides.size) == route
+  prove job.view.admits_gap(gap)
 
   if narrow(gap) {
+    bound_holds_inside(job.group, route, goal, gap.filler.bend)
     job.group.sizes_follow_bends(gap.filler.bend, bend)
-    prove job.view.admits_gap(gap)
+  } else if gap.crescent_bend() returns some(least) {
+    bound_holds_inside(job.group, route, goal, least)
+    job.group.sizes_follow_bends(least, bend)
   }
 
   if route.sides.size > 0 {
     outer = route.first(route.sides.size - 1)
-    if gap_at(job.group, outer) is some(around) { way_is_open(job, outer, around, bend) }
+    if gap_at(job.group, outer) is some(around) { way_is_open(job, outer, around, goal, bend) }
   }
 }
 
@@ -172,7 +204,7 @@ internal proof fn Packing.has_added(self, route: Route, gap: Gap) {
     @routes[at - 4] == route and @circles[at].shows(@job.group, gap.filler)
   }
 
-  way_is_open(@job, route, gap, gap.filler.bend)
+  way_is_open(@job, route, gap, route, gap.filler.bend)
   prove @routes.has(route)
 }
 

@@ -89,9 +89,11 @@ test "a zoom costs only what it shows and the way there" (crescent: Crescent, pi
   large = fill(group, Window.everywhere(), starting_circles(group)[3].radius).circles
     .filter(circle => circle.radius < 0.5)
 
-  target = each(large[0], large[pick % large.size])
-  window = each(Band.all).from(square_around(target, 1.5))
-  expect_little_waste(fill(group, window, target.radius / 5.0))
+  for target in [large[0], large[pick % large.size]] {
+    for band in Band.all {
+      expect_little_waste(fill(group, band.from(square_around(target, 1.5)), target.radius / 5.0))
+    }
+  }
 }
 
 // The limit goes from a little under the crescent's largest circle to far over it.

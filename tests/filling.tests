@@ -31,6 +31,12 @@ test "a gap that runs most of the way around a ring is filled largest first" {
   expect curvatures(fill(group, everywhere, 0.3)) == [-1, 2, 27, 38, 2, 3, 3]
 }
 
+test "a crescent is filled down to a limit that only its largest circle meets" {
+  group = Group.whole(-10, 11, 399, 434)
+  expect curvatures(fill(group, everywhere, 1.0 / 110.0))[4..] == [110]
+  expect fill(group, everywhere, 1.0 / 109.999).circles.size == 4
+}
+
 test "no two circles overlap" {
   group = each(Group.whole(-6, 11, 14, 15), Group.whole(-1, 6, 11, 30), Group.whole(0, 1, 4, 9))
   circles = fill(group, everywhere, 0.001).circles
