@@ -28,6 +28,20 @@ test "a gap that runs most of the way around a ring isn't opened if it's too thi
   expect packing.circles.size == 4 and packing.gaps_opened() <= 4
 }
 
+test "the thinnest crescents cost no more" {
+  n = 999_999_998
+  group = each(
+    Group.whole(-n, n + 1, n * (n + 1), n * (n + 1) + 1),
+    Group.of_three(-1.0, 1.000000002, 1e9),
+  )
+  expect fill(group, Window.everywhere(), 0.01 / -group.curvatures()[0]).gaps_opened() <= 4
+
+  // Near the widest part, a fence is so straight that its slack lets some more gaps in.
+  target = starting_circles(group)[2]
+  packing = fill(group, square_around(target, 1.5), target.radius / 2.0)
+  expect packing.circles.size == 5 and packing.gaps_opened() < 3000
+}
+
 type Thinness = Int where 5 <= it <= 10
 type Stretch = Int where 0 <= it <= 24
 
