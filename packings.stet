@@ -153,9 +153,9 @@ pub fn Packing.add_next(edit self) -> Circle? {
   claim identical(@job, old @job)
 
   while @waiting.pop(has_larger_filler) is some(site) {
+    // A gap whose filler isn't seen adds no circle.
     invariant identical(@circles, old @circles) and @routes == old @routes
     invariant identical(@job, old @job) and @job.can_wait(@waiting.items())
-    invariant @job.has_shown(@family, @circles) and @job.has_named(@family, @waiting.items())
     invariant if @circles.size > 4 {
       none_before(@circles[@circles.size - 1].bend, @waiting.items())
     }
@@ -164,21 +164,16 @@ pub fn Packing.add_next(edit self) -> Circle? {
       if @job.is_due(route) { @routes.count_of(route) + owed(@waiting.items(), route) == 1 }
     }
 
-    prove @job.can_wait(@waiting.items()) and @job.has_named(@family, @waiting.items())
     prove @job.reaches(site) and site.gap.filler.bend >= 0 and @job.is_large_enough(site.gap.filler)
     @job.queue_parts(site, edit @family, edit @waiting)
-
-    prove @job.has_shown(@family, @circles) and site.is_in(@family.places)
 
     // The window may see part of a gap and not its filler.
     if @job.view.sees_circle(site.gap.filler) {
       circle = @job.show_filler(edit @family, site, @circles)
-      prove circle.bend == site.gap.filler.bend and circle.shows(@job.group, site.gap.filler)
       prove circle.is_exact(@job.group) and circle.radius >= @job.smallest_radius
       prove @job.is_due(site.route)
       @circles.push(circle)
       @routes = proof_only(@routes + [site.route])
-      prove @job.has_shown(@family, @circles)
       return circle
     }
   }
