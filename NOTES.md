@@ -1,6 +1,7 @@
 # Notes
 
 ## Open questions
+- **Should a fill that has to go a long way along a thin crescent be refused?** Taken as no, so it can run out of memory. Where a circle leaves a crescent a ten-millionth of its ring wide, a window a quarter turn from the starting group opens ten million gaps and takes 800 MB, and the thinnest that's accepted takes a hundred times that. A window on the crescent's tip, at the finest radius, takes 1.5 GB even when the width is a hundredth. If the group isn't at the widest part, `Packing.new` goes there first, provided that the window and the size limit admit it. The alternatives are a limit like the one between two lines, which would also refuse some fills that work today, or a redesign that jumps along a chain of circles without keeping each.
 - **Is the space outside the starting group a gap?** Taken as no. Only space that three circles close in is filled, so 2, 3, 6, 23 gives no circle of curvature -1. To fill the outside, start with the ring in the group.
 - **What is a whole-number starting group?** Taken as four touching circles whose curvatures are all whole. Three aren't enough: the circle between 1, 1 and 1 has curvature 3 + 2√3.
 - **When does a circle reach the window?** Taken as when any point on it or inside it is in the window or on its edge.
@@ -15,6 +16,7 @@
 5. An address names one circle of a group's packing, whatever the window and the size limit.
 6. A contact list has the produced circles that touch this one, and no others.
 7. Every listed starting group is real, and no whole-number packing is missed or listed twice.
+8. Gaps that are well clear of my window, or too thin for my size limit, cost me next to nothing.
 
 ## Other rules
 - A circle that misses the window by about 1e-14 of the figure's extent or less may be included, so that rounding never drops one that touches it. The extent is the largest circle's radius, or between two lines, the distance to the window's far end if that's more.

@@ -59,13 +59,15 @@ A group is four circles that all touch. A *ring*, which holds the others inside 
 
 Centers are F64s, so the smallest radius can be as little as a trillionth of the largest circle's. NOTES.md has the other limits. Going past one is a failure that says which.
 
-A million circles take about 2 seconds and a few hundred megabytes. A zoom costs only what it shows, plus the circles on the way to it. bench/main.stet times both.
+A million circles take a few seconds and a few hundred megabytes. A zoom costs what it shows, plus the circles on the way to it. A window that has the point where two circles meet also pays for the chain of circles that runs into that point, down to the size limit, even if it shows none of them. bench/main.stet times these.
+
+Where one circle nearly fills its ring, the way along the crescent that's left can be too long for memory, and no limit refuses that. NOTES.md's first question has the sizes.
 
 ## What's proved
 proved.stet states the main laws. They identify a circle by its *route*: which of the group's gaps it's in, and then which of the three smaller gaps at each step. They cover the calls that return, and the circles whose numbers fit in 128 bits.
 
 - **No circle comes twice.** No two added circles have the same route, and each is the circle at the end of its route. That different routes lead to circles that don't overlap is only tested.
-- **No circle is skipped.** `fill` returns every circle that meets the size limit, unless the window's own tests turn down that circle or a gap around it. That includes gaps that run more than halfway around a ring, and it holds however many circles there are. That the window's tests never turn down what reaches the window is only tested.
+- **No circle is skipped.** `fill` returns every circle that meets the size limit, unless the window's own tests turn down that circle or a gap around it. So the size limit never drops a gap that has such a circle, even one that runs more than halfway around a ring, and however many circles there are. That the window's tests never turn down what reaches the window is only tested.
 - **No other circle is added.** Each has a `radius` that meets the size limit, and passed the window's test.
 - **Circles come largest first.** No added circle has a larger `radius`, a lower `curvature` or a lower `whole_curvature` than one that was added before it.
 - **Whole curvatures are exact.** `Group.whole` keeps the four curvatures that it's given, and says `cannot_touch` exactly when they don't meet Descartes' equation or their sum isn't positive. A packing begins with those four, and all its circles have whole curvatures. Each added one meets the equation with the three around its gap, and so do any four that are in each other's contact lists.
@@ -83,5 +85,6 @@ For a curvature that's too large for an Int, or a group that isn't whole, the pr
 - The window's tests, which are in floats. They're tried on windows that just touch a circle, down to the finest radius. Whole fills are compared with a plain version on generated groups and windows, with Ford's circles in a zoom of a billion times, and with a plain count of a million circles.
 - Positions, and that no circles overlap. The proofs use the package's own formulas for a circle's shape, radius and curvature as F64s.
 - Addresses and letters.
-- The groups that `of_three` and `in_ring` make.
-- The limits in NOTES.md, and that a call within them returns.
+- The groups that `of_three` and `in_ring` make, and that any three circles of a whole group give a whole one.
+- That few gaps are opened beyond those that are shown or on the way.
+- The limits in NOTES.md, and that a call within them isn't refused and doesn't panic. No claim says when `fill` has to succeed.

@@ -279,8 +279,8 @@ fn Job.first_sites(self, edit family: Family) -> List<Site> {
   sites
 }
 
-// A wide gap can lead to circles that are larger than its own filler. So it's split now, before
-// any circle has been added, and from then on every gap that's split is narrow.
+// A wide gap can lead to circles that are larger than its own filler. So it's split now or not at
+// all, and once a circle has been added, every gap that's split is narrow.
 fn Job.first_queue(self, edit family: Family) -> Heap<Site> {
   proved require @has_begun(family)
   claim @has_named(family, result.items()) and family.adds_to(old family)
@@ -385,7 +385,7 @@ inline fn Job.enqueue(self, site: Site, edit waiting: Heap<Site>) {
   waiting.push(site, has_larger_filler)
 }
 
-// A wide gap is only queued for its filler's sake, since its parts are already known.
+// A wide gap is only queued for its filler's sake, since its parts have been dealt with.
 fn Job.wants(self, gap: Gap) -> Bool {
   claim if result { @is_large_enough(gap.filler) }
 
