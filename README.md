@@ -61,7 +61,7 @@ Centers are F64s, so the smallest radius can be as little as a trillionth of the
 
 A million circles take a few seconds and a few hundred megabytes. A zoom costs what it shows, plus the circles on the way to it. A window that has the point where two circles meet also pays for the chain of circles that runs into that point, down to the size limit, even if it shows none of them. bench/main.stet times these.
 
-Where one circle nearly fills its ring, the way along the crescent that's left can be too long for memory, and no limit refuses that. NOTES.md's first question has the sizes.
+Where one circle nearly fills its ring, the way along the crescent that's left can be too long for memory, and no limit refuses that. NOTES.md has the sizes.
 
 ## What's proved
 proved.stet states the main laws. They identify a circle by its *route*: which of the group's gaps it's in, and then which of the three smaller gaps at each step. They cover the calls that return, and the circles whose numbers fit in 128 bits.
