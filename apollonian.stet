@@ -3,12 +3,15 @@
 pub module
 
 import ./catalog
+import ./drawings
 import ./family
 import ./groups
 import ./packings
 import ./plane
 
 pub type Circle = packings.Circle
+pub type Drawing = drawings.Drawing
+pub type DrawingError = drawings.DrawingError
 pub type FillError = packings.FillError
 pub type Group = groups.Group
 pub type GroupError = groups.GroupError

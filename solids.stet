@@ -1,9 +1,17 @@
-// Whether some solid shapes, between them, cover all of a window's outline.
+// Solid shapes: the room between two, and whether several cover all of a window's outline.
 
 import ./plane { Point, Window }
 
 // The inside of a circle, or for a ring the outside.
 pub data Solid { center: Point, radius: F64, is_ring: Bool }
+
+// It's 0 if they touch, and negative if they overlap. They can't both be rings.
+pub fn Solid.room_to(self, other: Solid) -> F64 {
+  distance = @center.distance_to(other.center)
+  if @is_ring { return @radius - other.radius - distance }
+  if other.is_ring { return other.radius - @radius - distance }
+  distance - (@radius + other.radius)
+}
 
 // One of the solids has to be a ring, since the window may be endless.
 pub fn cover_outline(solids: [Solid], window: Window) -> Bool {

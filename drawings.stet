@@ -1,0 +1,131 @@
+// A caller's own drawing: checking its measurements, and finding which circles touch.
+
+import ./plane { Point, Shape }
+import ./solids { Solid }
+
+const least_radius = 1e-100
+const greatest_radius = 1e100
+const max_size_ratio = 1e6
+
+// As a share of the drawing's farthest reach, this is what moving or turning it may round away.
+const rounding_share = 2e-15
+
+// The Ints are circles' numbers, which begin at 1, and an F64 is the limit that was passed.
+pub type DrawingError =
+  | line(Int)
+  | center_not_finite(Int)
+  | radius_out_of_range(Int)
+  | second_ring(Int)
+  | too_uneven(Int, Int)  // The largest circle and the smallest.
+  | tolerance_too_large(F64)
+  | tolerance_too_small(F64)
+  | overlap(Int, Int)
+  | crosses_ring(Int, Int)  // As for an overlap, the lower number is first.
+
+DrawingError is Shown {
+  fn text(self) -> Text {
+    match self {
+      :line(number) => "circle {number} is a line, and a drawing can't have one"
+      :center_not_finite(number) => "the center of circle {number} isn't finite"
+      :radius_out_of_range(number) => "the radius of circle {number} isn't from 1e-100 to 1e100"
+      :second_ring(number) => "circle {number} is a second ring, and a drawing can have only one"
+      :too_uneven(large, small) =>
+        "circle {large} is over a million times the size of circle {small}"
+      :tolerance_too_large(limit) =>
+        "the tolerance can be at most {limit}, a hundredth of the smallest drawn radius"
+      :tolerance_too_small(limit) =>
+        "the tolerance has to be at least {limit}, a trillionth of the reach from the origin"
+      :overlap(a, b) => "circles {a} and {b} overlap by more than the tolerance"
+      :crosses_ring(a, b) =>
+        "of circles {a} and {b}, one crosses the ring by more than the tolerance"
+    }
+  }
+}
+
+// Circles that have been checked. Inside the package, each goes by its position, which is one less
+// than its number.
+pub type Drawing {
+  internal readonly solids: List<Solid>,
+  internal readonly touching: List<List<Int>>,  // For each circle, those that it touches, in order.
+  tolerance: F64,
+}
+
+// Takes discs and at most one ring, which are numbered from 1. Two of them touch if they miss or
+// overlap by no more than the tolerance, which is a length.
+pub fn Drawing.new(shapes: [Shape], tolerance: F64) -> Drawing fails DrawingError {
+  solids = solids_of(shapes)
+  reach = farthest_reach(solids)
+  check_sizes(solids, tolerance)
+  if not is_at_most(reach / 1e12, tolerance) { fail :tolerance_too_small(reach / 1e12) }
+
+  touching = find_contacts(solids, tolerance + reach * rounding_share)
+  Drawing { solids, touching, tolerance }
+}
+
+fn solids_of(shapes: [Shape]) -> List<Solid> fails DrawingError {
+  var solids = List<Solid>(), has_ring = false
+  for at, shape in shapes {
+    solid = match shape {
+      :disc(center, radius) => Solid { center, radius, is_ring: false }
+      :ring(center, radius) => Solid { center, radius, is_ring: true }
+      :line(_) => fail :line(at + 1)
+    }
+
+    if not (solid.center.x.is_finite() and solid.center.y.is_finite()) {
+      fail :center_not_finite(at + 1)
+    }
+
+    if not least_radius <= solid.radius <= greatest_radius { fail :radius_out_of_range(at + 1) }
+    if solid.is_ring and has_ring { fail :second_ring(at + 1) }
+    has_ring = has_ring or solid.is_ring
+    solids.push(solid)
+  }
+
+  solids
+}
+
+fn farthest_reach(solids: [Solid]) -> F64 {
+  origin = Point { x: 0.0, y: 0.0 }
+  var reach = 0.0
+  for solid in solids {
+    reach = max(reach, solid.center.distance_to(origin) + solid.radius)
+  }
+
+  reach
+}
+
+// The limits that go by the smallest circle, if there are any circles.
+fn check_sizes(solids: [Solid], tolerance: F64) fails DrawingError {
+  smallest = solids.find_min_by(solid => solid.radius) else return
+  largest = solids.find_max_by(solid => solid.radius) else return
+  radius = solids[smallest].radius
+  if not is_at_most(solids[largest].radius, radius * max_size_ratio) {
+    fail :too_uneven(largest + 1, smallest + 1)
+  }
+
+  if not is_at_most(tolerance, radius / 100.0) { fail :tolerance_too_large(radius / 100.0) }
+}
+
+// It allows for the rounding of decimals, by which 0.007 is more than a hundredth of 0.7.
+fn is_at_most(low: F64, high: F64) -> Bool { low <= high * (1.0 + 1e-15) }
+
+// Pairs are tried in order, so the first that's refused is the lowest-numbered.
+fn find_contacts(solids: [Solid], tolerance: F64) -> List<List<Int>> fails DrawingError {
+  var touching = solids.map(_ => List<Int>())
+  for a, solid in solids {
+    for b in a + 1..solids.size {
+      room = solid.room_to(solids[b])
+      if room < -tolerance {
+        if solid.is_ring or solids[b].is_ring { fail :crosses_ring(a + 1, b + 1) }
+        fail :overlap(a + 1, b + 1)
+      }
+
+      if room <= tolerance {
+        touching[a].push(b)
+        touching[b].push(a)
+      }
+    }
+  }
+
+  touching
+}
