@@ -13,6 +13,7 @@ pub type Circle = packings.Circle
 pub type Drawing = drawings.Drawing
 pub type DrawingError = drawings.DrawingError
 pub type FillError = packings.FillError
+pub type GapName = drawings.GapName
 pub type Group = groups.Group
 pub type GroupError = groups.GroupError
 pub type Letter = family.Letter

@@ -1,7 +1,8 @@
-// A caller's own drawing: checking its measurements, and finding which circles touch.
+// A caller's own drawing: checking its measurements, and finding its contacts and its gaps.
 
 import ./plane { Point, Shape }
 import ./solids { Solid }
+import ./trios { Trio, find_gaps }
 
 const least_radius = 1e-100
 const greatest_radius = 1e100
@@ -42,11 +43,19 @@ DrawingError is Shown {
   }
 }
 
+// The numbers of a gap's three circles, counterclockwise around it from the lowest.
+pub data GapName { first: Int, second: Int, third: Int }
+
+GapName is Shown {
+  fn text(self) -> Text { "{@first}-{@second}-{@third}" }
+}
+
 // Circles that have been checked. Inside the package, each goes by its position, which is one less
 // than its number.
 pub type Drawing {
   internal readonly solids: List<Solid>,
   internal readonly touching: List<List<Int>>,  // For each circle, those that it touches, in order.
+  trios: List<Trio>,
   tolerance: F64,
 }
 
@@ -59,7 +68,14 @@ pub fn Drawing.new(shapes: [Shape], tolerance: F64) -> Drawing fails DrawingErro
   if not is_at_most(reach / 1e12, tolerance) { fail :tolerance_too_small(reach / 1e12) }
 
   touching = find_contacts(solids, tolerance + reach * rounding_share)
-  Drawing { solids, touching, tolerance }
+  trios = find_gaps(solids, touching)
+  Drawing { solids, touching, trios, tolerance }
+}
+
+// The spaces that three touching circles close in, with no drawn circle there, ordered by their
+// first number, then their second and then their third.
+pub fn Drawing.gaps(self) -> List<GapName> {
+  @trios.map(trio => GapName { first: trio[0] + 1, second: trio[1] + 1, third: trio[2] + 1 })
 }
 
 fn solids_of(shapes: [Shape]) -> List<Solid> fails DrawingError {

@@ -1,0 +1,59 @@
+// Finding a drawing's gaps: the spaces that three touching circles close in, with no circle there.
+
+import ./plane { Point }
+import ./solids { Solid }
+
+// The positions of three circles, counterclockwise around a space from the lowest.
+pub type Trio = [Int; 3]
+
+// The gaps in order, given the circles that each circle touches, also in order.
+pub fn find_gaps(solids: [Solid], touching: [List<Int>]) -> List<Trio> {
+  var gaps = List<Trio>()
+  for a, neighbors in touching {
+    for b in neighbors {
+      if b <= a { continue }
+      for c in in_both(neighbors, touching[b]) {
+        if c > a and is_gap(solids, [a, b, c]) { gaps.push([a, b, c]) }
+      }
+    }
+  }
+
+  gaps
+}
+
+// It goes through the shorter list, since a ring or a hub may touch thousands of circles.
+fn in_both(first: [Int], second: [Int]) -> List<Int> {
+  (short, long) = if first.size <= second.size { (first, second) } else { (second, first) }
+  short.filter(item => long.get(long.partition_point(other => other < item)) == item)
+}
+
+// Three touching circles leave two spaces, one for each way around them. Without a ring, the one
+// that isn't convex is the open outside.
+fn is_gap(solids: [Solid], trio: Trio) -> Bool {
+  space = Space.between(solids[trio[0]], solids[trio[1]], solids[trio[2]])
+  (space.is_convex or space.walls.any(wall => wall.is_ring))
+    and not solids.size.any_below(at => not trio.has(at) and space.holds(solids[at]))
+}
+
+// A space is fenced by three edges, which join its walls' centers. An edge that would go to a
+// ring's center goes the opposite way instead, straight out through the ring. The edges lie within
+// the walls, so no other circle's center is close enough to one for rounding to matter.
+type Space { walls: [Solid; 3], is_convex: Bool }
+
+fn Space.between(a: Solid, b: Solid, c: Solid) -> Space {
+  Space { walls: [a, b, c], is_convex: is_left_of(a, b, c.center) != c.is_ring }
+}
+
+fn Space.holds(self, other: Solid) -> Bool {
+  [a, b, c] = @walls
+  point = other.center
+  sides = [is_left_of(a, b, point), is_left_of(b, c, point), is_left_of(c, a, point)]
+  not other.is_ring and if @is_convex { not sides.has(false) } else { sides.has(true) }
+}
+
+// Whether a point is to the left of the edge from one wall to the next.
+fn is_left_of(from: Solid, to: Solid, point: Point) -> Bool {
+  (p, q) = (from.center, to.center)
+  turn = (q.x - p.x) * (point.y - p.y) - (q.y - p.y) * (point.x - p.x)
+  (turn > 0.0) != (from.is_ring or to.is_ring)
+}
