@@ -2,6 +2,7 @@
 
 import ./plane { Point, Shape }
 import ./solids { Solid }
+import ./trees { Tree }
 import ./trios { Trio, find_gaps }
 
 const least_radius = 1e-100
@@ -67,8 +68,9 @@ pub fn Drawing.new(shapes: [Shape], tolerance: F64) -> Drawing fails DrawingErro
   check_sizes(solids, tolerance)
   if not is_at_most(reach / 1e12, tolerance) { fail :tolerance_too_small(reach / 1e12) }
 
-  touching = find_contacts(solids, tolerance + reach * rounding_share)
-  trios = find_gaps(solids, touching)
+  tree = Tree.new(solids)
+  touching = find_contacts(solids, tree, tolerance + reach * rounding_share)
+  trios = find_gaps(solids, tree, touching)
   Drawing { solids, touching, trios, tolerance }
 }
 
@@ -126,10 +128,12 @@ fn check_sizes(solids: [Solid], tolerance: F64) fails DrawingError {
 fn is_at_most(low: F64, high: F64) -> Bool { low <= high * (1.0 + 1e-15) }
 
 // Pairs are tried in order, so the first that's refused is the lowest-numbered.
-fn find_contacts(solids: [Solid], tolerance: F64) -> List<List<Int>> fails DrawingError {
+fn find_contacts(solids: [Solid], tree: Tree, tolerance: F64) -> List<List<Int>>
+    fails DrawingError {
   var touching = solids.map(_ => List<Int>())
   for a, solid in solids {
-    for b in a + 1..solids.size {
+    nearby = tree.near(solid.box().grown_by(2.0 * tolerance))
+    for b in nearby.filter(other => other > a).sorted() {
       room = solid.room_to(solids[b])
       if room < -tolerance {
         if solid.is_ring or solids[b].is_ring { fail :crosses_ring(a + 1, b + 1) }

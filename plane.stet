@@ -44,6 +44,18 @@ internal fn Window.stretched_to(self, point: Point) -> Window {
   }
 }
 
+// The least window that takes in all of these. It's empty if there are none.
+internal fn Window.spanning(windows: [Window]) -> Window {
+  var all = Window.around(Point { x: 0.0, y: 0.0 }, -F64.infinity())
+  for window in windows {
+    all = all
+      .stretched_to(Point { x: window.left, y: window.bottom })
+      .stretched_to(Point { x: window.right, y: window.top })
+  }
+
+  all
+}
+
 internal fn Window.overlap(self, other: Window) -> Window {
   Window {
     left: max(@left, other.left),

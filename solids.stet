@@ -13,6 +13,10 @@ pub fn Solid.room_to(self, other: Solid) -> F64 {
   distance - (@radius + other.radius)
 }
 
+pub fn Solid.box(self) -> Window {
+  if @is_ring { Window.everywhere() } else { Window.around(@center, @radius) }
+}
+
 // One of the solids has to be a ring, since the window may be endless.
 pub fn cover_outline(solids: [Solid], window: Window) -> Bool {
   mirrored =

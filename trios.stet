@@ -1,19 +1,20 @@
 // Finding a drawing's gaps: the spaces that three touching circles close in, with no circle there.
 
-import ./plane { Point }
+import ./plane { Point, Window }
 import ./solids { Solid }
+import ./trees { Tree }
 
 // The positions of three circles, counterclockwise around a space from the lowest.
 pub type Trio = [Int; 3]
 
 // The gaps in order, given the circles that each circle touches, also in order.
-pub fn find_gaps(solids: [Solid], touching: [List<Int>]) -> List<Trio> {
+pub fn find_gaps(solids: [Solid], tree: Tree, touching: [List<Int>]) -> List<Trio> {
   var gaps = List<Trio>()
   for a, neighbors in touching {
     for b in neighbors {
       if b <= a { continue }
       for c in in_both(neighbors, touching[b]) {
-        if c > a and is_gap(solids, [a, b, c]) { gaps.push([a, b, c]) }
+        if c > a and is_gap(solids, tree, [a, b, c]) { gaps.push([a, b, c]) }
       }
     }
   }
@@ -29,10 +30,10 @@ fn in_both(first: [Int], second: [Int]) -> List<Int> {
 
 // Three touching circles leave two spaces, one for each way around them. Without a ring, the one
 // that isn't convex is the open outside.
-fn is_gap(solids: [Solid], trio: Trio) -> Bool {
+fn is_gap(solids: [Solid], tree: Tree, trio: Trio) -> Bool {
   space = Space.between(solids[trio[0]], solids[trio[1]], solids[trio[2]])
   (space.is_convex or space.walls.any(wall => wall.is_ring))
-    and not solids.size.any_below(at => not trio.has(at) and space.holds(solids[at]))
+    and not tree.any_near(space.box(), at => not trio.has(at) and space.holds(solids[at]))
 }
 
 // A space is fenced by three edges, which join its walls' centers. An edge that would go to a
@@ -42,6 +43,14 @@ type Space { walls: [Solid; 3], is_convex: Bool }
 
 fn Space.between(a: Solid, b: Solid, c: Solid) -> Space {
   Space { walls: [a, b, c], is_convex: is_left_of(a, b, c.center) != c.is_ring }
+}
+
+// Each corner is on one of the two smaller walls, so it's within three radii of the middle-sized
+// wall's center. If the space is convex, a ring bulges past the corners by at most two more.
+fn Space.box(self) -> Window {
+  if not @is_convex { return Window.everywhere() }
+  middle = @walls.sorted_by(wall => wall.radius)[1]
+  Window.around(middle.center, 6.0 * middle.radius)
 }
 
 fn Space.holds(self, other: Solid) -> Bool {

@@ -1,0 +1,44 @@
+// Finds the circles that are near a place, without trying every circle of a large drawing.
+
+import ./plane { Window }
+import ./solids { Solid }
+
+const leaf_size = 8
+
+// The box takes in all the circles below it. A leaf has their positions in the drawing.
+pub type Tree { box: Window, below: Below }
+
+type Below = leaf(List<Int>) | halves(List<Tree>)
+
+pub fn Tree.new(solids: [Solid]) -> Tree { grow(solids, List.filled_by(solids.size, at => at)) }
+
+fn grow(solids: [Solid], take members: List<Int>) -> Tree {
+  box = Window.spanning(members.map(at => solids[at].box()))
+  if members.size <= leaf_size { return Tree { box, below: :leaf(members) } }
+
+  spread = Window.spanning(members.map(at => Window.around(solids[at].center, 0.0)))
+  is_wide = spread.right - spread.left > spread.top - spread.bottom
+  members.sort_by(at => if is_wide { solids[at].center.x } else { solids[at].center.y })
+  rest = members.split_off(members.size / 2)
+  Tree { box, below: :halves([grow(solids, members), grow(solids, rest)]) }
+}
+
+// Whether any circle passes a test, out of those whose boxes meet an area, and a few more.
+pub fn Tree.any_near(self, area: Window, passes: fn(Int) -> Bool) -> Bool {
+  if @box.overlap(area).is_empty() { return false }
+  match @below {
+    :leaf(members) => members.any(passes)
+    :halves(halves) => halves.any(half => half.any_near(area, passes))
+  }
+}
+
+// The positions of those circles, in no particular order.
+pub fn Tree.near(self, area: Window) -> List<Int> {
+  var found = List<Int>()
+  _ = @any_near(area, at => {
+    found.push(at)
+    false
+  })
+
+  found
+}
