@@ -2,7 +2,8 @@
 // done in big integers, to far more bits than are kept.
 
 import big { Integer }
-import ./groups { Group, GroupError, bend_bits, meets_descartes }
+import ./groups { Group, GroupError, meets_descartes }
+import ./scales { bend_bits }
 
 // Beyond these, a figure's coordinates could leave the range of an F64.
 const least_curvature = 1e-100

@@ -4,14 +4,10 @@ import big { Integer }
 import ./completing { complete }
 import ./family { Letter }
 import ./gaps { Disc, Gap, misfit, other_circle }
-import ./plane { Point, Shape, Window }
+import ./plane { Shape, Window }
+import ./scales { Scale, Unit, one }
+import ./views { View }
 
-// A Disc's x and y are counted in steps of 2^-80, and unless the group is whole, the largest
-// circle's bend has 84 bits. An i128 then has room for circles a trillionth the size of the
-// figure, which is also about as fine as an F64 can place them.
-const fraction_bits = 80
-internal const bend_bits = 84
-const one: i128 = 1 << fraction_bits
 const finest_share = 1e-12
 
 // The figure is worked out from the group's circles, which magnifies their rounding by up to the
@@ -31,18 +27,16 @@ GroupError is Shown {
   }
 }
 
-type Unit = F64 where 0.0 < it <= F64.max_value()
-
 // Four circles that all touch each other, in order of rising curvature.
 pub type Group {
   internal readonly bends: [i128; 4],
-  unit: Unit,                   // The bend that stands for a curvature of 1.
+  internal readonly scale: Scale,
   pub readonly is_whole: Bool,  // Whether all four curvatures are whole numbers.
 }
   claim if @is_whole { misfit(@bends[0], @bends[1], @bends[2], @bends[3]) == 0 }
   claim @bends[0] <= @bends[1] <= @bends[2] <= @bends[3]
   claim if @is_whole {
-    @unit == 1.0 and Int.min_value() <= @bends[0] and @bends[3] <= Int.max_value()
+    @scale.unit == 1.0 and Int.min_value() <= @bends[0] and @bends[3] <= Int.max_value()
   }
 
 pub Group is Equal
@@ -68,7 +62,7 @@ pub fn Group.whole(a: Int, b: Int, c: Int, d: Int) -> Group fails GroupError {
 
   bends = in_order([a, b, c, d])
   check_evenness(bends)
-  Group { bends, unit: 1.0, is_whole: true }
+  Group { bends, scale: Scale { unit: 1.0 }, is_whole: true }
 }
 
 // Makes a group from three curvatures, in any order, and the circle in the gap between them. If one
@@ -88,7 +82,7 @@ pub fn Group.in_ring(a: F64, b: F64, c: F64) -> Group fails GroupError {
 internal fn Group.rounded(unsorted: [i128; 4], unit: Unit) -> Group fails GroupError {
   bends = in_order(unsorted)
   check_evenness(bends)
-  Group { bends, unit, is_whole: false }
+  Group { bends, scale: Scale { unit }, is_whole: false }
 }
 
 internal fn meets_descartes(a: Int, b: Int, c: Int, d: Int) -> Bool {
@@ -128,7 +122,7 @@ fn largest_circle(bends: [i128; 4]) -> i128 {
   (bends.first_where(bend => bend != 0) else panic("at most two circles are lines")).abs()
 }
 
-pub fn Group.curvatures(self) -> [F64; 4] { map_four(@bends, bend => @curvature_of(bend)) }
+pub fn Group.curvatures(self) -> [F64; 4] { map_four(@bends, bend => @scale.curvature_of(bend)) }
 
 // The exact curvatures, if the group is whole.
 pub fn Group.whole_curvatures(self) -> [Int; 4]? {
@@ -146,13 +140,15 @@ pub fn Group.finest_radius(self, window: Window) -> F64 {
   if @is_whole { max(finest, 1.0 / 9e18) } else { finest }
 }
 
+internal fn Group.view(self, window: Window) -> View { View.new(@scale, @extent(window), window) }
+
 // Roughly the largest number that's needed to place a circle, so rounding is in proportion to it.
 internal fn Group.extent(self, window: Window) -> F64 {
   if not @is_strip() { return @largest_radius() }
   max(@largest_radius(), max(window.left.abs(), window.right.abs()))
 }
 
-internal fn Group.largest_radius(self) -> F64 { @radius_of(largest_circle(@bends)) }
+internal fn Group.largest_radius(self) -> F64 { @scale.radius_of(largest_circle(@bends)) }
 
 // Between two lines, the figure goes on forever to the left and right.
 internal fn Group.is_strip(self) -> Bool { @bends[1] == 0 }
@@ -211,33 +207,15 @@ fn fraction(top: i128, bottom: i128) -> i128 {
 }
 
 internal fn Group.shape_of(self, disc: Disc) -> Shape {
-  if disc.bend > 0 { return :disc(@center_of(disc), @radius_of(disc.bend)) }
-  if disc.bend < 0 { return :ring(@center_of(disc), @radius_of(disc.bend)) }
-  :line(if disc.y < 0 { 0.0 } else { 2.0 * @radius_of(@bends[2]) })
-}
-
-internal fn Group.curvature_of(self, bend: i128) -> F64 { F64(bend) / @unit }
-
-internal fn Group.radius_of(self, bend: i128) -> F64 { @unit / F64(bend).abs() }
-
-// Rounding never puts two integers out of order. The prover knows that only of those that fit in an
-// Int, so claims about larger ones suppose it, and groups.tests tries it.
-internal spec fn rounding_keeps_order() -> Bool {
-  every low: i128 {
-    every high: i128 {
-      if 0 <= low <= high { 0.0 <= F64(low) <= F64(high) }
-    }
+  if disc.bend > 0 {
+    return :disc(@scale.center_of(disc), @scale.radius_of(disc.bend))
   }
-}
 
-internal proof fn Group.sizes_follow_bends(self, low: i128, high: i128) {
-  require 0 <= low <= high, high <= Int.max_value() or rounding_keeps_order()
-  claim @radius_of(low) >= @radius_of(high) and @curvature_of(low) <= @curvature_of(high)
-}
+  if disc.bend < 0 {
+    return :ring(@scale.center_of(disc), @scale.radius_of(disc.bend))
+  }
 
-internal fn Group.center_of(self, disc: Disc) -> Point {
-  divisor = @curvature_of(disc.bend) * F64(one)
-  Point { x: F64(disc.x) / divisor, y: F64(disc.y) / divisor }
+  :line(if disc.y < 0 { 0.0 } else { 2.0 * @scale.radius_of(@bends[2]) })
 }
 
 fn map_four<T, U>(items: [T; 4], f: fn(T) -> U) -> [U; 4] {

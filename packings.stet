@@ -4,9 +4,10 @@ part proofs/packings
 
 import ./family { Family, Id, Letter, Place, touch }
 import ./gaps { Disc, Gap, Side, misfit, narrow }
-import ./groups { Group, rounding_keeps_order }
+import ./groups { Group }
 import ./plane { Shape, Window }
 import ./routes { Route, gap_at, is_in_sight }
+import ./scales { rounding_keeps_order }
 import ./views { View }
 
 pub type Circle {
@@ -36,8 +37,8 @@ internal spec fn Circle.shows(self, group: Group, disc: Disc) -> Bool {
 
   @bend == disc.bend
     and identical(@shape, group.shape_of(disc))
-    and identical(@radius, group.radius_of(disc.bend))
-    and identical(@curvature, group.curvature_of(disc.bend))
+    and identical(@radius, group.scale.radius_of(disc.bend))
+    and identical(@curvature, group.scale.curvature_of(disc.bend))
 }
 
 // Every circle on the way to the window is kept for the addresses, so a window that's far along a
@@ -107,7 +108,7 @@ pub type Packing {
 
 // Whether it was made with these arguments.
 internal spec fn Packing.is_for(self, group: Group, window: Window, smallest_radius: F64) -> Bool {
-  identical(@job, Job { group, view: View.new(group, window), smallest_radius })
+  identical(@job, Job { group, view: group.view(window), smallest_radius })
 }
 
 // Whether `add_next` has nothing more to add.
@@ -245,7 +246,7 @@ fn Job.new(group: Group, window: Window, smallest_radius: F64) -> Job fails Fill
   if group.extent(window) > group.largest_radius() * max_strip_radii { fail :too_far_along_strip }
   finest = group.finest_radius(window)
   if smallest_radius < finest { fail :too_fine(finest) }
-  Job { group, view: View.new(group, window), smallest_radius }
+  Job { group, view: group.view(window), smallest_radius }
 }
 
 // The group's own gaps.
@@ -395,14 +396,16 @@ fn Job.wants(self, gap: Gap) -> Bool {
 
 // Whether a wide gap's parts may hold a circle that's wanted.
 fn Job.splits(self, gap: Gap) -> Bool {
-  if gap.crescent_bend() is some(least) and @group.radius_of(least) < @smallest_radius {
+  if gap.crescent_bend() is some(least) and @group.scale.radius_of(least) < @smallest_radius {
     return false
   }
 
   @view.sees_gap(gap)
 }
 
-fn Job.is_large_enough(self, disc: Disc) -> Bool { @group.radius_of(disc.bend) >= @smallest_radius }
+fn Job.is_large_enough(self, disc: Disc) -> Bool {
+  @group.scale.radius_of(disc.bend) >= @smallest_radius
+}
 
 fn Job.show_filler(self, edit family: Family, site: Site, circles: [Circle]) -> Circle {
   spec walls = site.gap.walls
@@ -411,7 +414,7 @@ fn Job.show_filler(self, edit family: Family, site: Site, circles: [Circle]) -> 
   proved require @has_shown(family, circles), site.is_in(family.places)
   claim @has_shown(family, circles + [result]) and family.places == old family.places
   claim result.shows(@group, site.gap.filler) and result.bend == site.gap.filler.bend
-  claim result.is_exact(@group) and identical(result.radius, @group.radius_of(result.bend))
+  claim result.is_exact(@group) and identical(result.radius, @group.scale.radius_of(result.bend))
   claim if @group.is_whole {
     result.whole_curvature is some(whole)
       and misfit(walls[0].bend, walls[1].bend, walls[2].bend, whole) == 0
@@ -425,7 +428,7 @@ fn Job.show(self, edit family: Family, id: Id, disc: Disc, index: Int) -> Circle
   claim result.shows(@group, disc) and result.bend == disc.bend and result.is_exact(@group)
   claim result.index == index
     and result.id == id
-    and identical(result.radius, @group.radius_of(disc.bend))
+    and identical(result.radius, @group.scale.radius_of(disc.bend))
   claim family.places == old family.places and (old family).positions().get(Int(id)) is some(none)
   claim family.positions() == (old family).positions().with_item_at(Int(id), index)
 
@@ -434,8 +437,8 @@ fn Job.show(self, edit family: Family, id: Id, disc: Disc, index: Int) -> Circle
     index,
     letter: family.letter(id),
     shape: @group.shape_of(disc),
-    radius: @group.radius_of(disc.bend),
-    curvature: @group.curvature_of(disc.bend),
+    radius: @group.scale.radius_of(disc.bend),
+    curvature: @group.scale.curvature_of(disc.bend),
     whole_curvature: if @group.is_whole { Int(disc.bend) } else { none },
     bend: disc.bend,
     id,

@@ -2,11 +2,11 @@
 
 import ./apollonian { fill }
 import ./gaps { Gap, Side, misfit, narrow }
-import ./groups { Group, rounding_keeps_order }
+import ./groups { Group }
 import ./packings { Circle, Packing }
 import ./plane { Window }
 import ./routes { Route, gap_at, is_in_sight }
-import ./views { View }
+import ./scales { rounding_keeps_order }
 
 // However far into a narrow gap you go, no circle is larger than its filler. That's why a gap whose
 // filler is too small can be dropped.
@@ -50,9 +50,9 @@ pub proof fn none_is_out_of_order(packing: Packing, first: Int, second: Int) {
 // Take any circle of the packing that meets the size limit. It's in what `fill` returns, unless the
 // window's own tests turn down that circle or a gap around it.
 pub proof fn none_is_skipped(group: Group, window: Window, smallest: F64, route: Route, gap: Gap) {
-  spec view = View.new(group, window)
+  spec view = group.view(window)
 
-  require gap_at(group, route) == gap, group.radius_of(gap.filler.bend) >= smallest
+  require gap_at(group, route) == gap, group.scale.radius_of(gap.filler.bend) >= smallest
   require view.admits_circle(gap.filler), is_in_sight(view, group, route)
   require gap.filler.bend <= Int.max_value() or rounding_keeps_order()
 
@@ -77,7 +77,7 @@ pub proof fn none_is_made_up(
   require packing.is_for(group, window, smallest), 4 <= at < packing.circles.size
   claim gap_at(group, packing.routes[at - 4]) is some(gap)
     and packing.circles[at].shows(group, gap.filler)
-    and View.new(group, window).admits_circle(gap.filler)
+    and group.view(window).admits_circle(gap.filler)
   claim packing.circles[at].radius >= smallest
 }
 

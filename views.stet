@@ -3,8 +3,8 @@
 // leave a hole in the picture.
 
 import ./gaps { Disc, Gap }
-import ./groups { Group }
 import ./plane { Point, Window }
+import ./scales { Scale }
 import ./solids { Solid, cover_outline }
 
 // As a share of the figure's extent, this is some tens of times the rounding of an F64, and a
@@ -15,21 +15,21 @@ const slack_share = 1e-14
 const fence_slack_share = 1e-12
 
 // The window has already been grown by the slack.
-pub type View { group: Group, window: Window, slack: F64 }
+pub type View { scale: Scale, window: Window, slack: F64 }
 
-pub fn View.new(group: Group, window: Window) -> View {
-  slack = group.extent(window) * slack_share
-  View { group, window: window.grown_by(slack), slack }
+pub fn View.new(scale: Scale, extent: F64, window: Window) -> View {
+  slack = extent * slack_share
+  View { scale, window: window.grown_by(slack), slack }
 }
 
 pub fn View.sees_circle(self, disc: Disc) -> Bool {
-  @window.least_distance(@group.center_of(disc)) <= @group.radius_of(disc.bend)
+  @window.least_distance(@scale.center_of(disc)) <= @scale.radius_of(disc.bend)
 }
 
 // Whether any circle in a gap might reach the window.
 pub fn View.sees_gap(self, gap: Gap) -> Bool {
   // This settles most gaps, without working out their corners.
-  if @window.has(@group.center_of(gap.filler)) { return true }
+  if @window.has(@scale.center_of(gap.filler)) { return true }
 
   // A box around a ring's arc would take in much else. So the test is exact: a window that has some
   // of the gap, but not all, has part of its outline there.
@@ -58,7 +58,7 @@ fn View.solids_around(self, gap: Gap) -> List<Solid> {
   var solids = gap.walls.map(wall => @solid(wall, @slack))
   fence = gap.fence()
   if fence.bend != 0 {
-    solids.push(@solid(fence, @slack + @group.radius_of(fence.bend) * fence_slack_share))
+    solids.push(@solid(fence, @slack + @scale.radius_of(fence.bend) * fence_slack_share))
   }
 
   solids
@@ -66,20 +66,20 @@ fn View.solids_around(self, gap: Gap) -> List<Solid> {
 
 fn View.solid(self, disc: Disc, slack: F64) -> Solid {
   is_ring = disc.bend < 0
-  radius = @group.radius_of(disc.bend) + if is_ring { slack } else { -slack }
-  Solid { center: @group.center_of(disc), radius, is_ring }
+  radius = @scale.radius_of(disc.bend) + if is_ring { slack } else { -slack }
+  Solid { center: @scale.center_of(disc), radius, is_ring }
 }
 
 // Without a ring, a gap lies within the triangle of its corners.
 fn View.box_around(self, gap: Gap) -> Window {
-  var box = Window.around(@group.center_of(gap.filler), 0.0)
+  var box = Window.around(@scale.center_of(gap.filler), 0.0)
   for side, wall in gap.walls {
     next = gap.walls[(side + 1) % 3]
     last = gap.walls[(side + 2) % 3]
     if next.bend == 0 and last.bend == 0 {
       // Two lines meet at infinity, on the side of the third wall where the filler is.
-      center = @group.center_of(gap.filler)
-      way = center.x - @group.center_of(wall).x
+      center = @scale.center_of(gap.filler)
+      way = center.x - @scale.center_of(wall).x
       box = box.stretched_to(Point { ..center, x: F64.infinity().copysign(way) })
     } else {
       box = box.stretched_to(@meeting_point(next, last))
@@ -91,11 +91,11 @@ fn View.box_around(self, gap: Gap) -> Window {
 
 // Two circles touch at the mean of their centers, weighted by curvature.
 fn View.meeting_point(self, a: Disc, b: Disc) -> Point {
-  @group.center_of(Disc { bend: a.bend + b.bend, x: a.x + b.x, y: a.y + b.y })
+  @scale.center_of(Disc { bend: a.bend + b.bend, x: a.x + b.x, y: a.y + b.y })
 }
 
 // Whether an area is all inside a wall. The box around a gap already stops at a line.
 fn View.is_hidden_by(self, wall: Disc, area: Window) -> Bool {
-  @group.shape_of(wall) is :disc(center, radius)
-    and area.greatest_distance(center) < radius - @slack
+  wall.bend > 0
+    and area.greatest_distance(@scale.center_of(wall)) < @scale.radius_of(wall.bend) - @slack
 }

@@ -2,6 +2,7 @@
 // it. These tests try that, at depths that no whole figure could be filled to.
 
 import ./gaps { Side }
+import ./groups { Group }
 
 const samples = [
   Group.whole(-1, 2, 2, 3),
@@ -43,8 +44,8 @@ fn way_in(group: Group, start: Gap, moves: Moves) -> List<Gap> {
   var way: List<Gap> = [start]
   for side in moves.flat_map(move => move.sides()) {
     inner = way[way.size - 1].part(side)
-    spot = Window.around(group.center_of(inner.filler), 0.0)
-    if group.radius_of(inner.filler.bend) < group.finest_radius(spot) { break }
+    spot = Window.around(group.scale.center_of(inner.filler), 0.0)
+    if group.scale.radius_of(inner.filler.bend) < group.finest_radius(spot) { break }
     way.push(inner)
   }
 
@@ -53,8 +54,8 @@ fn way_in(group: Group, start: Gap, moves: Moves) -> List<Gap> {
 
 // The points of a filler that are nearest to leaving its gap, and one more.
 fn rim_points(group: Group, gap: Gap, angle: F64) -> List<Point> {
-  center = group.center_of(gap.filler)
-  radius = group.radius_of(gap.filler.bend)
+  center = group.scale.center_of(gap.filler)
+  radius = group.scale.radius_of(gap.filler.bend)
   toward_walls = gap.walls.map(wall => match group.shape_of(wall) {
     :disc(other, _) => (other.y - center.y).atan2(other.x - center.x)
     :ring(other, _) => (center.y - other.y).atan2(center.x - other.x)
@@ -83,7 +84,7 @@ fn expect_in_sight(group: Group, way: [Gap], angle: F64) {
   last = way[way.size - 1]
   for point in rim_points(group, last, angle) {
     for window in windows_at(point, group.largest_radius()) {
-      view = View.new(group, window)
+      view = group.view(window)
       expect view.sees_circle(last.filler)
       expect way.all(gap => view.sees_gap(gap))
     }

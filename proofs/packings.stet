@@ -145,7 +145,7 @@ internal proof fn Packing.sizes_are_in_order(self, first: Int, second: Int) {
   }
 
   if later.whole_curvature is not none or rounding_keeps_order() {
-    @job.group.sizes_follow_bends(earlier.bend, later.bend)
+    @job.group.scale.sizes_follow_bends(earlier.bend, later.bend)
   }
 }
 
@@ -173,7 +173,7 @@ proof fn bound_holds_inside(group: Group, outer: Route, route: Route, least: Int
 proof fn way_is_open(job: Job, route: Route, gap: Gap, goal: Route, bend: i128) {
   require gap_at(job.group, route) == gap, is_in_sight(job.view, job.group, route)
   require route.leads_to(goal), gap_at(job.group, goal) is some(last) and last.filler.bend == bend
-  require job.group.radius_of(bend) >= job.smallest_radius
+  require job.group.scale.radius_of(bend) >= job.smallest_radius
   require bend <= Int.max_value() or rounding_keeps_order()
   decreases route.sides.size
   claim job.opens_all(route) and job.opens(gap)
@@ -183,10 +183,10 @@ proof fn way_is_open(job: Job, route: Route, gap: Gap, goal: Route, bend: i128) 
 
   if narrow(gap) {
     bound_holds_inside(job.group, route, goal, gap.filler.bend)
-    job.group.sizes_follow_bends(gap.filler.bend, bend)
+    job.group.scale.sizes_follow_bends(gap.filler.bend, bend)
   } else if gap.crescent_bend() returns some(least) {
     bound_holds_inside(job.group, route, goal, least)
-    job.group.sizes_follow_bends(least, bend)
+    job.group.scale.sizes_follow_bends(least, bend)
   }
 
   if route.sides.size > 0 {
@@ -197,7 +197,7 @@ proof fn way_is_open(job: Job, route: Route, gap: Gap, goal: Route, bend: i128) 
 
 internal proof fn Packing.has_added(self, route: Route, gap: Gap) {
   require @is_full(), gap_at(@job.group, route) == gap
-  require @job.group.radius_of(gap.filler.bend) >= @job.smallest_radius
+  require @job.group.scale.radius_of(gap.filler.bend) >= @job.smallest_radius
   require gap.filler.bend <= Int.max_value() or rounding_keeps_order()
   require @job.view.admits_circle(gap.filler), is_in_sight(@job.view, @job.group, route)
   claim any at in 4..@circles.size {
