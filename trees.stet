@@ -24,6 +24,7 @@ fn grow(solids: [Solid], take members: List<Int>) -> Tree {
 }
 
 // Whether any circle passes a test, out of those whose boxes meet an area, and a few more.
+// allow(may-not-terminate): each level has half the circles of the one above.
 pub fn Tree.any_near(self, area: Window, passes: fn(Int) -> Bool) -> Bool {
   if @box.overlap(area).is_empty() { return false }
   match @below {
