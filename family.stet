@@ -31,9 +31,13 @@ pub data Place { gap: Gap, walls: [Id; 3] }
 
 // Whether a place's ids are those of three different circles, which are its gap's walls.
 pub spec fn is_walled(places: [Place], place: Place) -> Bool {
-  [a, b, c] = place.walls
-  a != b and a != c and b != c and every side, wall in place.walls {
-    0 <= Int(wall) < places.size and places[Int(wall)].gap.filler == place.gap.walls[side]
+  are_walls(places, [Int(place.walls[0]), Int(place.walls[1]), Int(place.walls[2])], place.gap)
+}
+
+pub spec fn are_walls(places: [Place], ids: [Int; 3], gap: Gap) -> Bool {
+  [a, b, c] = ids
+  a != b and a != c and b != c and every side, id in ids {
+    0 <= id < places.size and places[id].gap.filler == gap.walls[side]
   }
 }
 
@@ -111,7 +115,7 @@ spec fn starting_place(discs: [Disc; 4], id: Id, walls: [Id; 3]) -> Place {
   Place { gap: Gap { walls: around, filler: discs[Int(id)] }, walls }
 }
 
-pub fn Family.starter(self, letter: Letter) -> Id { Id.at(@members, Int(letter)) }
+pub fn Family.starter(self, at: Int) -> Id { Id.at(@members, at) }
 
 // Records the circle that fills the gap between three others.
 pub fn Family.add(edit self, walls: [Id; 3], gap: ProofOnly<Gap>) -> Id {

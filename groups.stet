@@ -2,7 +2,7 @@
 
 import big { Integer }
 import ./completing { complete }
-import ./family { Letter }
+import ./figures { Figure, Start }
 import ./gaps { Disc, Gap, misfit, other_circle }
 import ./plane { Shape, Window }
 import ./scales { Scale, Unit, one }
@@ -153,30 +153,31 @@ internal fn Group.largest_radius(self) -> F64 { @scale.radius_of(largest_circle(
 // Between two lines, the figure goes on forever to the left and right.
 internal fn Group.is_strip(self) -> Bool { @bends[1] == 0 }
 
-// The gaps that the four circles close in, each with the letters of its walls.
-internal fn Group.gaps(self) -> List<(Gap, [Letter; 3])> {
-  claim every start in result { @fits(start.0) }
-  claim result.size == if @bends[0] < 0 or @bends[1] == 0 { 4 } else { 3 }
-  claim every at, start in result {
-    start.1 == Letter.all.without(at)
-      and start.0.walls == @discs().without(at)
-      and start.0.is_opposite(@discs()[at])
+// The four circles, and the gaps that they close in.
+internal fn Group.figure(self) -> Figure {
+  claim result.size == 4 and identical(result.scale, @scale) and result.is_whole == @is_whole
+  claim every start in result.starts { result.fits(start.gap) }
+  claim result.starts.size == if @bends[0] < 0 or @bends[1] == 0 { 4 } else { 3 }
+  claim every at, start in result.starts {
+    start.walls == [0, 1, 2, 3].without(at)
+      and start.gap.walls == @discs().without(at)
+      and start.gap.is_opposite(@discs()[at])
   }
 
   [a, b, c, d] = @discs()
-  var gaps: List<(Gap, [Letter; 3])> = [
-    (gap_facing(b, c, d, a), [:b, :c, :d]),
-    (gap_facing(a, c, d, b), [:a, :c, :d]),
-    (gap_facing(a, b, d, c), [:a, :b, :d]),
+  var starts: List<Start> = [
+    Start { gap: gap_facing(b, c, d, a), walls: [1, 2, 3] },
+    Start { gap: gap_facing(a, c, d, b), walls: [0, 2, 3] },
+    Start { gap: gap_facing(a, b, d, c), walls: [0, 1, 3] },
   ]
 
   // Beyond the three largest circles is open space, unless it's closed by a ring or by two lines.
-  if a.bend < 0 or @is_strip() { gaps.push((gap_facing(a, b, c, d), [:a, :b, :c])) }
-  gaps
-}
+  if a.bend < 0 or @is_strip() {
+    starts.push(Start { gap: gap_facing(a, b, c, d), walls: [0, 1, 2] })
+  }
 
-// If the group is whole, the gap's filler meets Descartes' equation with its walls exactly.
-internal spec fn Group.fits(self, gap: Gap) -> Bool { not @is_whole or gap.misfit() == 0 }
+  Figure { size: 4, scale: @scale, is_whole: @is_whole, starts }
+}
 
 // The gap on the far side of three circles from a fourth.
 fn gap_facing(a: Disc, b: Disc, c: Disc, behind: Disc) -> Gap {

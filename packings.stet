@@ -1,13 +1,14 @@
-// Filling a group's gaps, from the largest circle to the smallest.
+// Filling a figure's gaps, from the largest circle to the smallest.
 
 part proofs/packings
 
-import ./family { Family, Id, Letter, Place, touch }
+import ./family { Family, Id, Letter, Place, are_walls, touch }
+import ./figures { Figure, Start }
 import ./gaps { Disc, Gap, Side, misfit, narrow }
 import ./groups { Group }
 import ./plane { Shape, Window }
 import ./routes { Route, gap_at, is_in_sight }
-import ./scales { rounding_keeps_order }
+import ./scales { Scale, rounding_keeps_order }
 import ./views { View }
 
 pub type Circle {
@@ -23,22 +24,32 @@ pub type Circle {
 
 pub Circle is Equal
 
-spec fn Circle.is_exact(self, group: Group) -> Bool {
+spec fn Circle.is_exact(self, figure: Figure) -> Bool {
   if @whole_curvature is some(whole) {
-    group.is_whole and whole == @bend
+    figure.is_whole and whole == @bend
   } else {
-    not group.is_whole
+    not figure.is_whole
   }
 }
 
 // Whether this is how a caller sees a disc.
-internal spec fn Circle.shows(self, group: Group, disc: Disc) -> Bool {
+internal spec fn Circle.shows(self, scale: Scale, disc: Disc) -> Bool {
   opaque
 
   @bend == disc.bend
-    and identical(@shape, group.shape_of(disc))
-    and identical(@radius, group.scale.radius_of(disc.bend))
-    and identical(@curvature, group.scale.curvature_of(disc.bend))
+    and identical(@shape, :disc(scale.center_of(disc), scale.radius_of(disc.bend)))
+    and identical(@radius, scale.radius_of(disc.bend))
+    and identical(@curvature, scale.curvature_of(disc.bend))
+}
+
+// The same for one of a group's four circles, which may be a ring or a line.
+spec fn Circle.is_starter(self, group: Group, at: Int) -> Bool {
+  require 0 <= at < 4
+
+  @bend == group.bends[at]
+    and (if group.discs() returns discs { identical(@shape, group.shape_of(discs[at])) })
+    and identical(@radius, group.scale.radius_of(@bend))
+    and identical(@curvature, group.scale.curvature_of(@bend))
 }
 
 // Every circle on the way to the window is kept for the addresses, so a window that's far along a
@@ -62,8 +73,8 @@ FillError is Shown {
   }
 }
 
-// A figure that's being filled. Its circles are the four of the starting group, and then those
-// that have been added to gaps and reach the window, largest first.
+// A figure that's being filled. Its circles are the starting ones, and then those that
+// have been added to gaps and reach the window, largest first.
 pub type Packing {
   pub readonly circles: List<Circle>,
   job: Job,
@@ -72,28 +83,30 @@ pub type Packing {
   internal readonly routes: ProofOnly<List<Route>>,  // One for each added circle.
 }
   // No added circle is larger than the one before it, and none that's still to come will be.
-  claim @circles.size >= 4
-  claim every at in 4..@circles.size { @circles[at].bend >= 0 }
-  claim every at in 5..@circles.size { @circles[at - 1].bend <= @circles[at].bend }
+  claim @circles.size >= @job.figure.size
+  claim every at in @job.figure.size..@circles.size { @circles[at].bend >= 0 }
+  claim every at in @job.figure.size + 1..@circles.size {
+    @circles[at - 1].bend <= @circles[at].bend
+  }
   claim is_heap(@waiting.items(), has_larger_filler)
-  claim if @circles.size > 4 {
+  claim if @circles.size > @job.figure.size {
     every site in @waiting.items() { @circles[@circles.size - 1].bend <= site.gap.filler.bend }
   }
 
   // No added circle is under the size limit.
-  claim every at in 4..@circles.size { @circles[at].radius >= @job.smallest_radius }
+  claim every at in @job.figure.size..@circles.size { @circles[at].radius >= @job.smallest_radius }
   claim every site in @waiting.items() { @job.is_large_enough(site.gap.filler) }
 
   // In a whole group, every circle has a whole curvature that's exactly right for its gap.
-  claim every circle in @circles { circle.is_exact(@job.group) }
-  claim every site in @waiting.items() { @job.group.fits(site.gap) }
+  claim every circle in @circles { circle.is_exact(@job.figure) }
+  claim every site in @waiting.items() { @job.figure.fits(site.gap) }
 
   // Each added circle is one that's due.
-  claim @circles.size == 4 + @routes.size
+  claim @circles.size == @job.figure.size + @routes.size
   claim every at, route in @routes {
     @job.is_due(route)
-      and gap_at(@job.group, route) is some(gap)
-      and @circles[4 + at].shows(@job.group, gap.filler)
+      and gap_at(@job.figure, route) is some(gap)
+      and @circles[@job.figure.size + at].shows(@job.figure.scale, gap.filler)
   }
 
   // Each one that's due has been added once, or else is in just one of the gaps that are waiting.
@@ -102,20 +115,28 @@ pub type Packing {
     if @job.is_due(route) { @routes.count_of(route) + owed(@waiting.items(), route) == 1 }
   }
 
-  // The first four circles are the group's, and the family knows each circle and each waiting gap.
-  claim every at in 0..4 { @circles[at].bend == @job.group.bends[at] }
+  // The family knows each circle and each waiting gap.
   claim @job.has_shown(@family, @circles) and @job.has_named(@family, @waiting.items())
 
 // Whether it was made with these arguments.
 internal spec fn Packing.is_for(self, group: Group, window: Window, smallest_radius: F64) -> Bool {
-  identical(@job, Job { group, view: group.view(window), smallest_radius })
+  group.figure() returns _
+    and @fills(group.figure(), group.view(window), smallest_radius)
+    and @circles.size >= 4
+    and every at in 0..4 { @circles[at].is_starter(group, at) }
 }
+
+internal spec fn Packing.fills(self, figure: Figure, view: View, smallest_radius: F64) -> Bool {
+  identical(@job, Job { figure, view, smallest_radius })
+}
+
+internal spec fn Packing.first_added(self) -> Int { @job.figure.size }
 
 // Whether `add_next` has nothing more to add.
 internal spec fn Packing.is_full(self) -> Bool { @waiting.is_empty() }
 
 // What the caller asked for.
-data Job { group: Group, view: View, smallest_radius: F64 }
+data Job { figure: Figure, view: View, smallest_radius: F64 }
 
 // A gap, and the ids of its walls and its filler.
 data Site { gap: Gap, walls: [Id; 3], filler: Id, route: ProofOnly<Route> }
@@ -132,10 +153,10 @@ pub fn Packing.new(group: Group, window: Window, smallest_radius: F64) -> Packin
   for index, disc in discs {
     invariant circles.size == index and job.has_shown(family, circles) and job.has_named(family, [])
     invariant every at, circle in circles {
-      circle.bend == discs[at].bend and circle.is_exact(group)
+      circle.is_starter(group, at) and circle.is_exact(job.figure)
     }
 
-    circles.push(job.show(edit family, family.starter(Letter.all[index]), disc, index))
+    circles.push(job.show(edit family, family.starter(index), disc, group.shape_of(disc), index))
   }
 
   waiting = job.first_queue(edit family)
@@ -157,7 +178,7 @@ pub fn Packing.add_next(edit self) -> Circle? {
     // A gap whose filler isn't seen adds no circle.
     invariant identical(@circles, old @circles) and @routes == old @routes
     invariant identical(@job, old @job) and @job.can_wait(@waiting.items())
-    invariant if @circles.size > 4 {
+    invariant if @circles.size > @job.figure.size {
       none_before(@circles[@circles.size - 1].bend, @waiting.items())
     }
 
@@ -171,7 +192,7 @@ pub fn Packing.add_next(edit self) -> Circle? {
     // The window may see part of a gap and not its filler.
     if @job.view.sees_circle(site.gap.filler) {
       circle = @job.show_filler(edit @family, site, @circles)
-      prove circle.is_exact(@job.group) and circle.radius >= @job.smallest_radius
+      prove circle.is_exact(@job.figure) and circle.radius >= @job.smallest_radius
       prove @job.is_due(site.route)
       @circles.push(circle)
       @routes = proof_only(@routes + [site.route])
@@ -246,10 +267,10 @@ fn Job.new(group: Group, window: Window, smallest_radius: F64) -> Job fails Fill
   if group.extent(window) > group.largest_radius() * max_strip_radii { fail :too_far_along_strip }
   finest = group.finest_radius(window)
   if smallest_radius < finest { fail :too_fine(finest) }
-  Job { group, view: group.view(window), smallest_radius }
+  Job { figure: group.figure(), view: group.view(window), smallest_radius }
 }
 
-// The group's own gaps.
+// The figure's own gaps.
 fn Job.first_sites(self, edit family: Family) -> List<Site> {
   proved require @has_begun(family)
   claim @has_named(family, result) and family.adds_to(old family)
@@ -259,8 +280,7 @@ fn Job.first_sites(self, edit family: Family) -> List<Site> {
   }
 
   var sites = List<Site>()
-  starts = @group.gaps()
-  for start, (gap, [a, b, c]) in starts {
+  for start, Start { gap, walls: [a, b, c] } in @figure.starts {
     invariant every site in sites { @reaches(site) }
 
     // Every route begins in just one of them.
@@ -272,7 +292,7 @@ fn Job.first_sites(self, edit family: Family) -> List<Site> {
   }
 
   prove every route: Route {
-    if @is_due(route) { 0 <= route.start < starts.size }
+    if @is_due(route) { 0 <= route.start < @figure.starts.size }
   } by {
     outer_is_opened(self, route.first(0), route)
   }
@@ -396,7 +416,7 @@ fn Job.wants(self, gap: Gap) -> Bool {
 
 // Whether a wide gap's parts may hold a circle that's wanted.
 fn Job.splits(self, gap: Gap) -> Bool {
-  if gap.crescent_bend() is some(least) and @group.scale.radius_of(least) < @smallest_radius {
+  if gap.crescent_bend() is some(least) and @figure.scale.radius_of(least) < @smallest_radius {
     return false
   }
 
@@ -404,31 +424,33 @@ fn Job.splits(self, gap: Gap) -> Bool {
 }
 
 fn Job.is_large_enough(self, disc: Disc) -> Bool {
-  @group.scale.radius_of(disc.bend) >= @smallest_radius
+  @figure.scale.radius_of(disc.bend) >= @smallest_radius
 }
 
 fn Job.show_filler(self, edit family: Family, site: Site, circles: [Circle]) -> Circle {
   spec walls = site.gap.walls
 
-  proved require @group.fits(site.gap)
+  proved require @figure.fits(site.gap)
   proved require @has_shown(family, circles), site.is_in(family.places)
   claim @has_shown(family, circles + [result]) and family.places == old family.places
-  claim result.shows(@group, site.gap.filler) and result.bend == site.gap.filler.bend
-  claim result.is_exact(@group) and identical(result.radius, @group.scale.radius_of(result.bend))
-  claim if @group.is_whole {
+  claim result.shows(@figure.scale, site.gap.filler) and result.bend == site.gap.filler.bend
+  claim result.is_exact(@figure) and identical(result.radius, @figure.scale.radius_of(result.bend))
+  claim if @figure.is_whole {
     result.whole_curvature is some(whole)
       and misfit(walls[0].bend, walls[1].bend, walls[2].bend, whole) == 0
   }
 
-  @show(edit family, site.filler, site.gap.filler, circles.size)
+  filler = site.gap.filler
+  shape = Shape.disc(@figure.scale.center_of(filler), @figure.scale.radius_of(filler.bend))
+  @show(edit family, site.filler, filler, shape, circles.size)
 }
 
 // Makes the Circle that the caller sees, and notes its position for the contact lists.
-fn Job.show(self, edit family: Family, id: Id, disc: Disc, index: Int) -> Circle {
-  claim result.shows(@group, disc) and result.bend == disc.bend and result.is_exact(@group)
+fn Job.show(self, edit family: Family, id: Id, disc: Disc, shape: Shape, index: Int) -> Circle {
+  claim result.bend == disc.bend and result.is_exact(@figure)
   claim result.index == index
     and result.id == id
-    and identical(result.radius, @group.scale.radius_of(disc.bend))
+    and identical(result.radius, @figure.scale.radius_of(disc.bend))
   claim family.places == old family.places and (old family).positions().get(Int(id)) is some(none)
   claim family.positions() == (old family).positions().with_item_at(Int(id), index)
 
@@ -436,10 +458,10 @@ fn Job.show(self, edit family: Family, id: Id, disc: Disc, index: Int) -> Circle
   Circle {
     index,
     letter: family.letter(id),
-    shape: @group.shape_of(disc),
-    radius: @group.scale.radius_of(disc.bend),
-    curvature: @group.scale.curvature_of(disc.bend),
-    whole_curvature: if @group.is_whole { Int(disc.bend) } else { none },
+    shape,
+    radius: @figure.scale.radius_of(disc.bend),
+    curvature: @figure.scale.curvature_of(disc.bend),
+    whole_curvature: if @figure.is_whole { Int(disc.bend) } else { none },
     bend: disc.bend,
     id,
   }

@@ -34,7 +34,7 @@ pub proof fn none_is_out_of_order(packing: Packing, first: Int, second: Int) {
   spec earlier = packing.circles[first]
   spec later = packing.circles[second]
 
-  require 4 <= first <= second < packing.circles.size
+  require packing.first_added() <= first <= second < packing.circles.size
 
   claim if later.whole_curvature is not none or rounding_keeps_order() {
     earlier.radius >= later.radius and earlier.curvature <= later.curvature
@@ -51,14 +51,15 @@ pub proof fn none_is_out_of_order(packing: Packing, first: Int, second: Int) {
 // window's own tests turn down that circle or a gap around it.
 pub proof fn none_is_skipped(group: Group, window: Window, smallest: F64, route: Route, gap: Gap) {
   spec view = group.view(window)
+  spec figure = group.figure()
 
-  require gap_at(group, route) == gap, group.scale.radius_of(gap.filler.bend) >= smallest
-  require view.admits_circle(gap.filler), is_in_sight(view, group, route)
+  require gap_at(figure, route) == gap, group.scale.radius_of(gap.filler.bend) >= smallest
+  require view.admits_circle(gap.filler), is_in_sight(view, figure, route)
   require gap.filler.bend <= Int.max_value() or rounding_keeps_order()
 
   claim if fill(group, window, smallest) returns packing {
     any at in 4..packing.circles.size {
-      packing.routes[at - 4] == route and packing.circles[at].shows(group, gap.filler)
+      packing.routes[at - 4] == route and packing.circles[at].shows(group.scale, gap.filler)
     }
   }
 
@@ -75,8 +76,8 @@ pub proof fn none_is_made_up(
   at: Int,
 ) {
   require packing.is_for(group, window, smallest), 4 <= at < packing.circles.size
-  claim gap_at(group, packing.routes[at - 4]) is some(gap)
-    and packing.circles[at].shows(group, gap.filler)
+  claim gap_at(group.figure(), packing.routes[at - 4]) is some(gap)
+    and packing.circles[at].shows(group.scale, gap.filler)
     and group.view(window).admits_circle(gap.filler)
   claim packing.circles[at].radius >= smallest
 }

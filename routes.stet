@@ -1,10 +1,10 @@
-// What a group's packing is, with no queue or size limit. Only claims use this file.
+// What a figure's packing is, with no queue or size limit. Only claims use this file.
 
+import ./figures { Figure }
 import ./gaps { Gap, Side }
-import ./groups { Group }
 import ./views { View }
 
-// The way to a gap, and so to the circle that fills it. It begins at one of the group's own gaps,
+// The way to a gap, and so to the circle that fills it. It begins at one of the figure's own gaps,
 // and each side picks one of the three parts that a filler leaves.
 pub spec data Route { start: Int, sides: List<Side> }
 
@@ -28,23 +28,19 @@ pub spec fn Route.turns_toward(self, other: Route) -> Side? {
   if @leads_to(other) { other.sides.get(@sides.size) } else { none }
 }
 
-// It's none if the group has no such start, or if the gap's numbers don't fit in a Disc.
-pub spec fn gap_at(group: Group, route: Route) -> Gap? {
+// It's none if the figure has no such start, or if the gap's numbers don't fit in a Disc.
+pub spec fn gap_at(figure: Figure, route: Route) -> Gap? {
   decreases route.sides.size
 
-  if route.sides.last() is some(side) {
-    outer = gap_at(group, route.first(route.sides.size - 1)) else return none
-    if outer.part(side) returns inner { return inner }
-  } else {
-    if group.gaps() returns starts { return starts.get(route.start)?.0 }
-  }
-
+  side = route.sides.last() else return figure.starts.get(route.start)?.gap
+  outer = gap_at(figure, route.first(route.sides.size - 1)) else return none
+  if outer.part(side) returns inner { return inner }
   none
 }
 
 // Whether a view admits each gap along a route, including the last.
-pub spec fn is_in_sight(view: View, group: Group, route: Route) -> Bool {
+pub spec fn is_in_sight(view: View, figure: Figure, route: Route) -> Bool {
   every count in 0..route.sides.size + 1 {
-    if gap_at(group, route.first(count)) is some(gap) { view.admits_gap(gap) }
+    if gap_at(figure, route.first(count)) is some(gap) { view.admits_gap(gap) }
   }
 }

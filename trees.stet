@@ -20,11 +20,12 @@ fn grow(solids: [Solid], take members: List<Int>) -> Tree {
   is_wide = spread.right - spread.left > spread.top - spread.bottom
   members.sort_by(at => if is_wide { solids[at].center.x } else { solids[at].center.y })
   rest = members.split_off(members.size / 2)
+
+  // allow(may-not-terminate): each level has half the circles of the one above.
   Tree { box, below: :halves([grow(solids, members), grow(solids, rest)]) }
 }
 
 // Whether any circle passes a test, out of those whose boxes meet an area, and a few more.
-// allow(may-not-terminate): each level has half the circles of the one above.
 pub fn Tree.any_near(self, area: Window, passes: fn(Int) -> Bool) -> Bool {
   if @box.overlap(area).is_empty() { return false }
   match @below {

@@ -93,13 +93,13 @@ fn expect_in_sight(group: Group, way: [Gap], angle: F64) {
 
 test "a window that touches a circle sees each gap around it" (start: u8, moves: Moves, turn: u8) {
   group = each(samples)
-  starts = group.gaps()
-  expect_in_sight(group, way_in(group, starts[start % starts.size].0, moves), F64(turn))
+  starts = group.figure().starts
+  expect_in_sight(group, way_in(group, starts[start % starts.size].gap, moves), F64(turn))
 }
 
 test "so it does for every circle of the first few levels" {
   group = each(samples)
-  var work = group.gaps().map(((gap, _)) => way_in(group, gap, []))
+  var work = group.figure().starts.map(start => way_in(group, start.gap, []))
   while work.pop() is some(way) {
     expect_in_sight(group, way, 1.0)
     if way.size < 5 {

@@ -25,17 +25,17 @@ spec fn Job.opens_all(self, route: Route) -> Bool {
 
   if route.sides.is_empty() { return true }
   outer = route.first(route.sides.size - 1)
-  @opens_all(outer) and gap_at(@group, outer) is some(gap) and @opens(gap)
+  @opens_all(outer) and gap_at(@figure, outer) is some(gap) and @opens(gap)
 }
 
 spec fn Job.reaches(self, site: Site) -> Bool {
-  gap_at(@group, site.route) == site.gap and @opens_all(site.route) and @group.fits(site.gap)
+  gap_at(@figure, site.route) == site.gap and @opens_all(site.route) and @figure.fits(site.gap)
 }
 
 // Whether the circle at the end of a route is one to add.
 spec fn Job.is_due(self, route: Route) -> Bool {
   @opens_all(route)
-    and gap_at(@group, route) is some(gap)
+    and gap_at(@figure, route) is some(gap)
     and @is_wanted(gap)
     and @view.admits_circle(gap.filler)
 }
@@ -75,18 +75,16 @@ spec fn Site.is_in(self, places: [Place]) -> Bool {
   places.get(Int(@filler)) == Place { gap: @gap, walls: @walls }
 }
 
-// The family has just the starting group.
+// The family has the walls of the figure's own gaps.
 spec fn Job.has_begun(self, family: Family) -> Bool {
-  @has_named(family, [])
-    and family.places.size == 4
-    and if @group.discs() returns discs {
-      every at in 0..4 { family.places[at].gap.filler == discs[at] }
-    }
+  @has_named(family, []) and every start in @figure.starts {
+    @figure.fits(start.gap) and are_walls(family.places, start.walls, start.gap)
+  }
 }
 
 // The family has these gaps under their ids, and each gap that it has meets Descartes' equation.
 spec fn Job.has_named(self, family: Family, sites: [Site]) -> Bool {
-  (every place in family.places { @group.fits(place.gap) })
+  (every place in family.places { @figure.fits(place.gap) })
     and every site in sites { site.is_in(family.places) }
 }
 
@@ -98,7 +96,7 @@ spec fn Job.has_shown(self, family: Family, circles: [Circle]) -> Bool {
     circle.index == at
       and family.places.get(Int(circle.id)) is some(place)
       and family.positions()[Int(circle.id)] == at
-      and circle.shows(@group, place.gap.filler)
+      and circle.bend == place.gap.filler.bend
   })
     and every id, position in family.positions() {
       if position is some(at) { circles.get(at) is some(circle) and Int(circle.id) == id }
@@ -108,7 +106,7 @@ spec fn Job.has_shown(self, family: Family, circles: [Circle]) -> Bool {
 // Going one gap further in.
 proof fn part_is_reached(job: Job, site: Site, side: Side) {
   require job.reaches(site), job.opens(site.gap), site.gap.part(side) returns _
-  claim gap_at(job.group, site.route.then(side)) == site.gap.part(side)
+  claim gap_at(job.figure, site.route.then(side)) == site.gap.part(side)
   claim job.opens_all(site.route.then(side))
   claim every route: Route {
     site.left(side, route)
@@ -122,7 +120,7 @@ proof fn part_is_reached(job: Job, site: Site, side: Side) {
 proof fn outer_is_opened(job: Job, outer: Route, route: Route) {
   decreases route.sides.size
   claim if job.opens_all(route) and outer.leads_to(route) and outer != route {
-    gap_at(job.group, outer) is some(gap) and job.opens(gap)
+    gap_at(job.figure, outer) is some(gap) and job.opens(gap)
   }
 
   if route.sides.size > 0 {
@@ -134,7 +132,7 @@ internal proof fn Packing.sizes_are_in_order(self, first: Int, second: Int) {
   spec earlier = @circles[first]
   spec later = @circles[second]
 
-  require 4 <= first <= second < @circles.size
+  require @job.figure.size <= first <= second < @circles.size
 
   claim if later.whole_curvature is not none or rounding_keeps_order() {
     earlier.radius >= later.radius and earlier.curvature <= later.curvature
@@ -145,35 +143,35 @@ internal proof fn Packing.sizes_are_in_order(self, first: Int, second: Int) {
   }
 
   if later.whole_curvature is not none or rounding_keeps_order() {
-    @job.group.scale.sizes_follow_bends(earlier.bend, later.bend)
+    @job.figure.scale.sizes_follow_bends(earlier.bend, later.bend)
   }
 }
 
 // What bounds the circles in a gap does so however far in you go.
-proof fn bound_holds_inside(group: Group, outer: Route, route: Route, least: Int) {
+proof fn bound_holds_inside(figure: Figure, outer: Route, route: Route, least: Int) {
   require outer.leads_to(route),
-    gap_at(group, outer) is some(around) and around.has_none_below(least)
+    gap_at(figure, outer) is some(around) and around.has_none_below(least)
   decreases route.sides.size
-  claim if gap_at(group, route) is some(gap) {
+  claim if gap_at(figure, route) is some(gap) {
     gap.has_none_below(least) and gap.filler.bend >= least
   }
 
   if route != outer {
     before = route.first(route.sides.size - 1)
-    bound_holds_inside(group, outer, before, least)
-    if gap_at(group, before) is some(gap) {
+    bound_holds_inside(figure, outer, before, least)
+    if gap_at(figure, before) is some(gap) {
       gap.parts_have_none_below(least, route.sides[route.sides.size - 1])
     }
   }
 
-  if gap_at(group, route) is some(gap) { gap.parts_have_none_below(least, 0) }
+  if gap_at(figure, route) is some(gap) { gap.parts_have_none_below(least, 0) }
 }
 
 // Nothing on the way to a circle that meets the size limit is dropped for its size.
 proof fn way_is_open(job: Job, route: Route, gap: Gap, goal: Route, bend: i128) {
-  require gap_at(job.group, route) == gap, is_in_sight(job.view, job.group, route)
-  require route.leads_to(goal), gap_at(job.group, goal) is some(last) and last.filler.bend == bend
-  require job.group.scale.radius_of(bend) >= job.smallest_radius
+  require gap_at(job.figure, route) == gap, is_in_sight(job.view, job.figure, route)
+  require route.leads_to(goal), gap_at(job.figure, goal) is some(last) and last.filler.bend == bend
+  require job.figure.scale.radius_of(bend) >= job.smallest_radius
   require bend <= Int.max_value() or rounding_keeps_order()
   decreases route.sides.size
   claim job.opens_all(route) and job.opens(gap)
@@ -182,26 +180,26 @@ proof fn way_is_open(job: Job, route: Route, gap: Gap, goal: Route, bend: i128) 
   prove job.view.admits_gap(gap)
 
   if narrow(gap) {
-    bound_holds_inside(job.group, route, goal, gap.filler.bend)
-    job.group.scale.sizes_follow_bends(gap.filler.bend, bend)
+    bound_holds_inside(job.figure, route, goal, gap.filler.bend)
+    job.figure.scale.sizes_follow_bends(gap.filler.bend, bend)
   } else if gap.crescent_bend() returns some(least) {
-    bound_holds_inside(job.group, route, goal, least)
-    job.group.scale.sizes_follow_bends(least, bend)
+    bound_holds_inside(job.figure, route, goal, least)
+    job.figure.scale.sizes_follow_bends(least, bend)
   }
 
   if route.sides.size > 0 {
     outer = route.first(route.sides.size - 1)
-    if gap_at(job.group, outer) is some(around) { way_is_open(job, outer, around, goal, bend) }
+    if gap_at(job.figure, outer) is some(around) { way_is_open(job, outer, around, goal, bend) }
   }
 }
 
 internal proof fn Packing.has_added(self, route: Route, gap: Gap) {
-  require @is_full(), gap_at(@job.group, route) == gap
-  require @job.group.scale.radius_of(gap.filler.bend) >= @job.smallest_radius
+  require @is_full(), gap_at(@job.figure, route) == gap
+  require @job.figure.scale.radius_of(gap.filler.bend) >= @job.smallest_radius
   require gap.filler.bend <= Int.max_value() or rounding_keeps_order()
-  require @job.view.admits_circle(gap.filler), is_in_sight(@job.view, @job.group, route)
-  claim any at in 4..@circles.size {
-    @routes[at - 4] == route and @circles[at].shows(@job.group, gap.filler)
+  require @job.view.admits_circle(gap.filler), is_in_sight(@job.view, @job.figure, route)
+  claim any at in @job.figure.size..@circles.size {
+    @routes[at - @job.figure.size] == route and @circles[at].shows(@job.figure.scale, gap.filler)
   }
 
   way_is_open(@job, route, gap, route, gap.filler.bend)
@@ -229,11 +227,11 @@ internal proof fn Packing.four_fit(self, a: Circle, b: Circle, c: Circle, d: Cir
   if newest == j { @family.four_make_a_gap(i, k, l, j) }
   if newest == k { @family.four_make_a_gap(i, j, l, k) }
   if newest == l { @family.four_make_a_gap(i, j, k, l) }
-  prove @job.group.fits(@family.places[newest].gap)
+  prove @job.figure.fits(@family.places[newest].gap)
 }
 
 proof fn Packing.is_placed(self, circle: Circle) {
   require @has(circle)
   claim Int(circle.id) < @family.places.size and circle.bend == @family.bend(Int(circle.id))
-  claim circle.is_exact(@job.group)
+  claim circle.is_exact(@job.figure)
 }
