@@ -8,12 +8,13 @@ import ./family
 import ./groups
 import ./packings
 import ./plane
+import ./trios
 
 pub type Circle = packings.Circle
 pub type Drawing = drawings.Drawing
 pub type DrawingError = drawings.DrawingError
 pub type FillError = packings.FillError
-pub type GapName = drawings.GapName
+pub type GapName = trios.GapName
 pub type Group = groups.Group
 pub type GroupError = groups.GroupError
 pub type Letter = family.Letter
@@ -34,6 +35,15 @@ pub fn fill(group: Group, window: Window, smallest_radius: F64) -> Packing fails
   claim succeeds == (Packing.new(group, window, smallest_radius) succeeds)
 
   var packing = Packing.new(group, window, smallest_radius)
+  while packing.add_next() is not none {}
+  packing
+}
+
+// The same for all of a drawing's gaps at once, with the window and the radius in the drawing's
+// coordinates. To add a circle at a time, use `Packing.of_drawing` and `Packing.add_next`.
+pub fn fill_drawing(drawing: Drawing, window: Window, smallest_radius: F64) -> Packing
+    fails FillError {
+  var packing = Packing.of_drawing(drawing, window, smallest_radius)
   while packing.add_next() is not none {}
   packing
 }

@@ -1,9 +1,12 @@
 // A caller's own drawing: checking its measurements, and finding its contacts and its gaps.
 
-import ./plane { Point, Shape }
+import ./figures { Figure, Start }
+import ./fitting { fit, scale_for }
+import ./plane { Point, Shape, Window }
 import ./solids { Solid }
 import ./trees { Tree }
-import ./trios { Trio, find_gaps }
+import ./trios { GapName, find_gaps, name_of }
+import ./views { View }
 
 const least_radius = 1e-100
 const greatest_radius = 1e100
@@ -44,19 +47,13 @@ DrawingError is Shown {
   }
 }
 
-// The numbers of a gap's three circles, counterclockwise around it from the lowest.
-pub data GapName { first: Int, second: Int, third: Int }
-
-GapName is Shown {
-  fn text(self) -> Text { "{@first}-{@second}-{@third}" }
-}
-
 // Circles that have been checked. Inside the package, each goes by its position, which is one less
 // than its number.
 pub type Drawing {
   internal readonly solids: List<Solid>,
   internal readonly touching: List<List<Int>>,  // For each circle, those that it touches, in order.
-  trios: List<Trio>,
+  internal readonly figure: Figure,
+  reach: F64,  // How far it goes from the origin.
   tolerance: F64,
 }
 
@@ -70,15 +67,26 @@ pub fn Drawing.new(shapes: [Shape], tolerance: F64) -> Drawing fails DrawingErro
 
   tree = Tree.new(solids)
   touching = find_contacts(solids, tree, tolerance + reach * rounding_share)
-  trios = find_gaps(solids, tree, touching)
-  Drawing { solids, touching, trios, tolerance }
+  starts = find_gaps(solids, tree, touching).map(walls => {
+    Start { gap: fit([solids[walls[0]], solids[walls[1]], solids[walls[2]]], reach), walls }
+  })
+
+  figure = Figure { size: solids.size, scale: scale_for(reach), is_whole: false, starts }
+  Drawing { solids, touching, figure, reach, tolerance }
 }
 
 // The spaces that three touching circles close in, with no drawn circle there, ordered by their
 // first number, then their second and then their third.
-pub fn Drawing.gaps(self) -> List<GapName> {
-  @trios.map(trio => GapName { first: trio[0] + 1, second: trio[1] + 1, third: trio[2] + 1 })
+pub fn Drawing.gaps(self) -> List<GapName> { @figure.starts.map(start => name_of(start.walls)) }
+
+// The smallest radius that can be asked for, which is ten times the tolerance.
+pub fn Drawing.finest_radius(self) -> F64 { 10.0 * @tolerance }
+
+internal fn Drawing.is_too_fine(self, radius: F64) -> Bool {
+  not is_at_most(@finest_radius(), radius)
 }
+
+internal fn Drawing.view(self, window: Window) -> View { View.new(@figure.scale, @reach, window) }
 
 fn solids_of(shapes: [Shape]) -> List<Solid> fails DrawingError {
   var solids = List<Solid>(), has_ring = false

@@ -1,55 +1,70 @@
 // Which gap each circle came from, and so its address and the circles that it touches.
 
 import ./gaps { Disc, Gap, misfit }
+import ./trios { name_of }
 
-// The starting circles are a to d, and every other has the letter that its three walls lack. So
-// circles that touch never share a letter.
+// A group's circles are a to d, and a drawing's count as a to c in each of their gaps. Every other
+// has the letter that its three walls lack, so it shares none with a circle that it touches.
 pub type Letter = a | b | c | d
 
 pub type Id = index of Family.members
 
 // Every circle that has been worked out, including those that aren't shown to the caller.
-pub type Family { members: List<Member>, pub readonly places: ProofOnly<List<Place>> }
-  claim @members.size == @places.size >= group_size
+pub type Family {
+  members: List<Member>,  // The starting circles are first.
+  starters: Size,
+  is_drawing: Bool,
+  pub readonly places: ProofOnly<List<Place>>,
+}
+  claim @members.size == @places.size
   claim every place in @places { is_walled(@places, place) }
   claim every at, place in @places {
-    every wall in place.walls { Int(wall) < max(at, group_size) and Int(wall) != at }
+    if place is :filling(_, walls) {
+      every wall in walls { Int(wall) < max(at, group_size) and Int(wall) != at }
+    }
   }
 
   // The lists have the circles that touch, and no others.
   claim every at, member in @members {
     every other in member.touching { touch(@places, at, Int(other)) }
   }
-  claim every at, place in @places {
-    every wall in place.walls {
-      @members[at].touching.has(wall) and any other in @members[wall].touching { Int(other) == at }
+  claim every at, member in @members {
+    every other in 0..@places.size {
+      if touch(@places, at, other) {
+        any id in member.touching { Int(id) == other }
+      }
     }
   }
 
-// The gap that a circle fills, and the ids of its walls. A starting circle's are the other three.
-pub data Place { gap: Gap, walls: [Id; 3] }
+pub type Place =
+  | filling(Gap, [Id; 3])  // With its walls' ids. For one of a group, they're the other three.
+  | drawn(List<Int>)       // With the drawn circles that it touches.
 
 // Whether a place's ids are those of three different circles, which are its gap's walls.
 pub spec fn is_walled(places: [Place], place: Place) -> Bool {
-  are_walls(places, [Int(place.walls[0]), Int(place.walls[1]), Int(place.walls[2])], place.gap)
+  if place is :filling(gap, [a, b, c]) { are_walls(places, [Int(a), Int(b), Int(c)], gap) }
 }
 
+// A drawn circle has no one Disc, since it's fitted anew for each of its gaps.
 pub spec fn are_walls(places: [Place], ids: [Int; 3], gap: Gap) -> Bool {
   [a, b, c] = ids
   a != b and a != c and b != c and every side, id in ids {
-    0 <= id < places.size and places[id].gap.filler == gap.walls[side]
+    0 <= id < places.size and if places[id] is :filling(own, _) { own.filler == gap.walls[side] }
   }
 }
 
-// Two circles touch if either is a wall of the other's gap.
+// Two circles touch if either is a wall of the other's gap, or if they're drawn touching.
 pub spec fn touch(places: [Place], first: Int, second: Int) -> Bool {
   0 <= first < places.size
     and 0 <= second < places.size
-    and (places[first].has_wall(second) or places[second].has_wall(first))
+    and (places[first].rests_on(second) or places[second].rests_on(first))
 }
 
-pub spec fn Place.has_wall(self, id: Int) -> Bool {
-  Int(@walls[0]) == id or Int(@walls[1]) == id or Int(@walls[2]) == id
+pub spec fn Place.rests_on(self, id: Int) -> Bool {
+  match self {
+    :filling(_, [a, b, c]) => Int(a) == id or Int(b) == id or Int(c) == id
+    :drawn(others) => others.has(id)
+  }
 }
 
 // Where each circle is in the Packing's circles, if it's there.
@@ -68,8 +83,8 @@ pub spec fn Family.adds_to(self, earlier: Family) -> Bool {
 
 type Member {
   letter: Letter,
-  parent: Id?,  // The circle that left its gap. It's none if the starting group did.
-  touching: List<Id>,
+  parent: Id?,         // The circle that left its gap. It's none if the starting circles did.
+  touching: List<Id>,  // An added circle's begins with its three walls, in order.
   index: Int? = none,  // Its position in the Packing's circles, once it's there.
 }
 
@@ -80,11 +95,13 @@ pub fn Family.new(discs: [Disc; 4]) -> Family {
   claim result.places.size == group_size
     and every position in result.positions() { position is none }
   claim every at, place in result.places {
-    place.gap.filler == discs[at] and place.gap.walls == discs.without(at)
+    place is :filling(gap, _) and gap.filler == discs[at] and gap.walls == discs.without(at)
   }
 
   var family = Family {
     members: Letter.all.map(letter => Member { letter, parent: none, touching: [] }),
+    starters: group_size,
+    is_drawing: false,
     places: proof_only([]),
   }
 
@@ -112,30 +129,52 @@ spec fn starting_place(discs: [Disc; 4], id: Id, walls: [Id; 3]) -> Place {
   require Int(id) < group_size, every wall in walls { Int(wall) < group_size }
 
   around = [discs[Int(walls[0])], discs[Int(walls[1])], discs[Int(walls[2])]]
-  Place { gap: Gap { walls: around, filler: discs[Int(id)] }, walls }
+  :filling(Gap { walls: around, filler: discs[Int(id)] }, walls)
+}
+
+// Begins with a drawing's circles, given those that each one touches.
+pub fn Family.of_drawing(touching: [List<Int>]) -> Family {
+  var family = Family {
+    members: touching.map(_ => Member { letter: :a, parent: none, touching: [] }),
+    starters: touching.size,
+    is_drawing: true,
+    places: proof_only(touching.map(others => Place.drawn(others))),
+  }
+
+  for at, others in touching {
+    family.members[at].touching = others.map(other => Id.at(family.members, other))
+  }
+
+  family
 }
 
 pub fn Family.starter(self, at: Int) -> Id { Id.at(@members, at) }
 
 // Records the circle that fills the gap between three others.
 pub fn Family.add(edit self, walls: [Id; 3], gap: ProofOnly<Gap>) -> Id {
-  proved require is_walled(@places, Place { gap, walls })
-  claim Int(result) == old @places.size and @places == old @places + [Place { gap, walls }]
+  proved require is_walled(@places, :filling(gap, walls))
+  claim Int(result) == old @places.size and @places == old @places + [:filling(gap, walls)]
   claim @positions() == (old self).positions() + [none]
 
-  letter = Letter.all.first_where(letter => walls.all(wall => @members[wall].letter != letter))
+  taken = [@wall_letter(walls[0], :a), @wall_letter(walls[1], :b), @wall_letter(walls[2], :c)]
+  letter = Letter.all.first_where(letter => not taken.has(letter))
     else panic("three walls can't have all four letters")
 
   newest = max(walls[0], max(walls[1], walls[2]))
-  parent = if Int(newest) < group_size { none } else { some(newest) }
+  parent = if Int(newest) < @starters { none } else { some(newest) }
   @members.push(Member { letter, parent, touching: copy walls[..] })
-  @places = proof_only(@places + [Place { gap, walls }])
+  @places = proof_only(@places + [:filling(gap, walls)])
   id = Id.at(@members, @members.size - 1)
   for wall in walls { @members[wall].touching.push(id) }
   id
 }
 
-pub fn Family.gap_count(self) -> Int { @members.size - group_size }
+// A wall keeps its side in every part of a gap, so that's what a drawn circle's letter goes by.
+fn Family.wall_letter(self, wall: Id, if_drawn: Letter) -> Letter {
+  if @is_drawing and Int(wall) < @starters { if_drawn } else { @letter(wall) }
+}
+
+pub fn Family.gap_count(self) -> Int { @members.size - @starters }
 
 pub fn Family.show(edit self, id: Id, index: Int) {
   require Int(id) < @members.size, @members[id].index is none
@@ -150,15 +189,22 @@ pub fn Family.letter(self, id: Id) -> Letter { @members[id].letter }
 // An address is worked out on demand because, where two circles meet, it can be a million letters
 // long.
 pub fn Family.address(self, id: Id) -> Text {
-  if Int(id) < group_size { return @letter(id).name.upper_ascii() }
-
-  var letters = List<Letter>(), next = some(id)
-  while next is some(ancestor) {
-    letters.push(@letter(ancestor))
-    next = @members[ancestor].parent
+  if Int(id) < @starters {
+    return if @is_drawing { "{Int(id) + 1}" } else { @letter(id).name.upper_ascii() }
   }
 
+  var letters: List<Letter> = [@letter(id)], eldest = id
+  while @members[eldest].parent is some(parent) {
+    letters.push(@letter(parent))
+    eldest = parent
+  }
+
+  walls = @members[eldest].touching
   var address = ""
+  if @is_drawing {
+    address.add("{name_of([Int(walls[0]), Int(walls[1]), Int(walls[2])])}:")
+  }
+
   for letter in reverse letters { address.add(letter.name) }
   address
 }
@@ -182,10 +228,11 @@ pub fn Family.contacts(self, id: Id) -> List<Int> {
 pub proof fn Family.four_make_a_gap(self, a: Int, b: Int, c: Int, d: Int) {
   require touch(@places, a, b), touch(@places, a, c), touch(@places, a, d)
   require touch(@places, b, c), touch(@places, b, d), touch(@places, c, d)
-  require a < d, b < d, c < d
-  claim misfit(@bend(a), @bend(b), @bend(c), @bend(d)) == @places[d].gap.misfit()
+  require a < d, b < d, c < d, every place in @places { place is :filling(_, _) }
+  claim @places[d] is :filling(gap, _)
+    and misfit(@bend(a), @bend(b), @bend(c), @bend(d)) == gap.misfit()
 
-  prove @places[d].has_wall(a) and @places[d].has_wall(b) and @places[d].has_wall(c)
+  prove @places[d].rests_on(a) and @places[d].rests_on(b) and @places[d].rests_on(c)
   prove a != b and a != c and b != c
   prove is_walled(@places, @places[d])
 }
@@ -193,5 +240,5 @@ pub proof fn Family.four_make_a_gap(self, a: Int, b: Int, c: Int, d: Int) {
 pub spec fn Family.bend(self, id: Int) -> Int {
   require 0 <= id < @places.size
 
-  @places[id].gap.filler.bend
+  if @places[id] is :filling(gap, _) { gap.filler.bend } else { 0 }
 }

@@ -2,6 +2,7 @@
 
 part proofs/packings
 
+import ./drawings { Drawing }
 import ./family { Family, Id, Letter, Place, are_walls, touch }
 import ./figures { Figure, Start }
 import ./gaps { Disc, Gap, Side, misfit, narrow }
@@ -9,16 +10,17 @@ import ./groups { Group }
 import ./plane { Shape, Window }
 import ./routes { Route, gap_at, is_in_sight }
 import ./scales { Scale, rounding_keeps_order }
+import ./solids { Solid }
 import ./views { View }
 
 pub type Circle {
   pub readonly index: Int,      // Its position in its Packing's circles.
-  pub readonly letter: Letter,  // Circles that touch never share one, so it can pick a color.
+  pub readonly letter: Letter,  // It can pick a color. A drawn circle's is :a, and means nothing.
   pub readonly shape: Shape,
   pub readonly radius: F64,            // A line's is infinite.
   pub readonly curvature: F64,         // One over the radius, and negative for a ring.
   pub readonly whole_curvature: Int?,  // The exact curvature, if the starting group is whole.
-  bend: i128,
+  bend: i128,                          // A drawn circle has no one bend, and this is 0.
   id: Id,
 }
 
@@ -163,6 +165,17 @@ pub fn Packing.new(group: Group, window: Window, smallest_radius: F64) -> Packin
   Packing { circles, job, family, waiting, routes: proof_only([]) }
 }
 
+// Begins with just the drawn circles, and is otherwise the same.
+pub fn Packing.of_drawing(drawing: Drawing, window: Window, smallest_radius: F64) -> Packing
+    fails FillError {
+  job = Job.of_drawing(drawing, window, smallest_radius)
+  var circles = List<Circle>(), family = Family.of_drawing(drawing.touching)
+  for index, solid in drawing.solids { circles.push(show_drawn(edit family, solid, index)) }
+
+  waiting = job.first_queue(edit family)
+  Packing { circles, job, family, waiting, routes: proof_only([]) }
+}
+
 // Adds the largest circle that's still missing and returns it, or returns none if there are no
 // more.
 pub fn Packing.add_next(edit self) -> Circle? {
@@ -208,6 +221,7 @@ pub fn Packing.gaps_opened(self) -> Int { @family.gap_count() }
 
 // The starting circles are "A" to "D", and those that fill the group's own gaps are "a" to "d".
 // Any other has the address of the circle that left its gap, followed by its own letter.
+// In a drawing, the starting circles are "1" and up, and the one that fills gap 1-4-3 is "1-4-3:d".
 pub fn Packing.address(self, circle: Circle) -> Text {
   require @has(circle)
 
@@ -230,7 +244,7 @@ pub fn Packing.contacts(self, circle: Circle) -> List<Circle> {
   @family.contacts(circle.id).map(index => @circles[index])
 }
 
-// Whether either circle is one of the three around the other's gap.
+// Whether either circle is one of the three around the other's gap, or they're drawn touching.
 internal spec fn Packing.touch(self, first: Circle, second: Circle) -> Bool {
   touch(@family.places, Int(first.id), Int(second.id))
 }
@@ -249,7 +263,7 @@ fn Site.part(self, edit family: Family, side: Side, gap: Gap) -> Site {
   proved require @is_in(family.places), gap.walls == @gap.walls.with_item_at(side, @gap.filler)
   claim result.gap == gap and result.route == @route.then(side)
   claim result.is_in(family.places) and family.adds_to(old family)
-  claim family.places == old family.places + [Place { gap, walls: result.walls }]
+  claim family.places == old family.places + [:filling(gap, result.walls)]
 
   var walls = @walls
   walls[side] = @filler
@@ -268,6 +282,12 @@ fn Job.new(group: Group, window: Window, smallest_radius: F64) -> Job fails Fill
   finest = group.finest_radius(window)
   if smallest_radius < finest { fail :too_fine(finest) }
   Job { figure: group.figure(), view: group.view(window), smallest_radius }
+}
+
+fn Job.of_drawing(drawing: Drawing, window: Window, smallest_radius: F64) -> Job fails FillError {
+  if window.is_empty() { fail :bad_window }
+  if drawing.is_too_fine(smallest_radius) { fail :too_fine(drawing.finest_radius()) }
+  Job { figure: drawing.figure, view: drawing.view(window), smallest_radius }
 }
 
 // The figure's own gaps.
@@ -463,6 +483,22 @@ fn Job.show(self, edit family: Family, id: Id, disc: Disc, shape: Shape, index: 
     curvature: @figure.scale.curvature_of(disc.bend),
     whole_curvature: if @figure.is_whole { Int(disc.bend) } else { none },
     bend: disc.bend,
+    id,
+  }
+}
+
+// The same for a drawn circle, which is just as the caller gave it.
+fn show_drawn(edit family: Family, solid: Solid, index: Int) -> Circle {
+  id = family.starter(index)
+  family.show(id, index)
+  Circle {
+    index,
+    letter: family.letter(id),
+    shape: solid.shape(),
+    radius: solid.radius,
+    curvature: (if solid.is_ring { -1.0 } else { 1.0 }) / solid.radius,
+    whole_curvature: none,
+    bend: 0,
     id,
   }
 }

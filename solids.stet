@@ -1,6 +1,6 @@
 // Solid shapes: the room between two, and whether several cover all of a window's outline.
 
-import ./plane { Point, Window }
+import ./plane { Point, Shape, Window }
 
 // The inside of a circle, or for a ring the outside.
 pub data Solid { center: Point, radius: F64, is_ring: Bool }
@@ -11,6 +11,10 @@ pub fn Solid.room_to(self, other: Solid) -> F64 {
   if @is_ring { return @radius - other.radius - distance }
   if other.is_ring { return other.radius - @radius - distance }
   distance - (@radius + other.radius)
+}
+
+pub fn Solid.shape(self) -> Shape {
+  if @is_ring { :ring(@center, @radius) } else { :disc(@center, @radius) }
 }
 
 pub fn Solid.box(self) -> Window {

@@ -7,6 +7,17 @@ import ./trees { Tree }
 // The positions of three circles, counterclockwise around a space from the lowest.
 pub type Trio = [Int; 3]
 
+// The numbers of a gap's three circles, counterclockwise around it from the lowest.
+pub data GapName { first: Int, second: Int, third: Int }
+
+GapName is Shown {
+  fn text(self) -> Text { "{@first}-{@second}-{@third}" }
+}
+
+pub fn name_of(trio: Trio) -> GapName {
+  GapName { first: trio[0] + 1, second: trio[1] + 1, third: trio[2] + 1 }
+}
+
 // The gaps in order, given the circles that each circle touches, also in order.
 pub fn find_gaps(solids: [Solid], tree: Tree, touching: [List<Int>]) -> List<Trio> {
   var gaps = List<Trio>()

@@ -72,7 +72,7 @@ spec fn none_before(bend: Int, waiting: [Site]) -> Bool {
 }
 
 spec fn Site.is_in(self, places: [Place]) -> Bool {
-  places.get(Int(@filler)) == Place { gap: @gap, walls: @walls }
+  places.get(Int(@filler)) == Place.filling(@gap, @walls)
 }
 
 // The family has the walls of the figure's own gaps.
@@ -84,8 +84,12 @@ spec fn Job.has_begun(self, family: Family) -> Bool {
 
 // The family has these gaps under their ids, and each gap that it has meets Descartes' equation.
 spec fn Job.has_named(self, family: Family, sites: [Site]) -> Bool {
-  (every place in family.places { @figure.fits(place.gap) })
+  (every place in family.places { @allows(place) })
     and every site in sites { site.is_in(family.places) }
+}
+
+spec fn Job.allows(self, place: Place) -> Bool {
+  if place is :filling(gap, _) { @figure.fits(gap) } else { not @figure.is_whole }
 }
 
 // The circles and the family point to each other.
@@ -94,9 +98,9 @@ spec fn Job.has_shown(self, family: Family, circles: [Circle]) -> Bool {
 
   (every at, circle in circles {
     circle.index == at
-      and family.places.get(Int(circle.id)) is some(place)
+      and 0 <= Int(circle.id) < family.places.size
       and family.positions()[Int(circle.id)] == at
-      and circle.bend == place.gap.filler.bend
+      and circle.bend == family.bend(Int(circle.id))
   })
     and every id, position in family.positions() {
       if position is some(at) { circles.get(at) is some(circle) and Int(circle.id) == id }
@@ -222,12 +226,13 @@ internal proof fn Packing.four_fit(self, a: Circle, b: Circle, c: Circle, d: Cir
   @is_placed(b)
   @is_placed(c)
   @is_placed(d)
+  if not @job.figure.is_whole { return }
   newest = max(max(i, j), max(k, l))
   if newest == i { @family.four_make_a_gap(j, k, l, i) }
   if newest == j { @family.four_make_a_gap(i, k, l, j) }
   if newest == k { @family.four_make_a_gap(i, j, l, k) }
   if newest == l { @family.four_make_a_gap(i, j, k, l) }
-  prove @job.figure.fits(@family.places[newest].gap)
+  prove @job.allows(@family.places[newest])
 }
 
 proof fn Packing.is_placed(self, circle: Circle) {

@@ -1,6 +1,6 @@
 // Drawings of ten thousand circles, which have to take well under ten seconds.
 
-import apollonian { Drawing, Point, Shape }
+import apollonian { Drawing, Point, Shape, Window, fill_drawing }
 import math { tau }
 
 // 100 rows of 100 circles, each resting on two in the row below.
@@ -25,10 +25,15 @@ fn bearing() -> List<Shape> {
   [Shape.ring(origin, orbit + 1.0), Shape.disc(origin, orbit - 1.0)] + beads
 }
 
-fn check(shapes: [Shape], gap_count: Int) {
+// Each gap has room for one circle of about this radius.
+fn check(shapes: [Shape], gap_count: Int, radius: F64, smallest_radius: F64) {
   start = Clock.monotonic()
   drawing = Drawing.new(shapes, 0.00001)
   if drawing.gaps().size != gap_count { panic("there are {drawing.gaps().size} gaps") }
+
+  added = fill_drawing(drawing, Window.everywhere(), smallest_radius).circles[shapes.size..]
+  if added.size != gap_count { panic("{added.size} circles were added") }
+  if not added.all(circle => circle.radius.is_near(radius, 0.001)) { panic("a radius is wrong") }
 
   took = Clock.monotonic() - start
   Console.print("{gap_count} gaps in {took}")
@@ -36,6 +41,6 @@ fn check(shapes: [Shape], gap_count: Int) {
 }
 
 fn main() {
-  check(panel(), 19_602)
-  check(bearing(), 20_000)
+  check(panel(), 19_602, 0.155, 0.1)
+  check(bearing(), 20_000, 0.25, 0.2)
 }
