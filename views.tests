@@ -1,10 +1,13 @@
 // The proofs show that a circle is only skipped if a View turns down that circle, or a gap around
 // it. These tests try that, at depths that no whole figure could be filled to.
 
+import ./drawings { Drawing }
+import ./figures { Figure }
 import ./gaps { Side }
 import ./groups { Group }
+import ./plane { Shape }
 
-const samples = [
+const sample_groups = [
   Group.whole(-1, 2, 2, 3),
   Group.whole(-6, 11, 14, 15),
   Group.whole(-1, 2, 27, 38),
@@ -28,6 +31,59 @@ const samples = [
   Group.of_three(-0.3, 0.9, 1.8),
 ]
 
+fn disc(x: F64, y: F64, radius: F64) -> Shape { :disc(Point { x, y }, radius) }
+
+fn ring(x: F64, y: F64, radius: F64) -> Shape { :ring(Point { x, y }, radius) }
+
+// Each has about the least tolerance that it can. The third is a thin crescent, and the last two
+// span their ring, exactly or nearly.
+const sample_drawings = [
+  Drawing.new([disc(0.0, 0.0, 1.0), disc(3.0, 0.0, 2.0), disc(0.0, 4.0, 3.0)], 1e-11),
+  Drawing.new(
+    [disc(1e6, -7e5, 2.0), ring(999_996.0, -7e5, 6.0), disc(999_996.0, -699_997.0, 3.0)],
+    2e-6,
+  ),
+  Drawing.new(
+    [ring(0.0, 0.0, 1e6), disc(0.6, 0.8, 999_999.0), disc(-599_999.4, -799_999.2, 1.0)],
+    2e-6,
+  ),
+  Drawing.new([ring(5.0, 5.0, 1.0), disc(5.3, 5.4, 0.5), disc(4.7, 4.6, 0.5)], 1e-11),
+  Drawing.new([ring(0.0, 0.0, 1.0), disc(0.0, 0.7, 0.3), disc(1e-9, -0.3, 0.7)], 2e-12),
+]
+
+type Sample = group(Group) | drawing(Drawing)
+
+const samples = sample_groups.map(group => Sample.group(group))
+  + sample_drawings.map(drawing => Sample.drawing(drawing))
+
+fn Sample.figure(self) -> Figure {
+  match self {
+    :group(group) => group.figure()
+    :drawing(drawing) => drawing.figure
+  }
+}
+
+fn Sample.view(self, window: Window) -> View {
+  match self {
+    :group(group) => group.view(window)
+    :drawing(drawing) => drawing.view(window)
+  }
+}
+
+fn Sample.finest_radius(self, window: Window) -> F64 {
+  match self {
+    :group(group) => group.finest_radius(window)
+    :drawing(drawing) => drawing.finest_radius()
+  }
+}
+
+fn Sample.largest_radius(self) -> F64 {
+  match self {
+    :group(group) => group.largest_radius()
+    :drawing(drawing) => drawing.solids.map(solid => solid.radius).max() else panic("it's empty")
+  }
+}
+
 // Cutting off two sides by turns leads into the cusp, or along the strip, that's opposite them.
 type Move = part(Side) | turns(Side, u8)
 type Moves = List<Move> where it.size <= 40
@@ -40,12 +96,13 @@ fn Move.sides(self) -> List<Side> {
 }
 
 // The gaps that lead to a circle, each inside the one before, as far as the finest radius.
-fn way_in(group: Group, start: Gap, moves: Moves) -> List<Gap> {
+fn way_in(sample: Sample, start: Gap, moves: Moves) -> List<Gap> {
+  scale = sample.figure().scale
   var way: List<Gap> = [start]
   for side in moves.flat_map(move => move.sides()) {
     inner = way[way.size - 1].part(side)
-    spot = Window.around(group.scale.center_of(inner.filler), 0.0)
-    if group.scale.radius_of(inner.filler.bend) < group.finest_radius(spot) { break }
+    spot = Window.around(scale.center_of(inner.filler), 0.0)
+    if scale.radius_of(inner.filler.bend) < sample.finest_radius(spot) { break }
     way.push(inner)
   }
 
@@ -53,13 +110,13 @@ fn way_in(group: Group, start: Gap, moves: Moves) -> List<Gap> {
 }
 
 // The points of a filler that are nearest to leaving its gap, and one more.
-fn rim_points(group: Group, gap: Gap, angle: F64) -> List<Point> {
-  center = group.scale.center_of(gap.filler)
-  radius = group.scale.radius_of(gap.filler.bend)
-  toward_walls = gap.walls.map(wall => match group.shape_of(wall) {
-    :disc(other, _) => (other.y - center.y).atan2(other.x - center.x)
-    :ring(other, _) => (center.y - other.y).atan2(center.x - other.x)
-    :line(y) => (y - center.y).atan2(0.0)
+fn rim_points(scale: Scale, gap: Gap, angle: F64) -> List<Point> {
+  center = scale.center_of(gap.filler)
+  radius = scale.radius_of(gap.filler.bend)
+  toward_walls = gap.walls.map(wall => {
+    if wall.bend == 0 { return F64(wall.y).atan2(0.0) }
+    (other, way) = (scale.center_of(wall), if wall.bend < 0 { -1.0 } else { 1.0 })
+    (way * (other.y - center.y)).atan2(way * (other.x - center.x))
   })
 
   (toward_walls + [angle]).map(turn => {
@@ -80,11 +137,11 @@ fn windows_at(point: Point, reach: F64) -> [Window; 5] {
   ]
 }
 
-fn expect_in_sight(group: Group, way: [Gap], angle: F64) {
+fn expect_in_sight(sample: Sample, way: [Gap], angle: F64) {
   last = way[way.size - 1]
-  for point in rim_points(group, last, angle) {
-    for window in windows_at(point, group.largest_radius()) {
-      view = group.view(window)
+  for point in rim_points(sample.figure().scale, last, angle) {
+    for window in windows_at(point, sample.largest_radius()) {
+      view = sample.view(window)
       expect view.sees_circle(last.filler)
       expect way.all(gap => view.sees_gap(gap))
     }
@@ -92,16 +149,16 @@ fn expect_in_sight(group: Group, way: [Gap], angle: F64) {
 }
 
 test "a window that touches a circle sees each gap around it" (start: u8, moves: Moves, turn: u8) {
-  group = each(samples)
-  starts = group.figure().starts
-  expect_in_sight(group, way_in(group, starts[start % starts.size].gap, moves), F64(turn))
+  sample = each(samples)
+  starts = sample.figure().starts
+  expect_in_sight(sample, way_in(sample, starts[start % starts.size].gap, moves), F64(turn))
 }
 
 test "so it does for every circle of the first few levels" {
-  group = each(samples)
-  var work = group.figure().starts.map(start => way_in(group, start.gap, []))
+  sample = each(samples)
+  var work = sample.figure().starts.map(start => way_in(sample, start.gap, []))
   while work.pop() is some(way) {
-    expect_in_sight(group, way, 1.0)
+    expect_in_sight(sample, way, 1.0)
     if way.size < 5 {
       work.extend([0, 1, 2].map(side => way + [way[way.size - 1].part(Side(side))]))
     }
