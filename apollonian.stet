@@ -43,6 +43,12 @@ pub fn fill(group: Group, window: Window, smallest_radius: F64) -> Packing fails
 // coordinates. To add a circle at a time, use `Packing.of_drawing` and `Packing.add_next`.
 pub fn fill_drawing(drawing: Drawing, window: Window, smallest_radius: F64) -> Packing
     fails FillError {
+  claim if succeeds {
+    result.is_for_drawing(drawing, window, smallest_radius) and result.is_full()
+  }
+
+  claim succeeds == (Packing.of_drawing(drawing, window, smallest_radius) succeeds)
+
   var packing = Packing.of_drawing(drawing, window, smallest_radius)
   while packing.add_next() is not none {}
   packing

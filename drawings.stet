@@ -5,7 +5,9 @@ import ./fitting { fit, scale_for }
 import ./plane { Point, Shape, Window }
 import ./solids { Solid }
 import ./trees { Tree }
-import ./trios { GapName, find_gaps, name_of }
+import ./trios {
+  GapName, Trio, are_contacts, are_in_order, find_gaps, is_rising, name_of, names_a_gap,
+}
 import ./views { View }
 
 const least_radius = 1e-100
@@ -56,10 +58,26 @@ pub type Drawing {
   reach: F64,  // How far it goes from the origin.
   tolerance: F64,
 }
+  claim @solids.size == @touching.size == @figure.size and are_contacts(@touching)
+  claim not @figure.is_whole
+  claim every start in @figure.starts {
+    [a, b, c] = start.walls
+    0 <= a < b < @solids.size and a < c < @solids.size and b != c
+  }
 
 // Takes discs and at most one ring, which are numbered from 1. Two of them touch if they miss or
 // overlap by no more than the tolerance, which is a length.
 pub fn Drawing.new(shapes: [Shape], tolerance: F64) -> Drawing fails DrawingError {
+  claim if succeeds { identical(result.solids.map(solid => solid.shape()), shapes) }
+
+  // Each gap is found once, and nothing else is.
+  claim if succeeds {
+    are_in_order(result.trios()) and every trio: Trio {
+      result.trios().has(trio)
+        == names_a_gap(result.solids, Tree.new(result.solids), result.touching, trio)
+    }
+  }
+
   solids = solids_of(shapes)
   reach = farthest_reach(solids)
   check_sizes(solids, tolerance)
@@ -77,7 +95,16 @@ pub fn Drawing.new(shapes: [Shape], tolerance: F64) -> Drawing fails DrawingErro
 
 // The spaces that three touching circles close in, with no drawn circle there, ordered by their
 // first number, then their second and then their third.
-pub fn Drawing.gaps(self) -> List<GapName> { @figure.starts.map(start => name_of(start.walls)) }
+pub fn Drawing.gaps(self) -> List<GapName> {
+  claim result.size == @trios().size and every at, name in result {
+    [a, b, c] = @trios()[at]
+    name.first == a + 1 and name.second == b + 1 and name.third == c + 1
+  }
+
+  @figure.starts.map(start => name_of(start.walls))
+}
+
+spec fn Drawing.trios(self) -> [Trio] { @figure.starts.map(start => start.walls) }
 
 // The smallest radius that can be asked for, which is ten times the tolerance.
 pub fn Drawing.finest_radius(self) -> F64 { 10.0 * @tolerance }
@@ -89,6 +116,8 @@ internal fn Drawing.is_too_fine(self, radius: F64) -> Bool {
 internal fn Drawing.view(self, window: Window) -> View { View.new(@figure.scale, @reach, window) }
 
 fn solids_of(shapes: [Shape]) -> List<Solid> fails DrawingError {
+  claim if succeeds { identical(result.map(solid => solid.shape()), shapes) }
+
   var solids = List<Solid>(), has_ring = false
   for at, shape in shapes {
     solid = match shape {
@@ -138,10 +167,30 @@ fn is_at_most(low: F64, high: F64) -> Bool { low <= high * (1.0 + 1e-15) }
 // Pairs are tried in order, so the first that's refused is the lowest-numbered.
 fn find_contacts(solids: [Solid], tree: Tree, tolerance: F64) -> List<List<Int>>
     fails DrawingError {
+  proved require every at: Int { tree.count_of(at) == Int(0 <= at < solids.size) }
+  claim if succeeds { result.size == solids.size and are_contacts(result) }
+
   var touching = solids.map(_ => List<Int>())
   for a, solid in solids {
+    invariant touching.size == solids.size and are_contacts(touching)
+    invariant every low, others in touching {
+      every high in others { low < a or high < a }
+    }
+
     nearby = tree.near(solid.box().grown_by(2.0 * tolerance))
-    for b in nearby.filter(other => other > a).sorted() {
+    later = nearby.filter(other => other > a).sorted()
+    prove is_rising(later)
+    for i, b in later {
+      invariant touching.size == solids.size and are_contacts(touching)
+      invariant every low, others in touching {
+        every high in others {
+          low < a
+            or high < a
+            or (low == a and later[..i].has(high))
+            or (high == a and later[..i].has(low))
+        }
+      }
+
       room = solid.room_to(solids[b])
       if room < -tolerance {
         if solid.is_ring or solids[b].is_ring { fail :crosses_ring(a + 1, b + 1) }

@@ -1,7 +1,7 @@
 // Which gap each circle came from, and so its address and the circles that it touches.
 
 import ./gaps { Disc, Gap, misfit }
-import ./trios { name_of }
+import ./trios { are_contacts, name_of }
 
 // A group's circles are a to d, and a drawing's count as a to c in each of their gaps. Every other
 // has the letter that its three walls lack, so it shares none with a circle that it touches.
@@ -40,9 +40,13 @@ pub type Place =
   | filling(Gap, [Id; 3])  // With its walls' ids. For one of a group, they're the other three.
   | drawn(List<Int>)       // With the drawn circles that it touches.
 
-// Whether a place's ids are those of three different circles, which are its gap's walls.
+// Whether a place's ids are those of circles. A gap's are three different ones, which are its
+// walls.
 pub spec fn is_walled(places: [Place], place: Place) -> Bool {
-  if place is :filling(gap, [a, b, c]) { are_walls(places, [Int(a), Int(b), Int(c)], gap) }
+  match place {
+    :filling(gap, [a, b, c]) => are_walls(places, [Int(a), Int(b), Int(c)], gap)
+    :drawn(others) => every other in others { 0 <= other < places.size }
+  }
 }
 
 // A drawn circle has no one Disc, since it's fitted anew for each of its gaps.
@@ -134,6 +138,11 @@ spec fn starting_place(discs: [Disc; 4], id: Id, walls: [Id; 3]) -> Place {
 
 // Begins with a drawing's circles, given those that each one touches.
 pub fn Family.of_drawing(touching: [List<Int>]) -> Family {
+  proved require are_contacts(touching)
+  claim result.places.size == touching.size
+    and every position in result.positions() { position is none }
+  claim every at, place in result.places { place == :drawn(touching[at]) }
+
   var family = Family {
     members: touching.map(_ => Member { letter: :a, parent: none, touching: [] }),
     starters: touching.size,

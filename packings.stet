@@ -128,6 +128,18 @@ internal spec fn Packing.is_for(self, group: Group, window: Window, smallest_rad
     and every at in 0..4 { @circles[at].is_starter(group, at) }
 }
 
+// The same for a drawing.
+internal spec fn Packing.is_for_drawing(
+  self,
+  drawing: Drawing,
+  window: Window,
+  smallest_radius: F64,
+) -> Bool {
+  @fills(drawing.figure, drawing.view(window), smallest_radius)
+    and @circles.size >= drawing.solids.size
+    and every at, solid in drawing.solids { identical(@circles[at].shape, solid.shape()) }
+}
+
 internal spec fn Packing.fills(self, figure: Figure, view: View, smallest_radius: F64) -> Bool {
   identical(@job, Job { figure, view, smallest_radius })
 }
@@ -168,9 +180,25 @@ pub fn Packing.new(group: Group, window: Window, smallest_radius: F64) -> Packin
 // Begins with just the drawn circles, and is otherwise the same.
 pub fn Packing.of_drawing(drawing: Drawing, window: Window, smallest_radius: F64) -> Packing
     fails FillError {
+  claim if succeeds {
+    result.is_for_drawing(drawing, window, smallest_radius)
+      and result.circles.size == drawing.solids.size
+  }
+
+  claim succeeds == (not window.is_empty() and not drawing.is_too_fine(smallest_radius))
+
   job = Job.of_drawing(drawing, window, smallest_radius)
   var circles = List<Circle>(), family = Family.of_drawing(drawing.touching)
-  for index, solid in drawing.solids { circles.push(show_drawn(edit family, solid, index)) }
+  for index, solid in drawing.solids {
+    invariant circles.size == index and job.has_shown(family, circles)
+    invariant family.places.size == drawing.solids.size
+      and every place in family.places { place is :drawn(_) }
+    invariant every at, circle in circles {
+      identical(circle.shape, drawing.solids[at].shape()) and circle.is_exact(job.figure)
+    }
+
+    circles.push(show_drawn(edit family, solid, index))
+  }
 
   waiting = job.first_queue(edit family)
   Packing { circles, job, family, waiting, routes: proof_only([]) }

@@ -1,10 +1,11 @@
 // Laws about several calls. This file is only here for its proofs.
 
-import ./apollonian { fill }
+import ./apollonian { fill, fill_drawing }
+import ./drawings { Drawing }
 import ./gaps { Gap, Side, misfit, narrow }
 import ./groups { Group }
 import ./packings { Circle, Packing }
-import ./plane { Window }
+import ./plane { Shape, Window }
 import ./routes { Route, gap_at, is_in_sight }
 import ./scales { rounding_keeps_order }
 
@@ -125,5 +126,59 @@ pub proof fn contacts_fit_exactly(packing: Packing, a: Circle, b: Circle, c: Cir
       and packing.touch(b, d)
       and packing.touch(c, d) {
     packing.four_fit(a, b, c, d)
+  }
+}
+
+// As for a group. A route begins at one of the drawing's gaps, by its position in their list.
+pub proof fn none_is_skipped_in_a_drawing(
+  drawing: Drawing,
+  window: Window,
+  smallest: F64,
+  route: Route,
+  gap: Gap,
+) {
+  spec view = drawing.view(window)
+  spec figure = drawing.figure
+
+  require gap_at(figure, route) == gap, figure.scale.radius_of(gap.filler.bend) >= smallest
+  require view.admits_circle(gap.filler), is_in_sight(view, figure, route)
+  require rounding_keeps_order()
+
+  claim if fill_drawing(drawing, window, smallest) returns packing {
+    any at in figure.size..packing.circles.size {
+      packing.routes[at - figure.size] == route
+        and packing.circles[at].shows(figure.scale, gap.filler)
+    }
+  }
+
+  if fill_drawing(drawing, window, smallest) returns packing { packing.has_added(route, gap) }
+}
+
+// Each added circle is on a route into one of the drawing's gaps, and is one that was asked for.
+pub proof fn none_is_made_up_in_a_drawing(
+  packing: Packing,
+  drawing: Drawing,
+  window: Window,
+  smallest: F64,
+  at: Int,
+) {
+  spec figure = drawing.figure
+
+  require packing.is_for_drawing(drawing, window, smallest),
+    figure.size <= at < packing.circles.size
+
+  claim gap_at(figure, packing.routes[at - figure.size]) is some(gap)
+    and packing.circles[at].shows(figure.scale, gap.filler)
+    and drawing.view(window).admits_circle(gap.filler)
+  claim packing.circles[at].radius >= smallest
+}
+
+// A drawing's packing begins with just the shapes that the caller gave, and nothing in it is whole.
+pub proof fn the_drawn_come_first(shapes: [Shape], tolerance: F64, window: Window, smallest: F64) {
+  claim if Drawing.new(shapes, tolerance) returns drawing
+      and fill_drawing(drawing, window, smallest) returns packing {
+    packing.first_added() == shapes.size
+      and (every at, shape in shapes { identical(packing.circles[at].shape, shape) })
+      and every circle in packing.circles { circle.whole_curvature is none }
   }
 }

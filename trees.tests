@@ -12,7 +12,9 @@ test "each circle whose box meets an area is found once" (seeds: List<(i8, i8, u
   for area in solids.map(solid => solid.box()) {
     found = tree.near(area)
     for at, other in solids {
-      if not other.box().overlap(area).is_empty() { expect found.count(hit => hit == at) == 1 }
+      if not other.box().overlap(area).is_empty() {
+        expect found.count(hit => hit == at) == 1 and tree.any_near(area, hit => hit == at)
+      }
     }
   }
 }

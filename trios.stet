@@ -18,13 +18,79 @@ pub fn name_of(trio: Trio) -> GapName {
   GapName { first: trio[0] + 1, second: trio[1] + 1, third: trio[2] + 1 }
 }
 
-// The gaps in order, given the circles that each circle touches, also in order.
+// Whether these lists say which circles each circle touches, in order.
+pub spec fn are_contacts(touching: [List<Int>]) -> Bool {
+  every a, others in touching {
+    is_rising(others)
+      and every b in others { 0 <= b < touching.size and b != a and touching[b].has(a) }
+  }
+}
+
+pub spec fn is_rising(items: [Int]) -> Bool {
+  every i in 0..items.size {
+    every j in i + 1..items.size { items[i] < items[j] }
+  }
+}
+
+// Whether three circles all touch, the first is the lowest, and they pass the test for a gap.
+pub spec fn names_a_gap(solids: [Solid], tree: Tree, touching: [List<Int>], trio: Trio) -> Bool {
+  [a, b, c] = trio
+  0 <= a < b < touching.size
+    and a < c
+    and touching[a].has(b)
+    and touching[a].has(c)
+    and touching[b].has(c)
+    and passes(solids, tree, trio)
+}
+
+spec fn passes(solids: [Solid], tree: Tree, trio: Trio) -> Bool {
+  opaque
+
+  if is_gap(solids, tree, trio) returns answer { answer }
+}
+
+// The order of the first numbers, then the second and then the third.
+pub spec fn precedes(x: Trio, y: Trio) -> Bool {
+  x[0] < y[0] or (x[0] == y[0] and (x[1] < y[1] or (x[1] == y[1] and x[2] < y[2])))
+}
+
+pub spec fn are_in_order(trios: [Trio]) -> Bool {
+  every i in 0..trios.size {
+    every j in i + 1..trios.size { precedes(trios[i], trios[j]) }
+  }
+}
+
 pub fn find_gaps(solids: [Solid], tree: Tree, touching: [List<Int>]) -> List<Trio> {
+  proved require are_contacts(touching)
+  claim are_in_order(result)
+  claim every trio: Trio {
+    result.has(trio) == names_a_gap(solids, tree, touching, trio)
+  }
+
   var gaps = List<Trio>()
   for a, neighbors in touching {
-    for b in neighbors {
+    invariant are_in_order(gaps) and every trio: Trio {
+      gaps.has(trio) == (trio[0] < a and names_a_gap(solids, tree, touching, trio))
+    }
+
+    for i, b in neighbors {
+      invariant are_in_order(gaps) and every trio: Trio {
+        gaps.has(trio)
+          == ((trio[0] < a or (trio[0] == a and neighbors[..i].has(trio[1])))
+            and names_a_gap(solids, tree, touching, trio))
+      }
+
       if b <= a { continue }
-      for c in in_both(neighbors, touching[b]) {
+      shared = in_both(neighbors, touching[b])
+      for j, c in shared {
+        invariant are_in_order(gaps) and every trio: Trio {
+          gaps.has(trio)
+            == ((trio[0] < a
+                or (trio[0] == a
+                  and (neighbors[..i].has(trio[1]) or (trio[1] == b and shared[..j].has(trio[2])))))
+              and names_a_gap(solids, tree, touching, trio))
+        }
+
         if c > a and is_gap(solids, tree, [a, b, c]) { gaps.push([a, b, c]) }
       }
     }
@@ -35,6 +101,10 @@ pub fn find_gaps(solids: [Solid], tree: Tree, touching: [List<Int>]) -> List<Tri
 
 // It goes through the shorter list, since a ring or a hub may touch thousands of circles.
 fn in_both(first: [Int], second: [Int]) -> List<Int> {
+  proved require is_rising(first), is_rising(second)
+  claim is_rising(result)
+  claim every item: Int { result.has(item) == (first.has(item) and second.has(item)) }
+
   (short, long) = if first.size <= second.size { (first, second) } else { (second, first) }
   short.filter(item => long.get(long.partition_point(other => other < item)) == item)
 }
