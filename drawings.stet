@@ -172,7 +172,6 @@ fn find_contacts(solids: [Solid], tree: Tree, tolerance: F64) -> List<List<Int>>
 
   var touching = solids.map(_ => List<Int>())
   for a, solid in solids {
-    invariant touching.size == solids.size and are_contacts(touching)
     invariant every low, others in touching {
       every high in others { low < a or high < a }
     }

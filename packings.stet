@@ -329,8 +329,6 @@ fn Job.first_sites(self, edit family: Family) -> List<Site> {
 
   var sites = List<Site>()
   for start, Start { gap, walls: [a, b, c] } in @figure.starts {
-    invariant every site in sites { @reaches(site) }
-
     // Every route begins in just one of them.
     invariant every route: Route { holding(sites, route) == Int(0 <= route.start < start) }
 

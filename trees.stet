@@ -24,12 +24,7 @@ pub fn Tree.new(solids: [Solid]) -> Tree {
   claim every at: Int { result.count_of(at) == Int(0 <= at < solids.size) }
 
   var members = List<Int>()
-  for next in 0..solids.size {
-    invariant every at: Int { members.count_of(at) == Int(0 <= at < next) }
-
-    members.push(next)
-  }
-
+  for next in 0..solids.size { members.push(next) }
   grow(solids, members)
 }
 

@@ -69,10 +69,6 @@ pub fn find_gaps(solids: [Solid], tree: Tree, touching: [List<Int>]) -> List<Tri
 
   var gaps = List<Trio>()
   for a, neighbors in touching {
-    invariant are_in_order(gaps) and every trio: Trio {
-      gaps.has(trio) == (trio[0] < a and names_a_gap(solids, tree, touching, trio))
-    }
-
     for i, b in neighbors {
       invariant are_in_order(gaps) and every trio: Trio {
         gaps.has(trio)
