@@ -3,8 +3,11 @@
 //     main                      the packing -6, 11, 14, 15
 //     main A B C                the gaps between circles of these curvatures
 //     main A B C X Y REACH      the same, within REACH of the point X, Y
+//     main rose                 the rose window in README.md
 
-import apollonian { Circle, Group, Letter, Point, Window, fill }
+import apollonian {
+  Circle, Drawing, Group, Letter, Packing, Point, Shape, Window, fill, fill_drawing,
+}
 import markup
 
 const pixels = 1000.0
@@ -22,11 +25,13 @@ data Usage {}
 
 Usage is Shown {
   fn text(self) -> Text {
-    "expected three curvatures, and then optionally X, Y and REACH"
+    "expected rose, or three curvatures and then optionally X, Y and REACH"
   }
 }
 
 fn main() {
+  if Env.args() is ["rose"] { return Console.print(rose_window().text()) }
+
   numbers = Env.args().map(arg => arg.to_float() else fail Usage {})
   group = match numbers {
     [] => Group.whole(-6, 11, 14, 15)
@@ -51,9 +56,35 @@ fn overview(group: Group) -> Window {
 }
 
 fn picture(group: Group, window: Window) -> Html {
-  pixel = (window.right - window.left) / pixels
-  packing = fill(group, window, pixel / 2.0)
-  parts = packing.circles.map(circle => draw(circle, window, pixel))
+  svg(fill(group, window, pixel_in(window) / 2.0), window, drawn: 0)
+}
+
+fn rose_window() -> Html {
+  hub = Point { x: 100.0, y: 50.0 }
+  var shapes: List<Shape> = [:ring(hub, 30.0), :disc(hub, 10.0)]
+  for (x, y) in [
+    (120.0, 50.0),
+    (110.0, 67.321),
+    (90.0, 67.321),
+    (80.0, 50.0),
+    (90.0, 32.679),
+    (110.0, 32.679),
+  ] {
+    shapes.push(:disc(Point { x, y }, 10.0))
+  }
+
+  window = Window.around(hub, 31.25)
+  svg(fill_drawing(Drawing.new(shapes, 0.001), window, 0.15), window, drawn: shapes.size)
+}
+
+fn pixel_in(window: Window) -> F64 { (window.right - window.left) / pixels }
+
+// A drawn circle's letter means nothing, so those are left the color of the paper.
+fn svg(packing: Packing, window: Window, drawn: Int) -> Html {
+  parts = packing.circles.map(circle => {
+    draw(circle, window, if circle.index < drawn { paper } else { color(circle.letter) })
+  })
+
   """
     <svg xmlns="http://www.w3.org/2000/svg" width="{pixels}" height="{pixels}"
       font-family="sans-serif" text-anchor="middle">
@@ -63,7 +94,8 @@ fn picture(group: Group, window: Window) -> Html {
 }
 
 // It draws in pixels, because a viewer's own floats are too coarse for a deep zoom.
-fn draw(circle: Circle, window: Window, pixel: F64) -> Html {
+fn draw(circle: Circle, window: Window, paint: Str) -> Html {
+  pixel = pixel_in(window)
   match circle.shape {
     :line(height) => {
       y = ((window.top - height) / pixel).round_to(2)
@@ -74,7 +106,7 @@ fn draw(circle: Circle, window: Window, pixel: F64) -> Html {
       y = ((window.top - center.y) / pixel).round_to(2)
       r = (radius / pixel).round_to(2)
       if circle.shape is :ring(_, _) { return "<circle cx='{x}' cy='{y}' r='{r}' fill='{ink}'/>\n" }
-      "<circle cx='{x}' cy='{y}' r='{r}' fill='{color(circle.letter)}'/>{label(circle, x, y, r)}\n"
+      "<circle cx='{x}' cy='{y}' r='{r}' fill='{paint}'/>{label(circle, x, y, r)}\n"
     }
   }
 }

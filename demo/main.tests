@@ -11,3 +11,9 @@ test "a strip has two lines, and no labels unless it's whole" {
   svg = picture(group, Window.around(Point { x: 0.0, y: 1.0 }, 20.0)).text()
   expect svg.count("<line ") == 2 and not svg.contains("<text")
 }
+
+test "the rose window has its hub and petals in the paper's color, and no labels" {
+  picture = rose_window().text()
+  expect picture.contains("cx='500' cy='500' r='480'") and not picture.contains("<text")
+  expect picture.count("r='160' fill='{paper}'") == 7 and picture.count("<circle ") > 200
+}
