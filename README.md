@@ -1,5 +1,5 @@
 # apollonian
-Fills the gaps between touching circles with ever smaller ones. You give it a starting group, a window and a smallest radius. It adds circles from the largest to the smallest, opens only the gaps that the window can see, and keeps whole-number curvatures exact. (A circle's *curvature* is one over its radius.)
+Fills the gaps between touching circles with ever smaller ones. You give it a starting group or a drawing of your own, a window and a smallest radius. It adds circles from the largest to the smallest, opens only the gaps that the window can see, and keeps whole-number curvatures exact. (A circle's *curvature* is one over its radius.)
 
 Add it to a Stet program with `stet add DIR circles/apollonian`, where DIR is this folder.
 
@@ -36,6 +36,7 @@ The demo draws a packing as SVG:
     tmp/demo > tmp/whole.svg
     tmp/demo 1 1 1 > tmp/gap.svg
     tmp/demo -1 2 2 0.2905 0.0935 0.01 > tmp/zoom.svg
+    tmp/demo rose > demo/rose.svg
 
 ## Starting groups
 A group is four circles that all touch. A *ring*, which holds the others inside it, has a negative curvature, and a straight line has 0.
@@ -63,18 +64,83 @@ A million circles take a few seconds and a few hundred megabytes. A zoom costs w
 
 Where one circle nearly fills its ring, the way along the crescent that's left can be too long for memory, and no limit refuses that. NOTES.md has the sizes.
 
+## Your own drawing
+A rose window with a ring, a hub and six petals has twelve gaps, and one call fills them all.
+
+<img src="demo/rose.svg" width="400" alt="A rose window with its twelve gaps filled">
+
+```stet
+import circles/apollonian { Drawing, Point, Shape, Window, fill_drawing }
+
+fn disc(x: F64, y: F64) -> Shape { :disc(Point { x, y }, 10.0) }
+
+fn main() {
+  shapes: List<Shape> = [
+    :ring(Point { x: 100.0, y: 50.0 }, 30.0),
+    disc(100.0, 50.0),
+    disc(120.0, 50.0),
+    disc(110.0, 67.321),
+    disc(90.0, 67.321),
+    disc(80.0, 50.0),
+    disc(90.0, 32.679),
+    disc(110.0, 32.679),
+  ]
+
+  rose = Drawing.new(shapes, tolerance: 0.001)
+  Console.print(rose.gaps().map(gap => "{gap}").join(" "))
+
+  window = Window { left: 108.0, bottom: 54.0, right: 122.0, top: 62.0 }
+  packing = fill_drawing(rose, window, 0.9)
+  for circle in packing.circles[shapes.size..] {
+    touching = packing.contacts(circle).map(other => packing.address(other)).join(" ")
+    Console.print("{packing.address(circle)}: {circle.radius.to_fixed(3)}, touching {touching}")
+  }
+}
+```
+```text
+1-3-8 1-4-3 1-5-4 1-6-5 1-7-6 1-8-7 2-3-4 2-4-5 2-5-6 2-6-7 2-7-8 2-8-3
+1-4-3:d: 3.544, touching 1 3 4 1-4-3:da
+2-3-4:d: 1.547, touching 2 3 4
+1-4-3:da: 1.002, touching 3 4 1-4-3:d
+```
+
+- **`Drawing.new(shapes, tolerance)`** takes discs and at most one ring around them, in your own coordinates, and numbers them from 1. Two of them touch if they miss or overlap by no more than the tolerance.
+- **`drawing.gaps()`** lists the spaces that exactly three touching circles close in, with no drawn circle there. A ring and two circles can close in two, and any other space stays empty. A gap's name is its circles' numbers, counterclockwise from the lowest (y points up), and the list is ordered by `first`, `second` and `third`.
+- **`fill_drawing(drawing, window, smallest_radius)`** returns a `Packing`, and `Packing.of_drawing` begins one for `add_next()`. Its circles are the drawn ones, exactly as given, and then the added ones, largest first across all the gaps. Each of those touches the three around it to within twice the tolerance, and overlaps nothing by more. None has a `whole_curvature`.
+- **An address** is a drawn circle's number. In a gap, its three circles count as `A`, `B` and `C` in the name's order, and letters go on as for a group, after the name and a colon. So `1-4-3:d` is first, and `1-4-3:da` is between 4, 3 and that. Only added circles have a `letter` that means anything.
+- **A drawn circle's contacts** are the drawn circles that it touches, and the added ones from all its gaps.
+
+| What's refused | The failure |
+|-|-|
+| Circles that overlap, or cross the ring, by more than the tolerance | `:overlap` or `:crosses_ring`, with the lowest-numbered pair |
+| A second ring, a line, a center that isn't finite, or a radius outside 1e-100 to 1e100 | `:second_ring`, `:line`, `:center_not_finite` or `:radius_out_of_range`, with the circle's number |
+| A circle over a million times the size of another | `:too_uneven`, with the largest and the smallest |
+| A tolerance over a hundredth of the smallest drawn radius, or under a trillionth of the drawing's farthest reach from the origin | `:tolerance_too_large` or `:tolerance_too_small`, with the limit |
+| A smallest radius under ten times the tolerance | `:too_fine`, from the fill, with the limit. `drawing.finest_radius()` gives it too |
+
+For a panel of ten thousand circles, `Drawing.new` takes about a tenth of a second, so keep the drawing between zooms. Each fill then takes a hundredth to look at the drawing's own gaps, and otherwise costs what a group's does, thin crescents included. test/panel.stet times two such drawings.
+
 ## What's proved
-proved.stet states the main laws. They identify a circle by its *route*: which of the group's gaps it's in, and then which of the three smaller gaps at each step. They cover the calls that return, and the circles whose numbers fit in 128 bits.
+proved.stet states the main laws. They identify a circle by its *route*: which of the group's or the drawing's gaps it's in, and then which of the three smaller gaps at each step. They cover the calls that return, and the circles whose numbers fit in 128 bits.
 
 - **No circle comes twice.** No two added circles have the same route, and each is the circle at the end of its route. That different routes lead to circles that don't overlap is only tested.
-- **No circle is skipped.** `fill` returns every circle that meets the size limit, unless the window's own tests turn down that circle or a gap around it. So the size limit never drops a gap that has such a circle, even one that runs more than halfway around a ring, and however many circles there are. That the window's tests never turn down what reaches the window is only tested.
+- **No circle is skipped.** `fill` and `fill_drawing` return every circle that meets the size limit, unless the window's own tests turn down that circle or a gap around it. So the size limit never drops a gap that has such a circle, even one that runs more than halfway around a ring, and however many circles there are. That the window's tests never turn down what reaches the window is only tested.
 - **No other circle is added.** Each has a `radius` that meets the size limit, and passed the window's test.
 - **Circles come largest first.** No added circle has a larger `radius`, a lower `curvature` or a lower `whole_curvature` than one that was added before it.
 - **Whole curvatures are exact.** `Group.whole` keeps the four curvatures that it's given, and says `cannot_touch` exactly when they don't meet Descartes' equation or their sum isn't positive. A packing begins with those four, and all its circles have whole curvatures. Each added one meets the equation with the three around its gap, and so do any four that are in each other's contact lists.
-- **A contact list follows the gaps.** It has just the produced circles that are around this one's gap, or that have this one around theirs, so contact is mutual. For a starting circle, the other three count as around it. That those are the circles that touch in the plane, and that each is listed once and in order, are only tested.
+- **A contact list follows the gaps.** It has just the produced circles that are around this one's gap, or that have this one around theirs, so contact is mutual. For a group's circle, the other three count as around it. A drawn circle's list has drawn ones too, and of those it's only proved that contact is mutual. That those are the circles that touch in the plane, and that each is listed once and in order, are only tested.
+- **A drawing's gaps are listed in order and once each.** They're exactly the threes that were found to touch each other and that pass the test for an empty, closed space. Every added circle's route begins at one of them. Finding which circles touch, that test, and fitting a gap to its three circles are only tested.
+- **The drawn circles come first,** with exactly the shapes that were given, and no circle of a drawing has a whole curvature.
 - **`whole_groups_in` misses nothing.** It lists exactly the curvatures that can touch, are the four largest of their packing and share no factor, in order and once each. That each packing has just one such group is a published theorem, and joining the lists in `whole_groups` is only tested.
 
-For a curvature that's too large for an Int, or a group that isn't whole, the proofs that no circle is skipped and that `radius` and `curvature` are in order suppose one fact: that rounding an i128 to an F64 never puts two numbers out of order. That's tested.
+For a curvature that's too large for an Int, a group that isn't whole, or a drawing, the proofs that no circle is skipped and that `radius` and `curvature` are in order suppose one fact: that rounding an i128 to an F64 never puts two numbers out of order. That's tested.
+
+### Why the window's test is trusted for wide gaps
+A *wide* gap runs more than halfway around a ring. The proof that no circle is skipped could do without the window's test for those in two ways, and neither works with cheap zooms.
+- **Open every wide gap,** and ask the window only about the narrow ones that it leaves. But each leaves another wide gap, until the crescent's widest part. In `Group.of_three(-1.0, 1.000001, 1e7)`, a zoom on the fourth circle opens 4 gaps in microseconds. That way it opens nine million, in about five seconds, and the count grows as the crescent thins.
+- **Prove the test right,** so that a wide gap that it turns down has no circle that reaches the window. That takes the geometry of circles whose numbers are rounded, through square roots and `hypot`. The prover can't follow `hypot` by itself, and its bounds on rounding need values under 1e60, where ours go past 1e100.
+
+So views.tests tries the test on wide gaps, of both groups and drawings, with windows that just touch a circle inside them.
 
 ## What's checked at run time
 - Overflow. The limits are chosen to keep clear of it.
@@ -84,7 +150,8 @@ For a curvature that's too large for an Int, or a group that isn't whole, the pr
 ## What's only tested
 - The window's tests, which are in floats. They're tried on windows that just touch a circle, down to the finest radius. Whole fills are compared with a plain version on generated groups and windows, with Ford's circles in a zoom of a billion times, and with a plain count of a million circles.
 - Positions, and that no circles overlap. The proofs use the package's own formulas for a circle's shape, radius and curvature as F64s.
-- Addresses and letters.
+- Addresses and letters, and that they stay the same when a drawing is moved, turned or scaled.
+- A drawing's geometry. Generated drawings are compared with a plain search for gaps, and with the packings that they were taken from. The bound of twice the tolerance is tried with the worst measurements and the most uneven sizes, down to the finest radius.
 - The groups that `of_three` and `in_ring` make, and that any three circles of a whole group give a whole one.
 - That few gaps are opened beyond those that are shown or on the way.
-- The limits in NOTES.md, and that a call within them isn't refused and doesn't panic. No claim says when `fill` has to succeed.
+- The limits here and in NOTES.md, and that a call within them isn't refused and doesn't panic. No claim says when `fill` or `Drawing.new` has to succeed.
