@@ -75,8 +75,8 @@ FillError is Shown {
   }
 }
 
-// A figure that's being filled. Its circles are the starting ones, and then those that
-// have been added to gaps and reach the window, largest first.
+// A figure that's being filled. Its circles are the starting ones, and then those that have been
+// added to gaps and reach the window, largest first.
 pub type Packing {
   pub readonly circles: List<Circle>,
   job: Job,
