@@ -1,12 +1,11 @@
 # Notes
 
 ## Open questions
-- **Do the readings that were settled for starting groups hold for drawings too?** Taken as yes where they apply. A circle reaches the window in the same way, a contact list leaves out circles that weren't produced, and a long way along a thin crescent isn't refused.
-- **Do two drawn circles touch if they miss by just the tolerance, and rounding makes it a little more?** Taken as yes, or else moving or turning a drawing could change its gaps. So 2e-15 of the drawing's farthest reach is added to the tolerance for that test, which is at most a five-hundredth of it.
+- **Where do a close-up's circles go in `packing.circles`?** Taken as among the others, by size, so that rule 2 holds of the whole list. A circle's `index` can then go up, though its address stays.
 
 ## Rules that must always hold
 1. No circle is produced twice, and no two overlap. In a drawing, an added circle touches the three around it to within twice the tolerance, and overlaps nothing by more.
-2. A circle that's added to a gap is never larger than the one added before it, whichever gaps they're in.
+2. A circle that's added to a gap is never larger than the added one before it in the list, whichever gaps or close-ups they're in.
 3. If I start with whole numbers, every curvature is exactly the right whole number.
 4. No circle that reaches my window and meets my size limit is skipped.
 5. An address names one circle of a group's packing or a drawing's, whatever the window and the size limit, and however I move, turn or scale the drawing with its tolerance.
@@ -15,6 +14,8 @@
 8. Gaps that are well clear of my window, or too thin for my size limit, cost me next to nothing.
 9. Every gap of my drawing is found exactly once, and nothing is added anywhere else.
 10. My drawn circles come first, exactly as I gave them.
+11. With close-ups, I get every circle that the separate fills would give me, and no others.
+12. A circle has the same address, place and size with close-ups as without.
 
 ## Other rules
 - A circle reaches the window if any point on it or inside it is in the window or on its edge.
@@ -24,7 +25,14 @@
 - The size limit is compared with a circle's `radius` as it's reported, and an equal one is included.
 - Added circles of the same size come in no particular order, but the same call always gives the same order.
 - If a group or a drawing has a gap that runs more than halfway around its ring, a circle can come before the smaller one that left its gap.
-- Asking for the address or the contacts of another packing's circle is a caller's mistake, and panics unless this packing has an identical one.
+- Asking for the address or the contacts of another packing's circle is a caller's mistake, and panics unless this packing has an identical one. Once a packing has a close-up, the two may differ in `index`.
+
+### Close-ups
+- Adding one costs no more than a few times what the separate fills cost together.
+- One that's refused changes nothing, so a part-filled packing stays part-filled.
+- A close-up's window may be larger than the first, and its smallest radius too. Between two lines, its limits go by its own window.
+- Circles that were already there keep their order, and come before new ones of the same size.
+- A `Circle` that I took from the packing before a close-up is still one of its own for `has`, `address` and `contacts`. Its `index` may be out of date.
 
 ### Starting groups
 - The space outside a starting group isn't a gap, so 2, 3, 6, 23 gives no circle of curvature -1. To fill the outside, start with the ring in the group.
@@ -39,6 +47,8 @@
 - The list of whole groups leaves out multiples, such as -2, 4, 4, 6, though `Group.whole` accepts them.
 
 ### Drawings
+- The rules above on reaching a window, contact lists and thin crescents hold for drawings too.
+- Rounding doesn't part two circles that miss by just the tolerance. For that test, 2e-15 of the drawing's farthest reach is added to the tolerance, which is at most a five-hundredth of it.
 - The ring may have any number. It counts as a drawn circle in every limit, and a circle that's wholly outside it counts as crossing it.
 - A drawing with a line is refused, and one with no circles is accepted.
 - The lowest-numbered pair is the one with the lowest first number, and then the lowest second, so 1 and 9 come before 2 and 3.
