@@ -55,8 +55,7 @@ pub type Drawing {
   internal readonly solids: List<Solid>,
   internal readonly touching: List<List<Int>>,  // For each circle, those that it touches, in order.
   internal readonly figure: Figure,
-  reach: F64,  // How far it goes from the origin.
-  tolerance: F64,
+  internal readonly precision: Precision,
 }
   claim @solids.size == @touching.size == @figure.size and are_contacts(@touching)
   claim not @figure.is_whole
@@ -64,6 +63,12 @@ pub type Drawing {
     [a, b, c] = start.walls
     0 <= a < b < @solids.size and a < c < @solids.size and b != c
   }
+
+// What a drawing's windows and size limits go by.
+pub type Precision {
+  reach: F64,  // How far the drawing goes from the origin.
+  tolerance: F64,
+}
 
 // Takes discs and at most one ring, which are numbered from 1. Two of them touch if they miss or
 // overlap by no more than the tolerance, which is a length.
@@ -90,7 +95,7 @@ pub fn Drawing.new(shapes: [Shape], tolerance: F64) -> Drawing fails DrawingErro
   })
 
   figure = Figure { size: solids.size, scale: scale_for(reach), is_whole: false, starts }
-  Drawing { solids, touching, figure, reach, tolerance }
+  Drawing { solids, touching, figure, precision: Precision { reach, tolerance } }
 }
 
 // The spaces that three touching circles close in, with no drawn circle there, ordered by their
@@ -107,13 +112,17 @@ pub fn Drawing.gaps(self) -> List<GapName> {
 spec fn Drawing.trios(self) -> [Trio] { @figure.starts.map(start => start.walls) }
 
 // The smallest radius that can be asked for, which is ten times the tolerance.
-pub fn Drawing.finest_radius(self) -> F64 { 10.0 * @tolerance }
+pub fn Drawing.finest_radius(self) -> F64 { @precision.finest_radius() }
 
-internal fn Drawing.is_too_fine(self, radius: F64) -> Bool {
+internal fn Precision.finest_radius(self) -> F64 { 10.0 * @tolerance }
+
+internal fn Precision.is_too_fine(self, radius: F64) -> Bool {
   not is_at_most(@finest_radius(), radius)
 }
 
-internal fn Drawing.view(self, window: Window) -> View { View.new(@figure.scale, @reach, window) }
+internal fn Precision.view(self, window: Window) -> View {
+  View.new(scale_for(@reach), @reach, window)
+}
 
 fn solids_of(shapes: [Shape]) -> List<Solid> fails DrawingError {
   claim if succeeds { identical(result.map(solid => solid.shape()), shapes) }

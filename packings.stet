@@ -2,7 +2,7 @@
 
 part proofs/packings
 
-import ./drawings { Drawing }
+import ./drawings { Drawing, Precision }
 import ./family { Family, Id, Letter, Place, are_walls, touch }
 import ./figures { Figure, Start }
 import ./gaps { Disc, Gap, Side, misfit, narrow }
@@ -79,6 +79,7 @@ FillError is Shown {
 // added to gaps and reach the window, largest first.
 pub type Packing {
   pub readonly circles: List<Circle>,
+  source: Source,
   job: Job,
   family: Family,
   waiting: Heap<Site>,
@@ -135,7 +136,7 @@ internal spec fn Packing.is_for_drawing(
   window: Window,
   smallest_radius: F64,
 ) -> Bool {
-  @fills(drawing.figure, drawing.view(window), smallest_radius)
+  @fills(drawing.figure, drawing.precision.view(window), smallest_radius)
     and @circles.size >= drawing.solids.size
     and every at, solid in drawing.solids { identical(@circles[at].shape, solid.shape()) }
 }
@@ -149,6 +150,9 @@ internal spec fn Packing.first_added(self) -> Int { @job.figure.size }
 // Whether `add_next` has nothing more to add.
 internal spec fn Packing.is_full(self) -> Bool { @waiting.is_empty() }
 
+// What a packing came from, as far as it's needed to check a window and a smallest radius.
+type Source = group(Group) | drawing(Precision)
+
 // What the caller asked for.
 data Job { figure: Figure, view: View, smallest_radius: F64 }
 
@@ -161,7 +165,9 @@ pub fn Packing.new(group: Group, window: Window, smallest_radius: F64) -> Packin
     result.is_for(group, window, smallest_radius) and result.circles.size == 4
   }
 
-  job = Job.new(group, window, smallest_radius)
+  source = Source.group(group)
+  view = source.checked_view(window, smallest_radius)
+  job = Job { figure: group.figure(), view, smallest_radius }
   discs = group.discs()
   var circles = List<Circle>(), family = Family.new(discs)
   for index, disc in discs {
@@ -174,7 +180,7 @@ pub fn Packing.new(group: Group, window: Window, smallest_radius: F64) -> Packin
   }
 
   waiting = job.first_queue(edit family)
-  Packing { circles, job, family, waiting, routes: proof_only([]) }
+  Packing { circles, source, job, family, waiting, routes: proof_only([]) }
 }
 
 // Begins with just the drawn circles, and is otherwise the same.
@@ -185,9 +191,11 @@ pub fn Packing.of_drawing(drawing: Drawing, window: Window, smallest_radius: F64
       and result.circles.size == drawing.solids.size
   }
 
-  claim succeeds == (not window.is_empty() and not drawing.is_too_fine(smallest_radius))
+  claim succeeds == (not window.is_empty() and not drawing.precision.is_too_fine(smallest_radius))
 
-  job = Job.of_drawing(drawing, window, smallest_radius)
+  source = Source.drawing(drawing.precision)
+  view = source.checked_view(window, smallest_radius)
+  job = Job { figure: drawing.figure, view, smallest_radius }
   var circles = List<Circle>(), family = Family.of_drawing(drawing.touching)
   for index, solid in drawing.solids {
     invariant circles.size == index and job.has_shown(family, circles)
@@ -201,7 +209,7 @@ pub fn Packing.of_drawing(drawing: Drawing, window: Window, smallest_radius: F64
   }
 
   waiting = job.first_queue(edit family)
-  Packing { circles, job, family, waiting, routes: proof_only([]) }
+  Packing { circles, source, job, family, waiting, routes: proof_only([]) }
 }
 
 // Adds the largest circle that's still missing and returns it, or returns none if there are no
@@ -303,19 +311,24 @@ fn Site.part(self, edit family: Family, side: Side, gap: Gap) -> Site {
   }
 }
 
-fn Job.new(group: Group, window: Window, smallest_radius: F64) -> Job fails FillError {
+fn Source.checked_view(self, window: Window, smallest_radius: F64) -> View fails FillError {
   if window.is_empty() { fail :bad_window }
-  if not smallest_radius > 0.0 { fail :bad_smallest_radius }
-  if group.extent(window) > group.largest_radius() * max_strip_radii { fail :too_far_along_strip }
-  finest = group.finest_radius(window)
-  if smallest_radius < finest { fail :too_fine(finest) }
-  Job { figure: group.figure(), view: group.view(window), smallest_radius }
-}
+  match self {
+    :group(group) => {
+      if not smallest_radius > 0.0 { fail :bad_smallest_radius }
+      if group.extent(window) > group.largest_radius() * max_strip_radii {
+        fail :too_far_along_strip
+      }
 
-fn Job.of_drawing(drawing: Drawing, window: Window, smallest_radius: F64) -> Job fails FillError {
-  if window.is_empty() { fail :bad_window }
-  if drawing.is_too_fine(smallest_radius) { fail :too_fine(drawing.finest_radius()) }
-  Job { figure: drawing.figure, view: drawing.view(window), smallest_radius }
+      finest = group.finest_radius(window)
+      if smallest_radius < finest { fail :too_fine(finest) }
+      group.view(window)
+    }
+    :drawing(precision) => {
+      if precision.is_too_fine(smallest_radius) { fail :too_fine(precision.finest_radius()) }
+      precision.view(window)
+    }
+  }
 }
 
 // The figure's own gaps.

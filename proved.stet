@@ -137,7 +137,7 @@ pub proof fn none_is_skipped_in_a_drawing(
   route: Route,
   gap: Gap,
 ) {
-  spec view = drawing.view(window)
+  spec view = drawing.precision.view(window)
   spec figure = drawing.figure
 
   require gap_at(figure, route) == gap, figure.scale.radius_of(gap.filler.bend) >= smallest
@@ -169,7 +169,7 @@ pub proof fn none_is_made_up_in_a_drawing(
 
   claim gap_at(figure, packing.routes[at - figure.size]) is some(gap)
     and packing.circles[at].shows(figure.scale, gap.filler)
-    and drawing.view(window).admits_circle(gap.filler)
+    and drawing.precision.view(window).admits_circle(gap.filler)
   claim packing.circles[at].radius >= smallest
 }
 

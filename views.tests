@@ -66,7 +66,7 @@ fn Sample.figure(self) -> Figure {
 fn Sample.view(self, window: Window) -> View {
   match self {
     :group(group) => group.view(window)
-    :drawing(drawing) => drawing.view(window)
+    :drawing(drawing) => drawing.precision.view(window)
   }
 }
 
