@@ -1,6 +1,6 @@
 // Which gap each circle came from, and so its address and the circles that it touches.
 
-import ./gaps { Disc, Gap, misfit }
+import ./gaps { Disc, Gap, Side, misfit }
 import ./trios { are_contacts, name_of }
 
 // A group's circles are a to d, and a drawing's count as a to c in each of their gaps. Every other
@@ -159,6 +159,18 @@ pub fn Family.of_drawing(touching: [List<Int>]) -> Family {
 
 pub fn Family.starter(self, at: Int) -> Id { Id.at(@members, at) }
 
+// The circles that fill the figure's own gaps are the first to be added.
+pub fn Family.first_filler(self, start: Int) -> Id { Id.at(@members, @starters + start) }
+
+// The circle that fills a part of another's gap. It's added, unless it's been worked out before.
+pub fn Family.part(edit self, outer: Id, side: Side, walls: [Id; 3], gap: ProofOnly<Gap>) -> Id {
+  known = @members[outer].touching.first_where(other => {
+    @members[other].parent == outer and @members[other].touching[side] == outer
+  })
+
+  known else @add(walls, gap)
+}
+
 // Records the circle that fills the gap between three others.
 pub fn Family.add(edit self, walls: [Id; 3], gap: ProofOnly<Gap>) -> Id {
   proved require is_walled(@places, :filling(gap, walls))
@@ -192,6 +204,11 @@ pub fn Family.show(edit self, id: Id, index: Int) {
 
   @members[id].index = index
 }
+
+pub fn Family.position(self, id: Id) -> Int? { @members[id].index }
+
+// Notes a new position for a circle that's already shown.
+pub fn Family.move(edit self, id: Id, index: Int) { @members[id].index = index }
 
 pub fn Family.letter(self, id: Id) -> Letter { @members[id].letter }
 

@@ -179,6 +179,7 @@ pub fn Packing.new(group: Group, window: Window, smallest_radius: F64) -> Packin
     circles.push(job.show(edit family, family.starter(index), disc, group.shape_of(disc), index))
   }
 
+  job.add_first_fillers(edit family)
   waiting = job.first_queue(edit family)
   Packing { circles, source, job, family, waiting, routes: proof_only([]) }
 }
@@ -208,6 +209,7 @@ pub fn Packing.of_drawing(drawing: Drawing, window: Window, smallest_radius: F64
     circles.push(show_drawn(edit family, solid, index))
   }
 
+  job.add_first_fillers(edit family)
   waiting = job.first_queue(edit family)
   Packing { circles, source, job, family, waiting, routes: proof_only([]) }
 }
@@ -250,6 +252,26 @@ pub fn Packing.add_next(edit self) -> Circle? {
   }
 
   none
+}
+
+// Finishes the packing, and adds the circles that a fill of another window would. They go among the
+// others by size, so a circle's index may go up. The window and the radius are refused as that
+// fill's would be, and then nothing changes.
+pub fn Packing.add_close_up(edit self, window: Window, smallest_radius: F64) fails FillError {
+  view = @source.checked_view(window, smallest_radius)
+  while @add_next() is not none {}
+
+  // It opens the same gaps as a fill of its own, whatever the other windows see.
+  job = Job { ..@job, view, smallest_radius }
+  var waiting = job.first_queue(edit @family)
+  while waiting.pop(has_larger_filler) is some(site) {
+    job.queue_parts(site, edit @family, edit waiting)
+    if view.sees_circle(site.gap.filler) and @family.position(site.filler) is none {
+      @circles.push(job.show_filler(edit @family, site, @circles))
+    }
+  }
+
+  job.put_in_order(edit @family, edit @circles)
 }
 
 // How many gaps have been opened or are queued, which is what the time and the memory go by.
@@ -306,7 +328,7 @@ fn Site.part(self, edit family: Family, side: Side, gap: Gap) -> Site {
   Site {
     gap,
     walls,
-    filler: family.add(walls, proof_only(gap)),
+    filler: family.part(@filler, side, walls, proof_only(gap)),
     route: proof_only(@route.then(side)),
   }
 }
@@ -331,10 +353,16 @@ fn Source.checked_view(self, window: Window, smallest_radius: F64) -> View fails
   }
 }
 
+fn Job.add_first_fillers(self, edit family: Family) {
+  for Start { gap, walls: [a, b, c] } in @figure.starts {
+    _ = family.add([family.starter(a), family.starter(b), family.starter(c)], proof_only(gap))
+  }
+}
+
 // The figure's own gaps.
-fn Job.first_sites(self, edit family: Family) -> List<Site> {
+fn Job.first_sites(self, family: Family) -> List<Site> {
   proved require @has_begun(family)
-  claim @has_named(family, result) and family.adds_to(old family)
+  claim @has_named(family, result)
   claim every site in result { @reaches(site) }
   claim every route: Route {
     if @is_due(route) { holding(result, route) == 1 }
@@ -347,7 +375,7 @@ fn Job.first_sites(self, edit family: Family) -> List<Site> {
 
     walls = [family.starter(a), family.starter(b), family.starter(c)]
     route: ProofOnly<Route> = proof_only(Route { start, sides: [] })
-    sites.push(Site { gap, walls, filler: family.add(walls, proof_only(gap)), route })
+    sites.push(Site { gap, walls, filler: family.first_filler(start), route })
   }
 
   prove every route: Route {
@@ -369,7 +397,7 @@ fn Job.first_queue(self, edit family: Family) -> Heap<Site> {
     if @is_due(route) { owed(result.items(), route) == 1 }
   }
 
-  var unsorted = @first_sites(edit family), waiting = Heap<Site>()
+  var unsorted = @first_sites(family), waiting = Heap<Site>()
   while unsorted.pop() is some(site) {
     invariant @has_named(family, waiting.items()) and @has_named(family, unsorted)
     invariant family.adds_to(old family)
@@ -484,6 +512,15 @@ fn Job.splits(self, gap: Gap) -> Bool {
 
 fn Job.is_large_enough(self, disc: Disc) -> Bool {
   @figure.scale.radius_of(disc.bend) >= @smallest_radius
+}
+
+// The sort is stable, so a circle only moves to make room for larger ones.
+fn Job.put_in_order(self, edit family: Family, edit circles: List<Circle>) {
+  circles[@figure.size..].sort_with((a, b) => a.bend < b.bend)
+  for index in @figure.size..circles.size {
+    circles[index].index = index
+    family.move(circles[index].id, index)
+  }
 }
 
 fn Job.show_filler(self, edit family: Family, site: Site, circles: [Circle]) -> Circle {

@@ -1,0 +1,116 @@
+// Adding close-ups to a packing.
+
+import apollonian { Circle, Drawing, Group, Packing, Window, fill, fill_drawing }
+import ./measures { whole }
+import ./sketches { rose }
+
+const everywhere = Window.everywhere()
+const classic = Group.whole(-1, 2, 2, 3)
+
+fn window(left: F64, bottom: F64, right: F64, top: F64) -> Window {
+  Window { left, bottom, right, top }
+}
+
+const beside_d = window(0.19, -0.1, 0.4, 0.1)
+
+fn overview() -> Packing { fill(classic, everywhere, 0.15) }
+
+fn rose_overview() -> Packing { fill_drawing(Drawing.new(rose, 0.001), everywhere, 1.5) }
+
+fn addresses(packing: Packing, circles: [Circle]) -> Text {
+  circles.map(circle => packing.address(circle)).sorted().join(" ")
+}
+
+fn contacts_of(packing: Packing, address: Str) -> Text {
+  circle = packing.circles.first_where(circle => packing.address(circle) == address)
+    else panic("no circle at {address}")
+
+  addresses(packing, packing.contacts(circle))
+}
+
+test "a close-up adds its circles, and the contact lists take them in" {
+  var packing = overview()
+  expect addresses(packing, packing.circles) == "A B C D b c d db dc"
+  packing.add_close_up(beside_d, 0.025)
+  expect packing.circles[..9] == overview().circles
+  expect packing.circles[9..].map(circle => (whole(circle), packing.address(circle))).sorted()
+    == [(15, "a"), (35, "ad"), (38, "ab"), (38, "ac")]
+  expect contacts_of(packing, "D") == "A B C a ab ac b c"
+}
+
+test "another can be added afterwards" {
+  var packing = overview()
+  packing.add_close_up(beside_d, 0.025)
+  packing.add_close_up(window(0.1, -0.02, 0.13, 0.02), 0.015)
+  expect packing.circles.size == 14
+  expect packing.address(packing.circles[13]) == "ada" and whole(packing.circles[13]) == 63
+  expect contacts_of(packing, "ada") == "B C ad"
+}
+
+test "a close-up with nothing new to show is no error" {
+  (spot, smallest) = each((window(-0.1, 0.4, 0.1, 0.6), 0.001), (window(0.0, 0.0, 1.0, 1.0), 0.3))
+  var packing = overview()
+  packing.add_close_up(spot, smallest)
+  expect packing.circles == overview().circles
+}
+
+test "a close-up finishes a part-filled packing" {
+  var packing = Packing.new(classic, everywhere, 0.15), expected = overview()
+  for _ in 0..each(0, 1, 5) { _ = packing.add_next() }
+  packing.add_close_up(beside_d, 0.025)
+  expected.add_close_up(beside_d, 0.025)
+  expect packing.circles.size == 13 and packing.circles == expected.circles
+  expect packing.add_next() is none
+}
+
+test "a drawing can have a close-up" {
+  var packing = rose_overview()
+  expect packing.circles.size == 32
+  packing.add_close_up(window(108.0, 54.0, 122.0, 62.0), 0.9)
+  expect addresses(packing, packing.circles[32..]) == "1-4-3:da"
+  expect contacts_of(packing, "1-4-3:d") == "1 1-4-3:da 1-4-3:db 1-4-3:dc 3 4"
+}
+
+test "a deep close-up opens few gaps" {
+  var packing = fill(classic, everywhere, 0.01)
+  expect packing.circles.size == 169
+  packing.add_close_up(window(0.2905, 0.0935, 0.2915, 0.0945), 0.000001)
+  expect packing.circles.size == 247 and packing.gaps_opened() < 300
+}
+
+test "a close-up's larger circles go before the first window's smaller ones" {
+  var packing = fill(classic, beside_d, 0.025)
+  packing.add_close_up(everywhere, 0.15)
+  expect packing.circles.map(whole) == [-1, 2, 2, 3, 3, 6, 6, 6, 6, 15, 35, 38, 38]
+  expect contacts_of(packing, "D") == "A B C a ab ac b c"
+  for at, circle in packing.circles { expect circle.index == at }
+}
+
+test "a close-up is refused as a fill is, and the packing stays as it was" {
+  var packing = overview(), drawn = rose_overview()
+  (limit, drawn_limit) = (1e-12, 0.01)
+  expect packing.add_close_up(window(0.0, 0.0, 1.0, 1.0), 1e-13) fails :too_fine(limit)
+  expect packing.add_close_up(window(1.0, 0.0, 0.0, 1.0), 0.01) fails :bad_window
+  expect packing.add_close_up(everywhere, each(0.0, -1.0, F64.nan())) fails :bad_smallest_radius
+  expect packing.circles == overview().circles
+
+  expect drawn.add_close_up(everywhere, each(0.005, 0.0, F64.nan())) fails :too_fine(drawn_limit)
+  expect drawn.add_close_up(window(1.0, 0.0, 0.0, 1.0), 1.0) fails :bad_window
+  expect drawn.circles == rose_overview().circles
+}
+
+test "a refusal leaves a part-filled packing part-filled" {
+  var packing = Packing.new(classic, everywhere, 0.15)
+  expect packing.add_close_up(everywhere, 1e-13) fails :too_fine(_)
+  expect packing.circles.size == 4
+  for circle in overview().circles[4..] { expect packing.add_next() == circle }
+}
+
+test "between two lines, a close-up's limits go by its own window" {
+  (near, far) = (window(0.9, 0.9, 0.95, 0.95), window(4095.0, 0.0, 4096.0, 1.0))
+  var packing = fill(Group.whole(0, 0, 1, 1), each(near, far), 0.5)
+  limit = 4096e-12
+  expect packing.add_close_up(everywhere, 0.5) fails :too_far_along_strip
+  expect packing.add_close_up(far, 1e-9) fails :too_fine(limit)
+  expect packing.add_close_up(window(0.0, 1.0, 0.1, 1.1), 1e-12) succeeds
+}
