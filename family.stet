@@ -205,7 +205,8 @@ pub fn Family.show(edit self, id: Id, index: Int) {
   @members[id].index = index
 }
 
-pub fn Family.position(self, id: Id) -> Int? { @members[id].index }
+// It's none if the circle isn't shown, or if the id is a larger family's.
+pub fn Family.position(self, id: Id) -> Int? { (try @members.get(Int(id))).index }
 
 // Notes a new position for a circle that's already shown.
 pub fn Family.move(edit self, id: Id, index: Int) { @members[id].index = index }

@@ -81,6 +81,7 @@ pub type Packing {
   pub readonly circles: List<Circle>,
   source: Source,
   job: Job,
+  close_ups: List<CloseUp>,
   family: Family,
   waiting: Heap<Site>,
   internal readonly routes: ProofOnly<List<Route>>,  // One for each added circle.
@@ -156,6 +157,9 @@ type Source = group(Group) | drawing(Precision)
 // What the caller asked for.
 data Job { figure: Figure, view: View, smallest_radius: F64 }
 
+// What they asked for afterwards, in the same figure.
+data CloseUp { view: View, smallest_radius: F64 }
+
 // A gap, and the ids of its walls and its filler.
 data Site { gap: Gap, walls: [Id; 3], filler: Id, route: ProofOnly<Route> }
 
@@ -181,7 +185,7 @@ pub fn Packing.new(group: Group, window: Window, smallest_radius: F64) -> Packin
 
   job.add_first_fillers(edit family)
   waiting = job.first_queue(edit family)
-  Packing { circles, source, job, family, waiting, routes: proof_only([]) }
+  Packing { circles, source, job, close_ups: [], family, waiting, routes: proof_only([]) }
 }
 
 // Begins with just the drawn circles, and is otherwise the same.
@@ -211,7 +215,7 @@ pub fn Packing.of_drawing(drawing: Drawing, window: Window, smallest_radius: F64
 
   job.add_first_fillers(edit family)
   waiting = job.first_queue(edit family)
-  Packing { circles, source, job, family, waiting, routes: proof_only([]) }
+  Packing { circles, source, job, close_ups: [], family, waiting, routes: proof_only([]) }
 }
 
 // Adds the largest circle that's still missing and returns it, or returns none if there are no
@@ -272,6 +276,7 @@ pub fn Packing.add_close_up(edit self, window: Window, smallest_radius: F64) fai
   }
 
   job.put_in_order(edit @family, edit @circles)
+  @close_ups.push(CloseUp { view, smallest_radius })
 }
 
 // How many gaps have been opened or are queued, which is what the time and the memory go by.
@@ -307,11 +312,22 @@ internal spec fn Packing.touch(self, first: Circle, second: Circle) -> Bool {
   touch(@family.places, Int(first.id), Int(second.id))
 }
 
-// Whether a circle is one of this packing's.
+// Whether a circle is one of this packing's. One that the caller kept from before a close-up still
+// is, though its index may be out of date.
 pub fn Packing.has(self, circle: Circle) -> Bool {
-  claim result == @circles.has(circle)
+  claim if @close_ups.is_empty() {
+    result == @circles.has(circle)
+  } else {
+    result == any own in @circles { own == Circle { ..circle, index: own.index } }
+  }
 
-  @circles.get(circle.index) == circle
+  index = if @close_ups.is_empty() {
+    circle.index
+  } else {
+    @family.position(circle.id) else return false
+  }
+
+  @circles.get(index) == Circle { ..circle, index }
 }
 
 fn has_larger_filler(a: Site, b: Site) -> Bool { a.gap.filler.bend < b.gap.filler.bend }

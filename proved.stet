@@ -94,7 +94,7 @@ pub proof fn the_given_come_first(a: Int, b: Int, c: Int, d: Int, window: Window
 }
 
 pub proof fn contact_is_mutual(packing: Packing, a: Circle, b: Circle) {
-  require packing.has(a), packing.has(b)
+  require packing.circles.has(a), packing.circles.has(b)
   claim if packing.contacts(a) returns of_a and packing.contacts(b) returns of_b {
     of_a.has(b) == of_b.has(a)
   }

@@ -114,3 +114,29 @@ test "between two lines, a close-up's limits go by its own window" {
   expect packing.add_close_up(far, 1e-9) fails :too_fine(limit)
   expect packing.add_close_up(window(0.0, 1.0, 0.1, 1.1), 1e-12) succeeds
 }
+
+test "a circle that was kept from before a close-up still has its address and contacts" {
+  var packing = fill(classic, beside_d, 0.025)
+  kept = packing.circles[4]
+  packing.add_close_up(everywhere, 0.15)
+  packing.add_close_up(everywhere, 0.07)
+  expect packing.circles[kept.index] != kept
+  expect packing.has(kept) and packing.address(kept) == "a"
+  expect addresses(packing, packing.contacts(kept)) == "B C D ab ac ad"
+}
+
+test "a packing with a close-up doesn't mistake another's circle for its own" {
+  var packing = overview(), other = overview()
+  packing.add_close_up(window(0.5, 0.1, 1.0, 1.0), 0.05)
+  other.add_close_up(window(0.5, -1.0, 1.0, -0.1), 0.01)
+  expect packing.circles.all(circle => packing.has(circle))
+  expect other.circles[..9].all(circle => packing.has(circle))
+  expect other.circles.size > packing.circles.size
+    and not other.circles[9..].any(circle => packing.has(circle))
+}
+
+test "without a close-up, a circle's index still has to match" {
+  early = fill(classic, beside_d, 0.025).circles[4]
+  packing = fill(classic, everywhere, 0.025)
+  expect packing.circles.any(circle => circle.shape == early.shape) and not packing.has(early)
+}
