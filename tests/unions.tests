@@ -1,0 +1,139 @@
+// Compares a packing that has generated close-ups with the separate fills that it stands for.
+
+import apollonian { Circle, Drawing, Group, Packing, Point, Shape, Window }
+import ./measures { clearance }
+import ./sketches { parts, rose, two_in_ring }
+
+type Subject = classic | wide | crescent | open | strip | rose | drawn_wide
+
+// The radius of its largest circle.
+fn Subject.size(self) -> F64 {
+  match self {
+    :rose => 30.0
+    :drawn_wide => 6.0
+    :classic | :wide | :crescent | :open | :strip => 1.0
+  }
+}
+
+// How far from touching two circles can be, if they're contacts.
+fn Subject.doubt(self) -> F64 {
+  if self is :rose { 2e-3 } else { 1e-10 }
+}
+
+data Request { window: Window, smallest: F64 }
+
+fn Subject.begun(self, request: Request) -> Packing {
+  Request { window, smallest } = request
+  group = match self {
+    :classic => Group.whole(-1, 2, 2, 3)
+    :wide => Group.whole(-1, 2, 27, 38)
+    :crescent => Group.of_three(-1.0, 1.13, 97.7)
+    :open => Group.of_three(1.0, 1.1, 1.7)
+    :strip => Group.whole(0, 0, 1, 1)
+    :rose => return Packing.of_drawing(Drawing.new(rose, 0.001), window, smallest)
+    :drawn_wide => return Packing.of_drawing(Drawing.new(two_in_ring, 1e-11), window, smallest)
+  }
+
+  Packing.new(group, window, smallest)
+}
+
+fn Subject.filled(self, request: Request) -> Packing {
+  var packing = @begun(request)
+  while packing.add_next() is not none {}
+  packing
+}
+
+type Level = Int where 0 <= it < 4
+
+// A window on the rim of a circle, where the small ones crowd. It's from a point to the whole
+// figure.
+data Spot { pick: u8, turn: u8, reach: Level, depth: Level }
+type Spots = List<Spot> where it.size <= 5
+
+fn Subject.request(self, spot: Spot) -> Request {
+  all = Window.around(Point { x: 0.0, y: 0.0 }, 5.0 * @size())
+  discs = @filled(Request { window: all, smallest: @size() / 25.0 }).circles
+    .filter(circle => circle.shape is :disc(_, _))
+
+  (center, radius) = parts(discs[spot.pick % discs.size].shape)
+  angle = F64(spot.turn)
+  rim = Point { x: center.x + radius * angle.cos(), y: center.y + radius * angle.sin() }
+  reach = [0.0, 0.02, 0.2, 3.0][spot.reach]
+  smallest = max(reach / 70.0, 0.0005) * 3.0.powi(spot.depth)
+  Request { window: Window.around(rim, reach * @size()), smallest: smallest * @size() }
+}
+
+fn by_address(packing: Packing) -> Map<Text, Circle> {
+  named = Map.of(packing.circles, circle => (packing.address(circle), circle))
+  expect named.size == packing.circles.size
+  named
+}
+
+// All that a caller can read, apart from the index.
+fn looks(circle: Circle) -> (Shape, F64, F64, Int?, Text) {
+  (circle.shape, circle.radius, circle.curvature, circle.whole_curvature, circle.letter.name)
+}
+
+test "close-ups give just what the separate fills do" (
+  first: Spot,
+  steps: u8,
+  spots: Spots,
+  last: Spot,
+) {
+  subject = each(Subject.all)
+  var packing = subject.begun(subject.request(first))
+  starters = packing.circles
+  for _ in 0..steps % 16 { _ = packing.add_next() }
+
+  var expected = by_address(subject.filled(subject.request(first)))
+  for spot in spots + [last] {
+    (before, request) = (packing, subject.request(spot))
+    packing.add_close_up(request.window, request.smallest)
+    for address, circle in by_address(subject.filled(request)) { expected[address] = circle }
+
+    found = by_address(packing)
+    expect found.size == expected.size
+    for address, circle in expected { expect found.get(address).map(looks) == looks(circle) }
+    expect packing.add_next() is none
+
+    // The earlier circles keep their order, and all are largest first.
+    expect packing.circles[..starters.size] == starters
+    expect packing.circles[starters.size..].map(circle => -circle.radius).is_sorted()
+    expect before.circles.map(circle => found[packing.address(circle)].index).is_sorted()
+    expect before.circles.all(circle => packing.address(circle) == before.address(circle))
+  }
+}
+
+test "with close-ups, contacts are exactly the circles that touch" (first: Spot, spots: Spots) {
+  subject = each(Subject.all)
+  var packing = subject.begun(subject.request(first))
+  for request in spots.map(spot => subject.request(spot)) {
+    packing.add_close_up(request.window, request.smallest)
+  }
+
+  for circle in packing.circles {
+    close = packing.circles.filter(other => {
+      other.index != circle.index and clearance(circle.shape, other.shape) <= subject.doubt()
+    })
+
+    expect packing.contacts(circle) == close
+    expect close.all(other => clearance(circle.shape, other.shape) >= -subject.doubt())
+  }
+}
+
+test "a close-up opens only gaps that its own fill would, and none twice" (
+  first: Spot,
+  next: Spot,
+) {
+  subject = each(Subject.all)
+  var packing = subject.filled(subject.request(first))
+  (before, request) = (packing.gaps_opened(), subject.request(next))
+  packing.add_close_up(request.window, request.smallest)
+  opened = packing.gaps_opened()
+  expect opened < before + subject.filled(request).gaps_opened()
+
+  for again in [subject.request(first), request] {
+    packing.add_close_up(again.window, again.smallest)
+    expect packing.gaps_opened() == opened
+  }
+}
