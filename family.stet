@@ -164,8 +164,9 @@ pub fn Family.first_filler(self, start: Int) -> Id { Id.at(@members, @starters +
 
 // The circle that fills a part of another's gap. It's added, unless it's been worked out before.
 pub fn Family.part(edit self, outer: Id, side: Side, walls: [Id; 3], gap: ProofOnly<Gap>) -> Id {
+  // The outer circle's walls are older than it, and passing over them saves a fill three lookups.
   known = @members[outer].touching.first_where(other => {
-    @members[other].parent == outer and @members[other].touching[side] == outer
+    other > outer and @members[other].parent == outer and @members[other].touching[side] == outer
   })
 
   known else @add(walls, gap)
