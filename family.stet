@@ -1,6 +1,7 @@
 // Which gap each circle came from, and so its address and the circles that it touches.
 
 import ./gaps { Disc, Gap, Side, misfit }
+import ./routes { Route }
 import ./trios { are_contacts, name_of }
 
 // A group's circles are a to d, and a drawing's count as a to c in each of their gaps. Every other
@@ -12,14 +13,14 @@ pub type Id = index of Family.members
 // Every circle that has been worked out, including those that aren't shown to the caller.
 pub type Family {
   members: List<Member>,  // The starting circles are first.
-  starters: Size,
+  pub readonly starters: Size,
   is_drawing: Bool,
   pub readonly places: ProofOnly<List<Place>>,
 }
-  claim @members.size == @places.size
+  claim @starters <= @members.size == @places.size
   claim every place in @places { is_walled(@places, place) }
   claim every at, place in @places {
-    if place is :filling(_, walls) {
+    if place is :filling(_, walls, _) {
       every wall in walls { Int(wall) < max(at, group_size) and Int(wall) != at }
     }
   }
@@ -36,15 +37,53 @@ pub type Family {
     }
   }
 
-pub type Place =
-  | filling(Gap, [Id; 3])  // With its walls' ids. For one of a group, they're the other three.
-  | drawn(List<Int>)       // With the drawn circles that it touches.
+  // No gap is worked out twice, however many windows see it.
+  claim every at, member in @members { has_lineage(@places, @starters, at, member) }
+  claim every first in 0..@places.size {
+    every second in 0..@places.size {
+      if first != second and @places[first].route() is some(route) {
+        @places[second].route() != route
+      }
+    }
+  }
+
+// A filling has its walls' ids and its route. For one of a group, the walls are the other three,
+// and there's no route. A drawn circle has the drawn ones that it touches.
+pub spec type Place = filling(Gap, [Id; 3], Route?) | drawn(List<Int>)
+
+pub spec fn Place.route(self) -> Route? {
+  if self is :filling(_, _, route) { route } else { none }
+}
+
+// Whether a circle is where its route says: in one of the figure's own gaps, or else in a part of
+// its parent's gap.
+spec fn has_lineage(places: [Place], starters: Int, at: Int, member: Member) -> Bool {
+  some(:filling(_, walls, some(route))) = places.get(at) else return member.parent is none
+  if walls.any(wall => Int(wall) >= at) { return false }
+  side = route.sides.last()
+    else return member.parent is none and starters <= at == starters + route.start
+  outer = walls[side]
+  starters <= Int(outer) < at
+    and member.parent == outer
+    and (every i in 0..3 { member.touching.get(i) == walls[i] })
+    and is_part(places[Int(outer)], outer, side, places[at])
+}
+
+// Whether one place is the part of another's gap that's cut off from a side.
+pub spec fn is_part(outer: Place, outer_id: Id, side: Side, inner: Place) -> Bool {
+  outer is :filling(around, outer_walls, some(before))
+    and inner is :filling(gap, walls, some(route))
+    and route == before.then(side)
+    and walls == outer_walls.with_item_at(side, outer_id)
+    and around.part(side) returns _
+    and around.part(side) == gap
+}
 
 // Whether a place's ids are those of circles. A gap's are three different ones, which are its
 // walls.
 pub spec fn is_walled(places: [Place], place: Place) -> Bool {
   match place {
-    :filling(gap, [a, b, c]) => are_walls(places, [Int(a), Int(b), Int(c)], gap)
+    :filling(gap, [a, b, c], _) => are_walls(places, [Int(a), Int(b), Int(c)], gap)
     :drawn(others) => every other in others { 0 <= other < places.size }
   }
 }
@@ -53,7 +92,7 @@ pub spec fn is_walled(places: [Place], place: Place) -> Bool {
 pub spec fn are_walls(places: [Place], ids: [Int; 3], gap: Gap) -> Bool {
   [a, b, c] = ids
   a != b and a != c and b != c and every side, id in ids {
-    0 <= id < places.size and if places[id] is :filling(own, _) { own.filler == gap.walls[side] }
+    0 <= id < places.size and if places[id] is :filling(own, _, _) { own.filler == gap.walls[side] }
   }
 }
 
@@ -66,7 +105,7 @@ pub spec fn touch(places: [Place], first: Int, second: Int) -> Bool {
 
 pub spec fn Place.rests_on(self, id: Int) -> Bool {
   match self {
-    :filling(_, [a, b, c]) => Int(a) == id or Int(b) == id or Int(c) == id
+    :filling(_, [a, b, c], _) => Int(a) == id or Int(b) == id or Int(c) == id
     :drawn(others) => others.has(id)
   }
 }
@@ -80,9 +119,11 @@ pub spec fn Family.positions(self) -> [Int?] {
 
 // Whether this is an earlier family with more circles, none of which is shown.
 pub spec fn Family.adds_to(self, earlier: Family) -> Bool {
-  earlier.places.is_prefix_of(@places) and every at, position in @positions() {
-    if at < earlier.places.size { position == earlier.positions()[at] } else { position is none }
-  }
+  @starters == earlier.starters
+    and earlier.places.is_prefix_of(@places)
+    and every at, position in @positions() {
+      if at < earlier.places.size { position == earlier.positions()[at] } else { position is none }
+    }
 }
 
 type Member {
@@ -96,10 +137,10 @@ const group_size = 4
 
 // Begins with a starting group's circles.
 pub fn Family.new(discs: [Disc; 4]) -> Family {
-  claim result.places.size == group_size
+  claim result.places.size == result.starters == group_size
     and every position in result.positions() { position is none }
   claim every at, place in result.places {
-    place is :filling(gap, _) and gap.filler == discs[at] and gap.walls == discs.without(at)
+    place is :filling(gap, _, none) and gap.filler == discs[at] and gap.walls == discs.without(at)
   }
 
   var family = Family {
@@ -133,13 +174,13 @@ spec fn starting_place(discs: [Disc; 4], id: Id, walls: [Id; 3]) -> Place {
   require Int(id) < group_size, every wall in walls { Int(wall) < group_size }
 
   around = [discs[Int(walls[0])], discs[Int(walls[1])], discs[Int(walls[2])]]
-  :filling(Gap { walls: around, filler: discs[Int(id)] }, walls)
+  :filling(Gap { walls: around, filler: discs[Int(id)] }, walls, none)
 }
 
 // Begins with a drawing's circles, given those that each one touches.
 pub fn Family.of_drawing(touching: [List<Int>]) -> Family {
   proved require are_contacts(touching)
-  claim result.places.size == touching.size
+  claim result.places.size == result.starters == touching.size
     and every position in result.positions() { position is none }
   claim every at, place in result.places { place == :drawn(touching[at]) }
 
@@ -163,19 +204,63 @@ pub fn Family.starter(self, at: Int) -> Id { Id.at(@members, at) }
 pub fn Family.first_filler(self, start: Int) -> Id { Id.at(@members, @starters + start) }
 
 // The circle that fills a part of another's gap. It's added, unless it's been worked out before.
-pub fn Family.part(edit self, outer: Id, side: Side, walls: [Id; 3], gap: ProofOnly<Gap>) -> Id {
+pub fn Family.part(
+  edit self,
+  outer: Id,
+  side: Side,
+  walls: [Id; 3],
+  place: ProofOnly<Place>,
+) -> Id {
+  proved require Int(outer) < @places.size, is_part(@places[Int(outer)], outer, side, place)
+  proved require place is :filling(_, own, _) and own == walls, is_walled(@places, place)
+  claim @places.get(Int(result)) == place and @adds_to(old self)
+  claim @places == old @places or @places == old @places + [place]
+
   // The outer circle's walls are older than it, and passing over them saves a fill three lookups.
   known = @members[outer].touching.first_where(other => {
     other > outer and @members[other].parent == outer and @members[other].touching[side] == outer
   })
 
-  known else @add(walls, gap)
+  prove has_lineage(@places, @starters, Int(outer), @members[outer])
+  if known is some(id) {
+    proof @part_is_at(outer, side, place, Int(id))
+    return id
+  }
+
+  prove every at in 0..@places.size { @places[at].route() != place.route() } by {
+    @part_is_at(outer, side, place, at)
+  }
+
+  @add(walls, place)
+}
+
+// The search in `part` finds the circle that has a part's route, and no other.
+proof fn Family.part_is_at(self, outer: Id, side: Side, place: Place, at: Int) {
+  spec member = @members[at]
+  spec is_found = member.parent == outer and member.touching.get(side) == outer
+
+  require Int(outer) < @places.size, 0 <= at < @places.size
+  require is_part(@places[Int(outer)], outer, side, place)
+
+  claim if is_found { @places[at] == place }
+  claim if @places[at].route() == place.route() {
+    is_found and at > Int(outer) and any id in @members[outer].touching { Int(id) == at }
+  }
+
+  prove has_lineage(@places, @starters, at, member) and is_walled(@places, @places[at])
+  if @places[at].route() == place.route() {
+    if member.parent is some(parent) {
+      prove @places[Int(parent)].route() == @places[Int(outer)].route()
+    }
+
+    prove member.parent == outer and touch(@places, Int(outer), at)
+  }
 }
 
 // Records the circle that fills the gap between three others.
-pub fn Family.add(edit self, walls: [Id; 3], gap: ProofOnly<Gap>) -> Id {
-  proved require is_walled(@places, :filling(gap, walls))
-  claim Int(result) == old @places.size and @places == old @places + [:filling(gap, walls)]
+pub fn Family.add(edit self, walls: [Id; 3], place: ProofOnly<Place>) -> Id {
+  proved require is_walled(@places, place), @is_next(walls, place)
+  claim Int(result) == old @places.size and @places == old @places + [place]
   claim @positions() == (old self).positions() + [none]
 
   taken = [@wall_letter(walls[0], :a), @wall_letter(walls[1], :b), @wall_letter(walls[2], :c)]
@@ -185,10 +270,25 @@ pub fn Family.add(edit self, walls: [Id; 3], gap: ProofOnly<Gap>) -> Id {
   newest = max(walls[0], max(walls[1], walls[2]))
   parent = if Int(newest) < @starters { none } else { some(newest) }
   @members.push(Member { letter, parent, touching: copy walls[..] })
-  @places = proof_only(@places + [:filling(gap, walls)])
+  @places = proof_only(@places + [place])
   id = Id.at(@members, @members.size - 1)
   for wall in walls { @members[wall].touching.push(id) }
   id
+}
+
+// Whether a place is the next of the figure's own gaps, or a part that the family doesn't have yet.
+pub spec fn Family.is_next(self, walls: [Id; 3], place: Place) -> Bool {
+  :filling(_, own, some(route)) = place else return false
+  own == walls
+    and if route.sides.last() is some(side) {
+      outer = walls[side]
+      @starters <= Int(outer) < @places.size
+        and (every wall in walls { wall <= outer })
+        and is_part(@places[Int(outer)], outer, side, place)
+        and every other in @places { other.route() != route }
+    } else {
+      @places.size == @starters + route.start and every wall in walls { Int(wall) < @starters }
+    }
 }
 
 // A wall keeps its side in every part of a gap, so that's what a drawn circle's letter goes by.
@@ -207,10 +307,19 @@ pub fn Family.show(edit self, id: Id, index: Int) {
 }
 
 // It's none if the circle isn't shown, or if the id is a larger family's.
-pub fn Family.position(self, id: Id) -> Int? { (try @members.get(Int(id))).index }
+pub fn Family.position(self, id: Id) -> Int? {
+  claim result == if Int(id) < @places.size { @positions()[Int(id)] } else { none }
+
+  (try @members.get(Int(id))).index
+}
 
 // Notes a new position for a circle that's already shown.
-pub fn Family.move(edit self, id: Id, index: Int) { @members[id].index = index }
+pub fn Family.move(edit self, id: Id, index: Int) {
+  claim @places == old @places
+    and @positions() == (old self).positions().with_item_at(Int(id), index)
+
+  @members[id].index = index
+}
 
 pub fn Family.letter(self, id: Id) -> Letter { @members[id].letter }
 
@@ -256,8 +365,8 @@ pub fn Family.contacts(self, id: Id) -> List<Int> {
 pub proof fn Family.four_make_a_gap(self, a: Int, b: Int, c: Int, d: Int) {
   require touch(@places, a, b), touch(@places, a, c), touch(@places, a, d)
   require touch(@places, b, c), touch(@places, b, d), touch(@places, c, d)
-  require a < d, b < d, c < d, every place in @places { place is :filling(_, _) }
-  claim @places[d] is :filling(gap, _)
+  require a < d, b < d, c < d, every place in @places { place is :filling(_, _, _) }
+  claim @places[d] is :filling(gap, _, _)
     and misfit(@bend(a), @bend(b), @bend(c), @bend(d)) == gap.misfit()
 
   prove @places[d].rests_on(a) and @places[d].rests_on(b) and @places[d].rests_on(c)
@@ -268,5 +377,5 @@ pub proof fn Family.four_make_a_gap(self, a: Int, b: Int, c: Int, d: Int) {
 pub spec fn Family.bend(self, id: Int) -> Int {
   require 0 <= id < @places.size
 
-  if @places[id] is :filling(gap, _) { gap.filler.bend } else { 0 }
+  if @places[id] is :filling(gap, _, _) { gap.filler.bend } else { 0 }
 }

@@ -97,20 +97,17 @@ pub type Packing {
     every site in @waiting.items() { @circles[@circles.size - 1].bend <= site.gap.filler.bend }
   }
 
-  // No added circle is under the size limit.
-  claim every at in @job.figure.size..@circles.size { @circles[at].radius >= @job.smallest_radius }
+  // No circle that's still to come is under the size limit.
   claim every site in @waiting.items() { @job.is_large_enough(site.gap.filler) }
 
   // In a whole group, every circle has a whole curvature that's exactly right for its gap.
   claim every circle in @circles { circle.is_exact(@job.figure) }
   claim every site in @waiting.items() { @job.figure.fits(site.gap) }
 
-  // Each added circle is one that's due.
+  // Each added circle is due, and meets the size limit, in the first window or in a close-up.
   claim @circles.size == @job.figure.size + @routes.size
   claim every at, route in @routes {
-    @job.is_due(route)
-      and gap_at(@job.figure, route) is some(gap)
-      and @circles[@job.figure.size + at].shows(@job.figure.scale, gap.filler)
+    @job.accounts_for(@close_ups, route, @circles[@job.figure.size + at])
   }
 
   // Each one that's due has been added once, or else is in just one of the gaps that are waiting.
@@ -119,12 +116,16 @@ pub type Packing {
     if @job.is_due(route) { @routes.count_of(route) + owed(@waiting.items(), route) == 1 }
   }
 
+  // Each one that's due in a close-up has been added.
+  claim every close_up in @close_ups { @job.turned_to(close_up).is_done(@routes) }
+
   // The family knows each circle and each waiting gap.
   claim @job.has_shown(@family, @circles) and @job.has_named(@family, @waiting.items())
+  claim @job.has_begun(@family) and @job.has_routes(@family.places, @circles, @routes)
 
 // Whether it was made with these arguments.
 internal spec fn Packing.is_for(self, group: Group, window: Window, smallest_radius: F64) -> Bool {
-  group.figure() returns _
+  @is_of(group)
     and @fills(group.figure(), group.view(window), smallest_radius)
     and @circles.size >= 4
     and every at in 0..4 { @circles[at].is_starter(group, at) }
@@ -137,13 +138,25 @@ internal spec fn Packing.is_for_drawing(
   window: Window,
   smallest_radius: F64,
 ) -> Bool {
-  @fills(drawing.figure, drawing.precision.view(window), smallest_radius)
+  @is_of_drawing(drawing)
+    and @fills(drawing.figure, drawing.precision.view(window), smallest_radius)
     and @circles.size >= drawing.solids.size
     and every at, solid in drawing.solids { identical(@circles[at].shape, solid.shape()) }
 }
 
 internal spec fn Packing.fills(self, figure: Figure, view: View, smallest_radius: F64) -> Bool {
-  identical(@job, Job { figure, view, smallest_radius })
+  identical(@job, Job { figure, view, smallest_radius }) and @close_ups.is_empty()
+}
+
+// Whether it came from this group, whatever its windows are.
+internal spec fn Packing.is_of(self, group: Group) -> Bool {
+  group.figure() returns _
+    and identical(@job.figure, group.figure())
+    and identical(@source, Source.group(group))
+}
+
+internal spec fn Packing.is_of_drawing(self, drawing: Drawing) -> Bool {
+  identical(@job.figure, drawing.figure) and identical(@source, Source.drawing(drawing.precision))
 }
 
 internal spec fn Packing.first_added(self) -> Int { @job.figure.size }
@@ -183,9 +196,7 @@ pub fn Packing.new(group: Group, window: Window, smallest_radius: F64) -> Packin
     circles.push(job.show(edit family, family.starter(index), disc, group.shape_of(disc), index))
   }
 
-  job.add_first_fillers(edit family)
-  waiting = job.first_queue(edit family)
-  Packing { circles, source, job, close_ups: [], family, waiting, routes: proof_only([]) }
+  Packing.begin(source, job, family, circles)
 }
 
 // Begins with just the drawn circles, and is otherwise the same.
@@ -213,6 +224,21 @@ pub fn Packing.of_drawing(drawing: Drawing, window: Window, smallest_radius: F64
     circles.push(show_drawn(edit family, solid, index))
   }
 
+  Packing.begin(source, job, family, circles)
+}
+
+fn Packing.begin(
+  source: Source,
+  take job: Job,
+  take family: Family,
+  take circles: List<Circle>,
+) -> Packing {
+  proved require job.has_starters(family), job.has_shown(family, circles)
+  proved require circles.size == job.figure.size,
+    every circle in circles { circle.is_exact(job.figure) }
+  claim identical(result.source, source) and identical(result.job, old job)
+  claim identical(result.circles, old circles) and result.close_ups.is_empty()
+
   job.add_first_fillers(edit family)
   waiting = job.first_queue(edit family)
   Packing { circles, source, job, close_ups: [], family, waiting, routes: proof_only([]) }
@@ -227,12 +253,14 @@ pub fn Packing.add_next(edit self) -> Circle? {
     identical(@circles, old @circles) and @is_full()
   }
 
-  claim identical(@job, old @job)
+  claim identical(@job, old @job) and identical(@source, old @source)
+  claim identical(@close_ups, old @close_ups)
 
   while @waiting.pop(has_larger_filler) is some(site) {
     // A gap whose filler isn't seen adds no circle.
     invariant identical(@circles, old @circles) and @routes == old @routes
     invariant identical(@job, old @job) and @job.can_wait(@waiting.items())
+    invariant @job.has_begun(@family) and @job.has_routes(@family.places, @circles, @routes)
     invariant if @circles.size > @job.figure.size {
       none_before(@circles[@circles.size - 1].bend, @waiting.items())
     }
@@ -262,21 +290,34 @@ pub fn Packing.add_next(edit self) -> Circle? {
 // others by size, so a circle's index may go up. The window and the radius are refused as that
 // fill's would be, and then nothing changes.
 pub fn Packing.add_close_up(edit self, window: Window, smallest_radius: F64) fails FillError {
+  spec size = (old @job).figure.size
+
+  claim succeeds == ((old @source).checked_view(window, smallest_radius) succeeds)
+  claim if fails { identical(self, old self) }
+  claim if succeeds {
+    @is_full()
+      and identical(
+        @close_ups,
+        old @close_ups
+          + [CloseUp { view: @source.checked_view(window, smallest_radius), smallest_radius }],
+      )
+  }
+
+  claim identical(@job, old @job) and identical(@source, old @source)
+  claim identical(@circles[..size], (old @circles)[..size])
+
   view = @source.checked_view(window, smallest_radius)
   while @add_next() is not none {}
 
-  // It opens the same gaps as a fill of its own, whatever the other windows see.
-  job = Job { ..@job, view, smallest_radius }
-  var waiting = job.first_queue(edit @family)
-  while waiting.pop(has_larger_filler) is some(site) {
-    job.queue_parts(site, edit @family, edit waiting)
-    if view.sees_circle(site.gap.filler) and @family.position(site.filler) is none {
-      @circles.push(job.show_filler(edit @family, site, @circles))
-    }
+  close_up = CloseUp { view, smallest_radius }
+  job = @job.turned_to(close_up)
+  job.show_missing(edit @family, edit @circles, edit @routes)
+  @close_ups.push(close_up)
+  prove every at, route in @routes { @job.accounts_for(@close_ups, route, @circles[size + at]) }
+  job.put_in_order(edit @family, edit @circles, edit @routes)
+  prove every route: Route { @routes.count_of(route) <= 1 } by {
+    routes_differ(@job, @family, @circles, @routes, route)
   }
-
-  job.put_in_order(edit @family, edit @circles)
-  @close_ups.push(CloseUp { view, smallest_radius })
 }
 
 // How many gaps have been opened or are queued, which is what the time and the memory go by.
@@ -334,19 +375,16 @@ fn has_larger_filler(a: Site, b: Site) -> Bool { a.gap.filler.bend < b.gap.fille
 
 // Gives ids to the part of this gap that's cut off from one side.
 fn Site.part(self, edit family: Family, side: Side, gap: Gap) -> Site {
-  proved require @is_in(family.places), gap.walls == @gap.walls.with_item_at(side, @gap.filler)
+  proved require @is_in(family.places), @gap.part(side) returns _, @gap.part(side) == gap
   claim result.gap == gap and result.route == @route.then(side)
   claim result.is_in(family.places) and family.adds_to(old family)
-  claim family.places == old family.places + [:filling(gap, result.walls)]
+  claim family.places == old family.places or family.places == old family.places + [result.place()]
 
   var walls = @walls
   walls[side] = @filler
-  Site {
-    gap,
-    walls,
-    filler: family.part(@filler, side, walls, proof_only(gap)),
-    route: proof_only(@route.then(side)),
-  }
+  route: ProofOnly<Route> = proof_only(@route.then(side))
+  filler = family.part(@filler, side, walls, proof_only(Place.filling(gap, walls, route)))
+  Site { gap, walls, filler, route }
 }
 
 fn Source.checked_view(self, window: Window, smallest_radius: F64) -> View fails FillError {
@@ -369,15 +407,26 @@ fn Source.checked_view(self, window: Window, smallest_radius: F64) -> View fails
   }
 }
 
+fn Job.turned_to(self, close_up: CloseUp) -> Job {
+  Job { figure: @figure, view: close_up.view, smallest_radius: close_up.smallest_radius }
+}
+
 fn Job.add_first_fillers(self, edit family: Family) {
-  for Start { gap, walls: [a, b, c] } in @figure.starts {
-    _ = family.add([family.starter(a), family.starter(b), family.starter(c)], proof_only(gap))
+  proved require @has_starters(family)
+  claim @has_begun(family) and @has_named(family, []) and family.adds_to(old family)
+
+  for start, Start { gap, walls: [a, b, c] } in @figure.starts {
+    invariant family.places.size == family.starters + start and family.adds_to(old family)
+    invariant @has_named(family, []) and every at in 0..start { @has_start(family, at) }
+
+    walls = [family.starter(a), family.starter(b), family.starter(c)]
+    _ = family.add(walls, proof_only(Place.filling(gap, walls, Route { start, sides: [] })))
   }
 }
 
 // The figure's own gaps.
 fn Job.first_sites(self, family: Family) -> List<Site> {
-  proved require @has_begun(family)
+  proved require @has_begun(family), @has_named(family, [])
   claim @has_named(family, result)
   claim every site in result { @reaches(site) }
   claim every route: Route {
@@ -406,7 +455,7 @@ fn Job.first_sites(self, family: Family) -> List<Site> {
 // A wide gap can lead to circles that are larger than its own filler. So it's split now or not at
 // all, and once a circle has been added, every gap that's split is narrow.
 fn Job.first_queue(self, edit family: Family) -> Heap<Site> {
-  proved require @has_begun(family)
+  proved require @has_begun(family), @has_named(family, [])
   claim @has_named(family, result.items()) and family.adds_to(old family)
   claim @can_wait(result.items())
   claim every route: Route {
@@ -530,10 +579,79 @@ fn Job.is_large_enough(self, disc: Disc) -> Bool {
   @figure.scale.radius_of(disc.bend) >= @smallest_radius
 }
 
+// Opens the same gaps as a fill of its own would, whatever the other windows see, and puts the
+// circles that are new at the end.
+fn Job.show_missing(
+  self,
+  edit family: Family,
+  edit circles: List<Circle>,
+  edit routes: ProofOnly<List<Route>>,
+) {
+  proved require @has_begun(family), @has_named(family, [])
+  proved require @has_shown(family, circles), @has_routes(family.places, circles, routes)
+  claim @has_begun(family), @has_named(family, [])
+  claim @has_shown(family, circles), @has_routes(family.places, circles, routes)
+  claim @has_extended(old circles, old routes, circles, routes), @is_done(routes)
+
+  var waiting = @first_queue(edit family)
+  while waiting.pop(has_larger_filler) is some(site) {
+    invariant @has_begun(family) and @has_named(family, waiting.items())
+    invariant @has_shown(family, circles) and @has_routes(family.places, circles, routes)
+    invariant @has_extended(old circles, old routes, circles, routes) and @can_wait(waiting.items())
+    invariant every route: Route {
+      if @is_due(route) { routes.has(route) or owed(waiting.items(), route) >= 1 }
+    }
+
+    prove @reaches(site) and site.gap.filler.bend >= 0 and @is_large_enough(site.gap.filler)
+    @queue_parts(site, edit family, edit waiting)
+    if not @view.sees_circle(site.gap.filler) { continue }
+    if family.position(site.filler) is none {
+      circle = @show_filler(edit family, site, circles)
+      prove @calls_for(site.route, circle) and @is_at(site.route, circle)
+      circles.push(circle)
+      routes = proof_only(routes + [site.route])
+    }
+
+    prove routes.has(site.route)
+  }
+}
+
 // The sort is stable, so a circle only moves to make room for larger ones.
-fn Job.put_in_order(self, edit family: Family, edit circles: List<Circle>) {
+fn Job.put_in_order(
+  self,
+  edit family: Family,
+  edit circles: List<Circle>,
+  edit routes: ProofOnly<List<Route>>,
+) {
+  spec size = @figure.size
+
+  proved require @has_shown(family, circles), @has_routes(family.places, circles, routes)
+  claim @has_shown(family, circles), @has_routes(family.places, circles, routes)
+  claim family.places == old family.places and circles.size == old circles.size
+  claim identical(circles[..size], (old circles)[..size])
+  claim every at in size + 1..circles.size { circles[at - 1].bend <= circles[at].bend }
+  claim every route in old routes { routes.has(route) }
+  claim every at, route in routes {
+    any from, own in old routes {
+      own == route and circles[size + at].is_moved((old circles)[size + from])
+    }
+  }
+
   circles[@figure.size..].sort_with((a, b) => a.bend < b.bend)
+  spec sorted = circles
+  proof sort_keeps_all(self, family, old circles, sorted)
+  routes = proof_only(sorted[size..].map(circle => routes[circle.index - size]))
   for index in @figure.size..circles.size {
+    invariant family.places == old family.places and circles.size == sorted.size
+    invariant every at, circle in circles {
+      identical(circle, if at < index { Circle { ..sorted[at], index: at } } else { sorted[at] })
+    }
+
+    invariant every at in 0..index { family.positions()[Int(sorted[at].id)] == at }
+    invariant every id, position in family.positions() {
+      (position is none) == ((old family).positions()[id] is none)
+    }
+
     circles[index].index = index
     family.move(circles[index].id, index)
   }
@@ -545,6 +663,7 @@ fn Job.show_filler(self, edit family: Family, site: Site, circles: [Circle]) -> 
   proved require @figure.fits(site.gap)
   proved require @has_shown(family, circles), site.is_in(family.places)
   claim @has_shown(family, circles + [result]) and family.places == old family.places
+  claim result.id == site.filler
   claim result.shows(@figure.scale, site.gap.filler) and result.bend == site.gap.filler.bend
   claim result.is_exact(@figure) and identical(result.radius, @figure.scale.radius_of(result.bend))
   claim if @figure.is_whole {

@@ -40,6 +40,52 @@ spec fn Job.is_due(self, route: Route) -> Bool {
     and @view.admits_circle(gap.filler)
 }
 
+spec fn Job.calls_for(self, route: Route, circle: Circle) -> Bool {
+  @is_due(route) and circle.radius >= @smallest_radius
+}
+
+// Whether a circle is the one at the end of a route.
+spec fn Job.is_at(self, route: Route, circle: Circle) -> Bool {
+  circle.bend >= 0
+    and circle.is_exact(@figure)
+    and gap_at(@figure, route) is some(gap)
+    and circle.shows(@figure.scale, gap.filler)
+}
+
+spec fn Job.accounts_for(self, close_ups: [CloseUp], route: Route, circle: Circle) -> Bool {
+  @is_at(route, circle)
+    and (@calls_for(route, circle)
+      or any close_up in close_ups { @turned_to(close_up).calls_for(route, circle) })
+}
+
+spec fn Job.is_done(self, routes: [Route]) -> Bool {
+  every route: Route {
+    if @is_due(route) { routes.has(route) }
+  }
+}
+
+// Whether the lists have only grown, and by circles that this job calls for.
+spec fn Job.has_extended(
+  self,
+  old_circles: [Circle],
+  old_routes: [Route],
+  circles: [Circle],
+  routes: [Route],
+) -> Bool {
+  circles.size == @figure.size + routes.size
+    and old_circles.size <= circles.size
+    and (every at, circle in old_circles { identical(circles[at], circle) })
+    and old_routes.is_prefix_of(routes)
+    and every at in old_routes.size..routes.size {
+      @calls_for(routes[at], circles[@figure.size + at])
+        and @is_at(routes[at], circles[@figure.size + at])
+    }
+}
+
+spec fn Circle.is_moved(self, earlier: Circle) -> Bool {
+  identical(self, Circle { ..earlier, index: @index })
+}
+
 // A wide gap is only queued for its filler's sake, and a narrow one for all that's in it.
 spec fn Site.owes(self, route: Route) -> Bool {
   if narrow(@gap) { @route.leads_to(route) } else { @route == route }
@@ -71,15 +117,31 @@ spec fn none_before(bend: Int, waiting: [Site]) -> Bool {
   every site in waiting { bend <= site.gap.filler.bend }
 }
 
-spec fn Site.is_in(self, places: [Place]) -> Bool {
-  places.get(Int(@filler)) == Place.filling(@gap, @walls)
+spec fn Site.place(self) -> Place { :filling(@gap, @walls, @route) }
+
+spec fn Site.is_in(self, places: [Place]) -> Bool { places.get(Int(@filler)) == @place() }
+
+// The family has just the starting circles, which are the walls of the figure's own gaps.
+spec fn Job.has_starters(self, family: Family) -> Bool {
+  family.places.size == family.starters
+    and (every place in family.places { place.route() is none })
+    and @has_named(family, [])
+    and every start in @figure.starts {
+      @figure.fits(start.gap) and are_walls(family.places, start.walls, start.gap)
+    }
 }
 
-// The family has the walls of the figure's own gaps.
+// It has those gaps too.
 spec fn Job.has_begun(self, family: Family) -> Bool {
-  @has_named(family, []) and every start in @figure.starts {
-    @figure.fits(start.gap) and are_walls(family.places, start.walls, start.gap)
-  }
+  every start in 0..@figure.starts.size { @has_start(family, start) }
+}
+
+spec fn Job.has_start(self, family: Family, start: Int) -> Bool {
+  @figure.starts.get(start) is some(own)
+    and family.places.get(family.starters + start) is some(:filling(gap, [a, b, c], route))
+    and gap == own.gap
+    and [Int(a), Int(b), Int(c)] == own.walls
+    and route == Route { start, sides: [] }
 }
 
 // The family has these gaps under their ids, and each gap that it has meets Descartes' equation.
@@ -89,7 +151,7 @@ spec fn Job.has_named(self, family: Family, sites: [Site]) -> Bool {
 }
 
 spec fn Job.allows(self, place: Place) -> Bool {
-  if place is :filling(gap, _) { @figure.fits(gap) } else { not @figure.is_whole }
+  if place is :filling(gap, _, _) { @figure.fits(gap) } else { not @figure.is_whole }
 }
 
 // The circles and the family point to each other.
@@ -105,6 +167,48 @@ spec fn Job.has_shown(self, family: Family, circles: [Circle]) -> Bool {
     and every id, position in family.positions() {
       if position is some(at) { circles.get(at) is some(circle) and Int(circle.id) == id }
     }
+}
+
+// The family has the same route for each added circle, and none for a starting one.
+spec fn Job.has_routes(self, places: [Place], circles: [Circle], routes: [Route]) -> Bool {
+  circles.size == @figure.size + routes.size and every at, circle in circles {
+    places.get(Int(circle.id)) is some(place)
+      and place.route() == if at < @figure.size { none } else { some(routes[at - @figure.size]) }
+  }
+}
+
+// Each circle has its own place in the family, and each place has its own route.
+proof fn routes_differ(job: Job, family: Family, circles: [Circle], routes: [Route], route: Route) {
+  require job.has_shown(family, circles), job.has_routes(family.places, circles, routes)
+  claim routes.count_of(route) <= 1
+
+  prove every first in 0..routes.size {
+    every second in first + 1..routes.size { routes[first] != routes[second] }
+  } by {
+    prove circles[job.figure.size + first].id != circles[job.figure.size + second].id
+  }
+}
+
+// Until the circles are renumbered, each one's index says where it came from.
+proof fn sort_keeps_all(job: Job, family: Family, circles: [Circle], sorted: [Circle]) {
+  spec size = job.figure.size
+
+  require job.has_shown(family, circles), size <= circles.size == sorted.size
+  require identical(sorted[..size], circles[..size]),
+    is_permutation(sorted[size..], circles[size..])
+
+  claim every at, circle in sorted {
+    (if at < size { circle.index == at } else { size <= circle.index < circles.size })
+      and identical(circle, circles[circle.index])
+  }
+
+  claim every from in 0..circles.size {
+    any circle in sorted { circle.index == from }
+  }
+
+  claim every first in 0..sorted.size {
+    every second in first + 1..sorted.size { sorted[first].id != sorted[second].id }
+  }
 }
 
 // Going one gap further in.
