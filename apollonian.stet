@@ -33,6 +33,7 @@ pub fn fill(group: Group, window: Window, smallest_radius: F64) -> Packing fails
   }
 
   claim succeeds == (Packing.new(group, window, smallest_radius) succeeds)
+  claim succeeds == packings.Source.group(group).accepts(window, smallest_radius)
 
   var packing = Packing.new(group, window, smallest_radius)
   while packing.add_next() is not none {}
@@ -48,6 +49,7 @@ pub fn fill_drawing(drawing: Drawing, window: Window, smallest_radius: F64) -> P
   }
 
   claim succeeds == (Packing.of_drawing(drawing, window, smallest_radius) succeeds)
+  claim succeeds == packings.Source.drawing(drawing.precision).accepts(window, smallest_radius)
 
   var packing = Packing.of_drawing(drawing, window, smallest_radius)
   while packing.add_next() is not none {}

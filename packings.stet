@@ -54,6 +54,13 @@ spec fn Circle.is_starter(self, group: Group, at: Int) -> Bool {
     and identical(@curvature, group.scale.curvature_of(@bend))
 }
 
+spec fn Circle.looks_like(self, other: Circle) -> Bool {
+  identical(@shape, other.shape)
+    and identical(@radius, other.radius)
+    and identical(@curvature, other.curvature)
+    and @whole_curvature == other.whole_curvature
+}
+
 // Every circle on the way to the window is kept for the addresses, so a window that's far along a
 // strip would use up memory before it showed anything.
 const max_strip_radii = 1e7
@@ -79,7 +86,7 @@ FillError is Shown {
 // added to gaps and reach the window, largest first.
 pub type Packing {
   pub readonly circles: List<Circle>,
-  source: Source,
+  internal readonly source: Source,
   job: Job,
   close_ups: List<CloseUp>,
   family: Family,
@@ -161,17 +168,62 @@ internal spec fn Packing.is_of_drawing(self, drawing: Drawing) -> Bool {
 
 internal spec fn Packing.first_added(self) -> Int { @job.figure.size }
 
+// Whether it was asked for all that an earlier one was, and for these close-ups too.
+internal spec fn Packing.follows(self, earlier: Packing, more: [CloseUp]) -> Bool {
+  identical(@job, earlier.job)
+    and identical(@source, earlier.source)
+    and identical(@close_ups, earlier.close_ups + more)
+}
+
+internal spec fn Packing.is_close_up_of(
+  self,
+  earlier: Packing,
+  window: Window,
+  smallest_radius: F64,
+) -> Bool {
+  @follows(earlier, [CloseUp { view: @source.view(window), smallest_radius }])
+}
+
 // Whether `add_next` has nothing more to add.
 internal spec fn Packing.is_full(self) -> Bool { @waiting.is_empty() }
 
+// Whether its added circles are just those of two others, each in the same place and the same size.
+internal spec fn Packing.is_union_of(self, first: Packing, second: Packing) -> Bool {
+  @takes_in(first)
+    and @takes_in(second)
+    and every route in @routes { first.routes.has(route) or second.routes.has(route) }
+}
+
+internal spec fn Packing.takes_in(self, other: Packing) -> Bool {
+  every from, route in other.routes {
+    any at, own in @routes {
+      own == route
+        and @circles[@first_added() + at].looks_like(other.circles[other.first_added() + from])
+    }
+  }
+}
+
 // What a packing came from, as far as it's needed to check a window and a smallest radius.
-type Source = group(Group) | drawing(Precision)
+internal type Source = group(Group) | drawing(Precision)
+
+spec fn Source.view(self, window: Window) -> View {
+  match self {
+    :group(group) => group.view(window)
+    :drawing(precision) => precision.view(window)
+  }
+}
+
+internal spec fn Source.accepts(self, window: Window, smallest_radius: F64) -> Bool {
+  opaque
+
+  @checked_view(window, smallest_radius) succeeds
+}
 
 // What the caller asked for.
 data Job { figure: Figure, view: View, smallest_radius: F64 }
 
 // What they asked for afterwards, in the same figure.
-data CloseUp { view: View, smallest_radius: F64 }
+internal data CloseUp { view: View, smallest_radius: F64 }
 
 // A gap, and the ids of its walls and its filler.
 data Site { gap: Gap, walls: [Id; 3], filler: Id, route: ProofOnly<Route> }
@@ -181,6 +233,8 @@ pub fn Packing.new(group: Group, window: Window, smallest_radius: F64) -> Packin
   claim if succeeds {
     result.is_for(group, window, smallest_radius) and result.circles.size == 4
   }
+
+  claim succeeds == Source.group(group).accepts(window, smallest_radius)
 
   source = Source.group(group)
   view = source.checked_view(window, smallest_radius)
@@ -208,6 +262,7 @@ pub fn Packing.of_drawing(drawing: Drawing, window: Window, smallest_radius: F64
   }
 
   claim succeeds == (not window.is_empty() and not drawing.precision.is_too_fine(smallest_radius))
+  claim succeeds == Source.drawing(drawing.precision).accepts(window, smallest_radius)
 
   source = Source.drawing(drawing.precision)
   view = source.checked_view(window, smallest_radius)
@@ -253,8 +308,7 @@ pub fn Packing.add_next(edit self) -> Circle? {
     identical(@circles, old @circles) and @is_full()
   }
 
-  claim identical(@job, old @job) and identical(@source, old @source)
-  claim identical(@close_ups, old @close_ups)
+  claim @follows(old self, [])
 
   while @waiting.pop(has_larger_filler) is some(site) {
     // A gap whose filler isn't seen adds no circle.
@@ -292,18 +346,12 @@ pub fn Packing.add_next(edit self) -> Circle? {
 pub fn Packing.add_close_up(edit self, window: Window, smallest_radius: F64) fails FillError {
   spec size = (old @job).figure.size
 
-  claim succeeds == ((old @source).checked_view(window, smallest_radius) succeeds)
+  claim succeeds == (old @source).accepts(window, smallest_radius)
   claim if fails { identical(self, old self) }
   claim if succeeds {
-    @is_full()
-      and identical(
-        @close_ups,
-        old @close_ups
-          + [CloseUp { view: @source.checked_view(window, smallest_radius), smallest_radius }],
-      )
+    @is_full() and @is_close_up_of(old self, window, smallest_radius)
   }
 
-  claim identical(@job, old @job) and identical(@source, old @source)
   claim identical(@circles[..size], (old @circles)[..size])
 
   view = @source.checked_view(window, smallest_radius)

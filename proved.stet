@@ -4,7 +4,7 @@ import ./apollonian { fill, fill_drawing }
 import ./drawings { Drawing }
 import ./gaps { Gap, Side, misfit, narrow }
 import ./groups { Group }
-import ./packings { Circle, Packing }
+import ./packings { Circle, FillError, Packing }
 import ./plane { Shape, Window }
 import ./routes { Route, gap_at, is_in_sight }
 import ./scales { rounding_keeps_order }
@@ -180,5 +180,81 @@ pub proof fn the_drawn_come_first(shapes: [Shape], tolerance: F64, window: Windo
     packing.first_added() == shapes.size
       and (every at, shape in shapes { identical(packing.circles[at].shape, shape) })
       and every circle in packing.circles { circle.whole_curvature is none }
+  }
+}
+
+// A claim can't call what edits a packing, so these two work on a copy.
+fn finished(take packing: Packing) -> Packing {
+  claim result.is_full() and result.follows(old packing, [])
+
+  while packing.add_next() is not none {}
+  packing
+}
+
+fn with_close_up(take packing: Packing, window: Window, smallest: F64) -> Packing fails FillError {
+  claim if succeeds {
+    result.is_full() and result.is_close_up_of(old packing, window, smallest)
+  }
+
+  packing.add_close_up(window, smallest)
+  packing
+}
+
+// Take any packing of a group, which may be part-filled or have close-ups already. Another is
+// accepted just if a fill would be, and leaves just the circles of the finished packing and of that
+// fill. The result is a packing of the same group, so the same goes for the next one.
+pub proof fn a_close_up_adds_just_its_own_fill(
+  packing: Packing,
+  group: Group,
+  window: Window,
+  smallest: F64,
+) {
+  require packing.is_of(group)
+  claim if fill(group, window, smallest) succeeds {
+    not (with_close_up(packing, window, smallest) fails)
+  }
+
+  claim if fill(group, window, smallest) fails {
+    not (with_close_up(packing, window, smallest) succeeds)
+  }
+
+  claim if with_close_up(packing, window, smallest) returns joined
+      and finished(packing) returns earlier
+      and fill(group, window, smallest) returns alone {
+    joined.is_of(group) and joined.is_union_of(earlier, alone)
+  }
+
+  if with_close_up(packing, window, smallest) returns joined
+      and finished(packing) returns earlier
+      and fill(group, window, smallest) returns alone {
+    joined.joins(earlier, alone, window, smallest)
+  }
+}
+
+pub proof fn so_it_does_in_a_drawing(
+  packing: Packing,
+  drawing: Drawing,
+  window: Window,
+  smallest: F64,
+) {
+  require packing.is_of_drawing(drawing)
+  claim if fill_drawing(drawing, window, smallest) succeeds {
+    not (with_close_up(packing, window, smallest) fails)
+  }
+
+  claim if fill_drawing(drawing, window, smallest) fails {
+    not (with_close_up(packing, window, smallest) succeeds)
+  }
+
+  claim if with_close_up(packing, window, smallest) returns joined
+      and finished(packing) returns earlier
+      and fill_drawing(drawing, window, smallest) returns alone {
+    joined.is_of_drawing(drawing) and joined.is_union_of(earlier, alone)
+  }
+
+  if with_close_up(packing, window, smallest) returns joined
+      and finished(packing) returns earlier
+      and fill_drawing(drawing, window, smallest) returns alone {
+    joined.joins(earlier, alone, window, smallest)
   }
 }

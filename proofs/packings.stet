@@ -344,3 +344,50 @@ proof fn Packing.is_placed(self, circle: Circle) {
   claim Int(circle.id) < @family.places.size and circle.bend == @family.bend(Int(circle.id))
   claim circle.is_exact(@job.figure)
 }
+
+// A finished packing has just the circles that are due in its first window or in a close-up.
+proof fn Packing.has_just_those_due(self, route: Route) {
+  require @is_full()
+  claim @routes.has(route)
+    == (@job.is_due(route) or any close_up in @close_ups { @job.turned_to(close_up).is_due(route) })
+}
+
+// A route says where its circle is, and how large.
+proof fn Packing.agrees_with(self, other: Packing) {
+  require identical(@job.figure, other.job.figure),
+    every route in other.routes { @routes.has(route) }
+  claim @takes_in(other)
+
+  prove every from, route in other.routes {
+    every at, own in @routes {
+      if own == route {
+        @circles[@first_added() + at].looks_like(other.circles[other.first_added() + from])
+      }
+    }
+  }
+}
+
+internal proof fn Packing.joins(
+  self,
+  earlier: Packing,
+  alone: Packing,
+  window: Window,
+  smallest: F64,
+) {
+  require @is_full(), earlier.is_full(), alone.is_full(), @is_close_up_of(earlier, window, smallest)
+  require alone.fills(@job.figure, @source.view(window), smallest)
+  claim @is_union_of(earlier, alone)
+
+  spec close_up = @close_ups[@close_ups.size - 1]
+  prove identical(@job.turned_to(close_up), alone.job)
+  prove every route: Route {
+    @routes.has(route) == (earlier.routes.has(route) or alone.routes.has(route))
+  } by {
+    @has_just_those_due(route)
+    earlier.has_just_those_due(route)
+    alone.has_just_those_due(route)
+  }
+
+  @agrees_with(earlier)
+  @agrees_with(alone)
+}
