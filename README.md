@@ -120,13 +120,50 @@ fn main() {
 
 For a panel of ten thousand circles, `Drawing.new` takes about a tenth of a second, so keep the drawing between zooms. Each fill then takes a hundredth to look at the drawing's own gaps, and otherwise costs what a group's does, thin crescents included. test/panel.stet times two such drawings.
 
+## Close-ups
+A poster may show a whole figure with a spot or two magnified. `add_close_up` puts a spot's finer circles into the same packing, so that each circle has one contact list. Here the first nine are the whole figure's, and the last four are the close-up's.
+
+```stet
+import circles/apollonian { Group, Window, fill }
+
+fn main() {
+  var packing = fill(Group.whole(-1, 2, 2, 3), Window.everywhere(), 0.15)
+  packing.add_close_up(Window { left: 0.19, bottom: -0.1, right: 0.4, top: 0.1 }, 0.025)
+  for circle in packing.circles {
+    touching = packing.contacts(circle).map(other => packing.address(other))
+    Console.print("{packing.address(circle)}: {circle.curvature}, touching {touching.join(" ")}")
+  }
+}
+```
+```text
+A: -1, touching B C D d c b dc db
+B: 2, touching A C D d c dc a ad ac
+C: 2, touching A B D d b db a ad ab
+D: 3, touching A B C c b a ac ab
+d: 3, touching A B C dc db
+c: 6, touching A B D
+b: 6, touching A C D
+dc: 6, touching A B d
+db: 6, touching A C d
+a: 15, touching B C D ad ac ab
+ad: 35, touching B C a
+ac: 38, touching B D a
+ab: 38, touching C D a
+```
+
+- **`packing.add_close_up(window, smallest_radius)`** finishes the packing if it's part-filled, and adds the circles that a fill of that window would. It works on a group's packing or a drawing's, anywhere and as often as you like. The window and the radius are refused just as that fill's would be, and then the packing is as it was.
+- **The added circles are still largest first,** so a close-up's may go in among the earlier ones, whose `index` then goes up. Addresses, places and sizes never change, and a `Circle` that you kept from before still works with `has`, `address` and `contacts`.
+
+A close-up costs about what its own fill would, plus a pass to put the packing's circles in order, which is a few hundredths of a second for a million. test/close_ups.stet times some.
+
 ## What's proved
 proved.stet states the main laws. They identify a circle by its *route*: which of the group's or the drawing's gaps it's in, and then which of the three smaller gaps at each step. They cover the calls that return, and the circles whose numbers fit in 128 bits.
 
 - **No circle comes twice.** No two added circles have the same route, and each is the circle at the end of its route. That different routes lead to circles that don't overlap is only tested.
 - **No circle is skipped.** `fill` and `fill_drawing` return every circle that meets the size limit, unless the window's own tests turn down that circle or a gap around it. So the size limit never drops a gap that has such a circle, even one that runs more than halfway around a ring, and however many circles there are. That the window's tests never turn down what reaches the window is only tested.
 - **No other circle is added.** Each has a `radius` that meets the size limit, and passed the window's test.
-- **Circles come largest first.** No added circle has a larger `radius`, a lower `curvature` or a lower `whole_curvature` than one that was added before it.
+- **A close-up adds just what its own fill would.** The packing is then finished, and has the circles that it would have had without that close-up, those of the separate fill, and no others. Each has the same place and size as it does there, and the starting circles don't change. The close-up is refused just when that fill is, and a refusal changes nothing. The other laws here hold with close-ups too, with each circle held to the window and the limit that called for it. That addresses stay the same, and which failure a refusal gives, are only tested.
+- **Circles come largest first.** No added circle has a larger `radius`, a lower `curvature` or a lower `whole_curvature` than an added one that's before it in `packing.circles`.
 - **Whole curvatures are exact.** `Group.whole` keeps the four curvatures that it's given, and says `cannot_touch` exactly when they don't meet Descartes' equation or their sum isn't positive. A packing begins with those four, and all its circles have whole curvatures. Each added one meets the equation with the three around its gap, and so do any four that are in each other's contact lists.
 - **A contact list follows the gaps.** It has just the produced circles that are around this one's gap, or that have this one around theirs, so contact is mutual. For a group's circle, the other three count as around it. A drawn circle's list has drawn ones too, and of those it's only proved that contact is mutual. That those are the circles that touch in the plane, and that each is listed once and in order, are only tested.
 - **A drawing's gaps are listed in order and once each.** They're exactly the threes that were found to touch each other and that pass the test for an empty, closed space. Every added circle's route begins at one of them. Finding which circles touch, that test, and fitting a gap to its three circles are only tested.
@@ -150,8 +187,9 @@ So views.tests tries the test on wide gaps, of both groups and drawings, with wi
 ## What's only tested
 - The window's tests, which are in floats. They're tried on windows that just touch a circle, down to the finest radius. Whole fills are compared with a plain version on generated groups and windows, with Ford's circles in a zoom of a billion times, and with a plain count of a million circles.
 - Positions, and that no circles overlap. The proofs use the package's own formulas for a circle's shape, radius and curvature as F64s.
-- Addresses and letters, and that they stay the same when a drawing is moved, turned or scaled.
+- Addresses and letters, and that they stay the same when a drawing is moved, turned or scaled, or a packing gets a close-up.
+- What a close-up costs, and that earlier circles keep their order. Generated close-ups are compared with the separate fills, and their contact lists with the circles that touch in the plane.
 - A drawing's geometry. Generated drawings are compared with a plain search for gaps, and with the packings that they were taken from. The bound of twice the tolerance is tried with the worst measurements and the most uneven sizes, down to the finest radius.
 - The groups that `of_three` and `in_ring` make, and that any three circles of a whole group give a whole one.
 - That few gaps are opened beyond those that are shown or on the way.
-- The limits here and in NOTES.md, and that a call within them isn't refused and doesn't panic. No claim says when `fill` or `Drawing.new` has to succeed.
+- The limits here and in NOTES.md, and that a call within them isn't refused and doesn't panic. No claim says when `fill` or `Drawing.new` has to succeed, or that a close-up can't panic.
