@@ -221,11 +221,7 @@ pub fn Family.part(
     other > outer and @members[other].parent == outer and @members[other].touching[side] == outer
   })
 
-  prove has_lineage(@places, @starters, Int(outer), @members[outer])
-  if known is some(id) {
-    proof @part_is_at(outer, side, place, Int(id))
-    return id
-  }
+  if known is some(id) { return id }
 
   prove every at in 0..@places.size { @places[at].route() != place.route() } by {
     @part_is_at(outer, side, place, at)
@@ -252,8 +248,6 @@ proof fn Family.part_is_at(self, outer: Id, side: Side, place: Place, at: Int) {
     if member.parent is some(parent) {
       prove @places[Int(parent)].route() == @places[Int(outer)].route()
     }
-
-    prove member.parent == outer and touch(@places, Int(outer), at)
   }
 }
 

@@ -270,8 +270,6 @@ pub fn Packing.of_drawing(drawing: Drawing, window: Window, smallest_radius: F64
   var circles = List<Circle>(), family = Family.of_drawing(drawing.touching)
   for index, solid in drawing.solids {
     invariant circles.size == index and job.has_shown(family, circles)
-    invariant family.places.size == drawing.solids.size
-      and every place in family.places { place is :drawn(_) }
     invariant every at, circle in circles {
       identical(circle.shape, drawing.solids[at].shape()) and circle.is_exact(job.figure)
     }
@@ -363,9 +361,9 @@ pub fn Packing.add_close_up(edit self, window: Window, smallest_radius: F64) fai
   @close_ups.push(close_up)
   prove every at, route in @routes { @job.accounts_for(@close_ups, route, @circles[size + at]) }
   job.put_in_order(edit @family, edit @circles, edit @routes)
-  prove every route: Route { @routes.count_of(route) <= 1 } by {
-    routes_differ(@job, @family, @circles, @routes, route)
-  }
+
+  // Each circle has its own place in the family, and each place has its own route.
+  prove every route: Route { @routes.count_of(route) <= 1 }
 }
 
 // How many gaps have been opened or are queued, which is what the time and the memory go by.
@@ -464,9 +462,6 @@ fn Job.add_first_fillers(self, edit family: Family) {
   claim @has_begun(family) and @has_named(family, []) and family.adds_to(old family)
 
   for start, Start { gap, walls: [a, b, c] } in @figure.starts {
-    invariant family.places.size == family.starters + start and family.adds_to(old family)
-    invariant @has_named(family, []) and every at in 0..start { @has_start(family, at) }
-
     walls = [family.starter(a), family.starter(b), family.starter(c)]
     _ = family.add(walls, proof_only(Place.filling(gap, walls, Route { start, sides: [] })))
   }
@@ -513,7 +508,6 @@ fn Job.first_queue(self, edit family: Family) -> Heap<Site> {
   var unsorted = @first_sites(family), waiting = Heap<Site>()
   while unsorted.pop() is some(site) {
     invariant @has_named(family, waiting.items()) and @has_named(family, unsorted)
-    invariant family.adds_to(old family)
     invariant @can_wait(waiting.items()) and every other in unsorted { @reaches(other) }
     invariant every route: Route {
       if @is_due(route) { holding(unsorted, route) + owed(waiting.items(), route) == 1 }
@@ -643,19 +637,16 @@ fn Job.show_missing(
 
   var waiting = @first_queue(edit family)
   while waiting.pop(has_larger_filler) is some(site) {
-    invariant @has_begun(family) and @has_named(family, waiting.items())
     invariant @has_shown(family, circles) and @has_routes(family.places, circles, routes)
     invariant @has_extended(old circles, old routes, circles, routes) and @can_wait(waiting.items())
     invariant every route: Route {
       if @is_due(route) { routes.has(route) or owed(waiting.items(), route) >= 1 }
     }
 
-    prove @reaches(site) and site.gap.filler.bend >= 0 and @is_large_enough(site.gap.filler)
     @queue_parts(site, edit family, edit waiting)
     if not @view.sees_circle(site.gap.filler) { continue }
     if family.position(site.filler) is none {
       circle = @show_filler(edit family, site, circles)
-      prove @calls_for(site.route, circle) and @is_at(site.route, circle)
       circles.push(circle)
       routes = proof_only(routes + [site.route])
     }
@@ -690,7 +681,6 @@ fn Job.put_in_order(
   proof sort_keeps_all(self, family, old circles, sorted)
   routes = proof_only(sorted[size..].map(circle => routes[circle.index - size]))
   for index in @figure.size..circles.size {
-    invariant family.places == old family.places and circles.size == sorted.size
     invariant every at, circle in circles {
       identical(circle, if at < index { Circle { ..sorted[at], index: at } } else { sorted[at] })
     }

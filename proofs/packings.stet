@@ -177,18 +177,6 @@ spec fn Job.has_routes(self, places: [Place], circles: [Circle], routes: [Route]
   }
 }
 
-// Each circle has its own place in the family, and each place has its own route.
-proof fn routes_differ(job: Job, family: Family, circles: [Circle], routes: [Route], route: Route) {
-  require job.has_shown(family, circles), job.has_routes(family.places, circles, routes)
-  claim routes.count_of(route) <= 1
-
-  prove every first in 0..routes.size {
-    every second in first + 1..routes.size { routes[first] != routes[second] }
-  } by {
-    prove circles[job.figure.size + first].id != circles[job.figure.size + second].id
-  }
-}
-
 // Until the circles are renumbered, each one's index says where it came from.
 proof fn sort_keeps_all(job: Job, family: Family, circles: [Circle], sorted: [Circle]) {
   spec size = job.figure.size
@@ -345,26 +333,11 @@ proof fn Packing.is_placed(self, circle: Circle) {
   claim circle.is_exact(@job.figure)
 }
 
-// A finished packing has just the circles that are due in its first window or in a close-up.
-proof fn Packing.has_just_those_due(self, route: Route) {
-  require @is_full()
-  claim @routes.has(route)
-    == (@job.is_due(route) or any close_up in @close_ups { @job.turned_to(close_up).is_due(route) })
-}
-
 // A route says where its circle is, and how large.
 proof fn Packing.agrees_with(self, other: Packing) {
   require identical(@job.figure, other.job.figure),
     every route in other.routes { @routes.has(route) }
   claim @takes_in(other)
-
-  prove every from, route in other.routes {
-    every at, own in @routes {
-      if own == route {
-        @circles[@first_added() + at].looks_like(other.circles[other.first_added() + from])
-      }
-    }
-  }
 }
 
 internal proof fn Packing.joins(
@@ -382,10 +355,6 @@ internal proof fn Packing.joins(
   prove identical(@job.turned_to(close_up), alone.job)
   prove every route: Route {
     @routes.has(route) == (earlier.routes.has(route) or alone.routes.has(route))
-  } by {
-    @has_just_those_due(route)
-    earlier.has_just_those_due(route)
-    alone.has_just_those_due(route)
   }
 
   @agrees_with(earlier)
