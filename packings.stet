@@ -83,7 +83,7 @@ FillError is Shown {
 }
 
 // A figure that's being filled. Its circles are the starting ones, and then those that have been
-// added to gaps and reach the window, largest first.
+// added to gaps and reach the window or a close-up, largest first.
 pub type Packing {
   pub readonly circles: List<Circle>,
   internal readonly source: Source,
