@@ -157,20 +157,26 @@ ab: 38, touching C D a
 A close-up costs about what its own fill would, plus a pass to put the packing's circles in order, which is a few hundredths of a second for a million. test/close_ups.stet times some.
 
 ## What's proved
-proved.stet states the main laws. They identify a circle by its *route*: which of the group's or the drawing's gaps it's in, and then which of the three smaller gaps at each step. They cover the calls that return, and the circles whose numbers fit in 128 bits.
+The proofs are about arithmetic and bookkeeping. They know a circle by its *route*: which starting gap it's in, and then which of the three smaller gaps at each step. proved.stet has the main ones. They all leave out the same things:
 
-- **No circle comes twice.** No two added circles have the same route, and each is the circle at the end of its route. That different routes lead to circles that don't overlap is only tested.
-- **No circle is skipped.** `fill` and `fill_drawing` return every circle that meets the size limit, unless the window's own tests turn down that circle or a gap around it. So the size limit never drops a gap that has such a circle, even one that runs more than halfway around a ring, and however many circles there are. That the window's tests never turn down what reaches the window is only tested.
-- **No other circle is added.** Each has a `radius` that meets the size limit, and passed the window's test.
-- **A close-up adds just what its own fill would.** The packing is then finished, and has the circles that it would have had without that close-up, those of the separate fill, and no others. Each has the same place and size as it does there, and the starting circles don't change. The close-up is refused just when that fill is, and a refusal changes nothing. The other laws here hold with close-ups too, with each circle held to the window and the limit that called for it. That addresses stay the same, and which failure a refusal gives, are only tested.
-- **Circles come largest first.** No added circle has a larger `radius`, a lower `curvature` or a lower `whole_curvature` than an added one that's before it in `packing.circles`.
-- **Whole curvatures are exact.** `Group.whole` keeps the four curvatures that it's given, and says `cannot_touch` exactly when they don't meet Descartes' equation or their sum isn't positive. A packing begins with those four, and all its circles have whole curvatures. Each added one meets the equation with the three around its gap, and so do any four that are in each other's contact lists.
-- **A contact list follows the gaps.** It has just the produced circles that are around this one's gap, or that have this one around theirs, so contact is mutual. For a group's circle, the other three count as around it. A drawn circle's list has drawn ones too, and of those it's only proved that contact is mutual. That those are the circles that touch in the plane, and that each is listed once and in order, are only tested.
-- **A drawing's gaps are listed in order and once each.** They're exactly the threes that were found to touch each other and that pass the test for an empty, closed space. Every added circle's route begins at one of them. Finding which circles touch, that test, and fitting a gap to its three circles are only tested.
-- **The drawn circles come first,** with exactly the shapes that were given, and no circle of a drawing has a whole curvature.
-- **`whole_groups_in` misses nothing.** It lists exactly the curvatures that can touch, are the four largest of their packing and share no factor, in order and once each. That each packing has just one such group is a published theorem, and joining the lists in `whole_groups` is only tested.
+- **Geometry is only tested.** That means where circles are, that they don't overlap, that contacts really touch, and that the window's test picks just the circles that reach the window.
+- **Nothing is proved of a call that panics or runs out of memory,** or of a circle whose numbers don't fit in 128 bits.
 
-For a curvature that's too large for an Int, a group that isn't whole, or a drawing, the proofs that no circle is skipped and that `radius` and `curvature` are in order suppose one fact: that rounding an i128 to an F64 never puts two numbers out of order. That's tested.
+With those limits, these are proved:
+
+- **No circle comes twice.** No two added circles have the same route, and each is the circle that its route leads to.
+- **No circle is skipped.** `fill` and `fill_drawing` return every circle that meets the size limit, unless the window's test turns down that circle or a gap around it.
+- **No other circle is added.** Each one meets the size limit and passed the window's test.
+- **Added circles come largest first,** by `radius`, `curvature` and `whole_curvature` alike. The order among circles of the same size isn't proved.
+- **Whole curvatures are exact.** A packing from `Group.whole` begins with the four curvatures that you gave, and all its circles have whole ones. Each added circle meets Descartes' equation with the three around its gap, and so do any four that are in each other's contact lists. `Group.whole` says `cannot_touch` just when your four don't meet that equation, or their sum isn't positive.
+- **A contact list follows the gaps.** Of the circles in the packing, it has just the three around this one's gap, and those that have this one around theirs. A group's four circles list each other, and contact is always mutual. Which drawn circles list each other, and that a list is in order with no repeats, are only tested.
+- **A close-up adds just what its own fill would.** Afterwards the packing is finished. It has the circles that it would have had anyway, those of the separate fill, and no others, with the same places and sizes. The rules above still hold, with each circle held to the window and the size limit that called for it. That addresses stay the same, and that a `Circle` kept from before still works, are only tested.
+- **A close-up is refused just when its own fill is,** and then nothing changes. That it gives the same failure is only tested.
+- **A drawing's gaps are listed in order and once each,** and circles are added only to those. Finding the right gaps is only tested: the proof says just that the list has every three circles that pass the package's own tests for touching and for closing in an empty space.
+- **The drawn circles come first,** with exactly the shapes that you gave. No circle of a drawing has a whole curvature.
+- **`whole_groups_in` misses no group.** For its ring, it lists just the whole curvatures a ≤ b ≤ c ≤ d that can touch, share no factor and have a + b + c ≥ d, in order and once each. That every whole-number packing with no common factor has just one such group, its four largest circles, is a published theorem and isn't proved here. Joining the lists in `whole_groups` is only tested.
+
+"No circle is skipped" and "largest first" suppose one fact, which is only tested: that rounding a 128-bit integer to an F64 never puts two numbers out of order. A whole group doesn't need it while its curvatures fit in an Int.
 
 ### Why the window's test is trusted for wide gaps
 A *wide* gap runs more than halfway around a ring. The proof that no circle is skipped could do without the window's test for those in two ways, and neither works with cheap zooms.
