@@ -24,3 +24,33 @@ All of it went through a separate program that imports the package.
 4. **`Drawing.new` can take time by the square of the number of circles.** The ten thousand that were asked for are fine, but nothing warns of more. A ring, a disc that nearly fills it and a chain of beads between them took 0.4 s for 10,000 beads, 33 s for 100,000 and 115 s for 200,000. A fill's 323,577 circles, given back as a drawing, took 30 s. A plain panel of 250,000 takes 3.5 s.
 5. **`whole_groups_in` takes time by the square of the ring,** which its comment says and README.md doesn't. 100,000 took 11 s, and 300,000 took 94 s. It accepts up to 999,999,998, which would never finish.
 6. **A small window can take gigabytes, and isn't refused.** These are as README.md and NOTES.md say, and an earlier ticket accepted the crescents. The tip of a crescent a hundredth wide took 14 s and 1.5 GB at the finest radius, and added no circle. A quarter turn along one that's a ten-millionth wide took 9 s and 770 MB. It doesn't need a crescent: in -1, 2, 2, 3, the line x = 0 at 1e-12 took 390 MB and added no circle.
+
+## 2027-01-07, a second review, at ada3d2a
+One small new bug, which takes a very uneven drawing. The bug above is still there, and starting groups have it too.
+
+### What was tried
+It went through a separate program that imports the package, and looked where the first review didn't. Apart from what's listed below, every answer was right.
+- 94,000 freehand drawings, rounded to a few decimals, with loose circles, four-sided spaces and rings of any number. Their refusals, gaps, contacts and overlaps were compared with an independent model.
+- 150,000 calls of `of_three` and `in_ring`, against 120-digit decimals, for curvatures, wholeness and which failure they give. Also 25,000 pairs of decimal radii that span a ring, and `whole_groups(60)` against a plain search.
+- 70,000 whole groups from deep in a packing, with circles down to a billionth of the ring. Large circles' centers were compared with exact fractions, and none was skipped by a window on a point where it touches another.
+- The cost of 2.8 million windows that see no gap, many beside thin crescents. The worst opened 227 gaps.
+- README.md's three examples, `stet add` and `stet prove deps` from a new project, odd arguments to the demo, and a JavaScript build, which gave the same answers as the native one.
+
+### Bug: turning a very uneven drawing changes which circle an address names
+**Input.** Make a drawing of the ring (0, 0, 1000) and the discs (999.999, -0.001, 0.001) and (999.999, 0.001, 0.001), with a tolerance of 0.00001. Fill a window that's just the point (-0.0005, 999.9995), at 0.0004. Then turn it all about the origin, by the angle whose cosine is 0.6 and sine is 0.8. The discs go to exactly (600.0002, 799.9986) and (599.9986, 799.9998), and the point to (-799.9999, 599.9993). Fill that.
+
+**The right answer** is the same address both times. NOTES.md's rule 5 says that an address names one circle "however I move, turn or scale the drawing with its tolerance", and both drawings are within every limit.
+
+**What it did.** Each fill adds one circle, `1-2-3:dbcbcb…`, but with 1,000,000 letters the first time and 1,000,034 the second. In the turned drawing, the first address names a circle that's 0.034 away, which is 34 diameters, or 3,400 tolerances. With discs of radius 0.01 it also took a move, of 10,000 in x and y, and with 0.1, a move of a million. It didn't show with discs of radius 1.
+
+### The first review's bug, in a starting group
+**Input.** Fill `Group.of_three(-0.1, 0.2, 0.3)` in (-5.5, 7.2, -5.4, 7.3) at 0.9, which adds just `dbd`, at index 4. Add a close-up of (5.4, -7.3, 5.5, -7.2) at 0.9, which adds just `cd`. Both have a `radius` of 0.9090909090909091.
+
+**The right answer** is `dbd` and then `cd`, by the same line of NOTES.md as before.
+
+**What it did.** `cd` is at index 4, and `dbd` has moved to 5.
+
+### For the owner to decide
+1. **A close-up on a packing that was stopped by count can use up memory.** README.md offers `Packing.new` and `add_next()` to stop after a certain number of circles, and such a caller may well pass the finest radius. Begin -1, 2, 2, 3 everywhere at 1e-12, add 100 circles, and then add README.md's close-up. It was stopped after 15 s, at 2.9 GB. The ticket does say to finish the packing, but this one can never be finished, and nothing refuses it. Should README.md warn of that?
+2. **Rounding that's within the tolerance can change a wide gap's whole picture.** Take the ring (0, 0, 1000) and the discs (999, -1, 1) and (999, 1, 1), with a tolerance of 0.01. A fill at 2 adds one circle, of radius 999. Turn that by 16° and round to two decimals, so that the discs are at (960.58, 274.4) and (960.02, 276.32). The same fill now adds 687 circles, beginning with radii of 978.8, 21.2 and 21.2. This follows from NOTES.md's rule that a gap goes by its circles' centers, but README.md's "within twice the tolerance" doesn't prepare a designer for it.
+3. **Addresses can cost far more than the fill,** which README.md doesn't say. In -1, 2, 2, 3, the square that reaches 0.0001 from the origin takes 0.03 s to fill at 1e-9, and has 35,416 circles. Their addresses come to about 300 MB.
