@@ -21,11 +21,13 @@ fn addresses(packing: Packing, circles: [Circle]) -> Text {
   circles.map(circle => packing.address(circle)).sorted().join(" ")
 }
 
-fn contacts_of(packing: Packing, address: Str) -> Text {
-  circle = packing.circles.first_where(circle => packing.address(circle) == address)
+fn circle_at(packing: Packing, address: Str) -> Circle {
+  packing.circles.first_where(circle => packing.address(circle) == address)
     else panic("no circle at {address}")
+}
 
-  addresses(packing, packing.contacts(circle))
+fn contacts_of(packing: Packing, address: Str) -> Text {
+  addresses(packing, packing.contacts(circle_at(packing, address)))
 }
 
 test "a close-up adds its circles, and the contact lists take them in" {
@@ -139,4 +141,21 @@ test "without a close-up, a circle's index still has to match" {
   early = fill(classic, beside_d, 0.025).circles[4]
   packing = fill(classic, everywhere, 0.025)
   expect packing.circles.any(circle => circle.shape == early.shape) and not packing.has(early)
+}
+
+test "a kept circle is still equal to itself, and its neighbors list it" {
+  var packing = fill(classic, beside_d, 0.025)
+  kept = packing
+  packing.add_close_up(everywhere, 0.15)
+  expect kept.circles.size == 8 and packing.circles.size == 13
+  for circle in kept.circles {
+    expect addresses(packing, packing.circles.filter(own => own == circle)) == kept.address(circle)
+  }
+
+  touching = packing.contacts(circle_at(packing, "D"))
+  for address in ["a", "ab", "ac"] { expect touching.has(circle_at(kept, address)) }
+  expect not touching.has(circle_at(kept, "ad"))
+
+  (b, db) = (circle_at(packing, "b"), circle_at(packing, "db"))
+  expect b.radius == db.radius and b.letter == db.letter and b != db
 }
