@@ -2,16 +2,18 @@
 
 import apollonian { Circle, Drawing, Group, Packing, Point, Shape, Window }
 import ./measures { clearance }
-import ./sketches { parts, rose, two_in_ring }
+import ./sketches { disc, parts, ring, rose, two_in_ring }
 
-type Subject = classic | wide | crescent | open | strip | rose | drawn_wide
+// Some have circles in common. The first three and the halves have the same ring, and the
+// renumbered drawing has circles of the wide one under other addresses.
+type Subject = classic | wide | crescent | open | strip | rose | halves | drawn_wide | renumbered
 
 // The radius of its largest circle.
 fn Subject.size(self) -> F64 {
   match self {
     :rose => 30.0
-    :drawn_wide => 6.0
-    :classic | :wide | :crescent | :open | :strip => 1.0
+    :drawn_wide | :renumbered => 6.0
+    :classic | :wide | :crescent | :open | :strip | :halves => 1.0
   }
 }
 
@@ -31,10 +33,17 @@ fn Subject.begun(self, request: Request) -> Packing {
     :open => Group.of_three(1.0, 1.1, 1.7)
     :strip => Group.whole(0, 0, 1, 1)
     :rose => return Packing.of_drawing(Drawing.new(rose, 0.001), window, smallest)
-    :drawn_wide => return Packing.of_drawing(Drawing.new(two_in_ring, 1e-11), window, smallest)
+    :halves =>
+      return drawn([ring(0.0, 0.0, 1.0), disc(0.0, -0.5, 0.5), disc(0.0, 0.5, 0.5)], request)
+    :drawn_wide => return drawn(two_in_ring, request)
+    :renumbered => return drawn(two_in_ring.reversed(), request)
   }
 
   Packing.new(group, window, smallest)
+}
+
+fn drawn(exact: [Shape], request: Request) -> Packing {
+  Packing.of_drawing(Drawing.new(exact, 1e-11), request.window, request.smallest)
 }
 
 fn Subject.filled(self, request: Request) -> Packing {
@@ -61,6 +70,19 @@ fn Subject.request(self, spot: Spot) -> Request {
   reach = [0.0, 0.02, 0.2, 3.0][spot.reach]
   smallest = max(reach / 70.0, 0.0005) * 3.0.powi(spot.depth)
   Request { window: Window.around(rim, reach * @size()), smallest: smallest * @size() }
+}
+
+// A packing at any point in its life: part-filled, finished or with close-ups.
+data History { first: Spot, steps: u8, close_ups: Spots }
+
+fn Subject.after(self, history: History) -> Packing {
+  var packing = @begun(@request(history.first))
+  for _ in 0..history.steps { _ = packing.add_next() }
+  for request in history.close_ups.map(spot => @request(spot)) {
+    packing.add_close_up(request.window, request.smallest)
+  }
+
+  packing
 }
 
 fn by_address(packing: Packing) -> Map<Text, Circle> {
@@ -135,5 +157,25 @@ test "a close-up opens only gaps that its own fill would, and none twice" (
   for again in [subject.request(first), request] {
     packing.add_close_up(again.window, again.smallest)
     expect packing.gaps_opened() == opened
+  }
+}
+
+test "circles are equal just when they read the same, wherever they came from" (
+  first: History,
+  second: History,
+  other: Subject,
+) {
+  subject = each(Subject.all)
+  others = subject.after(second).circles + other.after(second).circles
+  for circle in subject.after(first).circles {
+    expect others.all(another => (circle == another) == (looks(circle) == looks(another)))
+  }
+}
+
+test "an address names equal circles in every fill of a figure" (first: History, second: History) {
+  subject = each(Subject.all)
+  (packing, named) = (subject.after(first), by_address(subject.after(second)))
+  for address, circle in by_address(packing) {
+    expect named.all((other_address, other) => (circle == other) == (address == other_address))
   }
 }
