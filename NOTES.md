@@ -16,6 +16,7 @@
 10. My drawn circles come first, exactly as I gave them.
 11. With close-ups, I get every circle that the separate fills would give me, and no others.
 12. A circle has the same address, place and size with close-ups as without.
+13. A circle is the same circle, whichever fill of the figure I took it from, and whenever.
 
 ## Other rules
 - A circle reaches the window if any point on it or inside it is in the window or on its edge.

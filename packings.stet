@@ -24,7 +24,19 @@ pub type Circle {
   id: Id,
 }
 
-pub Circle is Equal
+// A circle is the same whichever fill it came from, so this goes by all that a caller can read,
+// apart from the index.
+pub Circle is Equal {
+  fn equals(self, other: Self) -> Bool {
+    @letter == other.letter and @shape == other.shape and @is_same_size(other)
+  }
+}
+
+fn Circle.is_same_size(self, other: Circle) -> Bool {
+  @radius == other.radius
+    and @curvature == other.curvature
+    and @whole_curvature == other.whole_curvature
+}
 
 spec fn Circle.is_exact(self, figure: Figure) -> Bool {
   if @whole_curvature is some(whole) {
@@ -375,7 +387,7 @@ pub fn Packing.gaps_opened(self) -> Int { @family.gap_count() }
 pub fn Packing.address(self, circle: Circle) -> Text {
   require @has(circle)
 
-  @family.address(circle.id)
+  @family.address(@id_of(circle))
 }
 
 // The circles that touch this one, out of those that have been added so far, and in the same order.
@@ -391,12 +403,16 @@ pub fn Packing.contacts(self, circle: Circle) -> List<Circle> {
     }
   }
 
-  @family.contacts(circle.id).map(index => @circles[index])
+  @family.contacts(@id_of(circle)).map(index => @circles[index])
 }
 
 // Whether either circle is one of the three around the other's gap, or they're drawn touching.
 internal spec fn Packing.touch(self, first: Circle, second: Circle) -> Bool {
-  touch(@family.places, Int(first.id), Int(second.id))
+  any a in @circles {
+    any b in @circles {
+      a == first and b == second and touch(@family.places, Int(a.id), Int(b.id))
+    }
+  }
 }
 
 // Whether a circle is one of this packing's. One that the caller kept from before a close-up still
@@ -408,13 +424,18 @@ pub fn Packing.has(self, circle: Circle) -> Bool {
     result == any own in @circles { own == Circle { ..circle, index: own.index } }
   }
 
-  index = if @close_ups.is_empty() {
-    circle.index
-  } else {
-    @family.position(circle.id) else return false
-  }
+  @find(circle) is not none
+}
 
-  @circles.get(index) == Circle { ..circle, index }
+// An equal circle from another fill has that fill's id, which means nothing here.
+fn Packing.id_of(self, circle: Circle) -> Id {
+  @find(circle) else panic("the packing doesn't have this circle")
+}
+
+fn Packing.find(self, circle: Circle) -> Id? {
+  index = if @close_ups.is_empty() { circle.index } else { try @family.position(circle.id) }
+  own = try @circles.get(index)
+  if own == circle { own.id } else { none }
 }
 
 fn has_larger_filler(a: Site, b: Site) -> Bool { a.gap.filler.bend < b.gap.filler.bend }
