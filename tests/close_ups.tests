@@ -137,12 +137,6 @@ test "a packing with a close-up doesn't mistake another's circle for its own" {
     and not other.circles[9..].any(circle => packing.has(circle))
 }
 
-test "without a close-up, a circle's index still has to match" {
-  early = fill(classic, beside_d, 0.025).circles[4]
-  packing = fill(classic, everywhere, 0.025)
-  expect packing.circles.any(circle => circle.shape == early.shape) and not packing.has(early)
-}
-
 test "a kept circle is still equal to itself, and its neighbors list it" {
   var packing = fill(classic, beside_d, 0.025)
   kept = packing
@@ -158,4 +152,26 @@ test "a kept circle is still equal to itself, and its neighbors list it" {
 
   (b, db) = (circle_at(packing, "b"), circle_at(packing, "db"))
   expect b.radius == db.radius and b.letter == db.letter and b != db
+}
+
+test "a packing with a close-up has the separate fill's circles" {
+  var packing = overview()
+  packing.add_close_up(beside_d, 0.025)
+  inset = fill(classic, beside_d, 0.025)
+  expect inset.circles.size == 8
+  for circle in inset.circles {
+    expect packing.has(circle) and packing.address(circle) == inset.address(circle)
+  }
+
+  expect addresses(packing, packing.contacts(circle_at(inset, "ad"))) == "B C a"
+}
+
+test "without a close-up, a packing has another fill's circle just if it has an equal one" {
+  early = circle_at(fill(classic, beside_d, 0.025), "a")
+  packing = fill(classic, everywhere, 0.025)
+  expect packing.circles.size == 57 and packing.has(early) and not overview().has(early)
+  expect addresses(packing, packing.contacts(early)) == "B C D ab ac ad"
+  for stranger in fill(Group.whole(-2, 3, 6, 7), everywhere, 0.05).circles {
+    expect not packing.has(stranger) and not overview().has(stranger)
+  }
 }
