@@ -415,14 +415,9 @@ internal spec fn Packing.touch(self, first: Circle, second: Circle) -> Bool {
   }
 }
 
-// Whether a circle is one of this packing's. One that the caller kept from before a close-up still
-// is, though its index may be out of date.
+// Whether one of this packing's circles is equal to this one, which may be from any fill.
 pub fn Packing.has(self, circle: Circle) -> Bool {
-  claim if @close_ups.is_empty() {
-    result == @circles.has(circle)
-  } else {
-    result == any own in @circles { own == Circle { ..circle, index: own.index } }
-  }
+  claim result == @circles.has(circle)
 
   @find(circle) is not none
 }

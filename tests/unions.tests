@@ -179,3 +179,20 @@ test "an address names equal circles in every fill of a figure" (first: History,
     expect named.all((other_address, other) => (circle == other) == (address == other_address))
   }
 }
+
+test "a packing answers for just the circles that read the same as one of its own" (
+  first: History,
+  second: History,
+  other: Subject,
+) {
+  subject = each(Subject.all)
+  packing = subject.after(first)
+  for circle in subject.after(second).circles + other.after(second).circles {
+    same = packing.circles.filter(own => looks(own) == looks(circle))
+    expect same.size == Int(packing.has(circle))
+    for own in same {
+      expect packing.address(circle) == packing.address(own)
+      expect packing.contacts(circle) == packing.contacts(own)
+    }
+  }
+}
