@@ -26,14 +26,13 @@
 - The size limit is compared with a circle's `radius` as it's reported, and an equal one is included.
 - Added circles of the same size come in no particular order, but the same call always gives the same order.
 - If a group or a drawing has a gap that runs more than halfway around its ring, a circle can come before the smaller one that left its gap.
-- Asking for the address or the contacts of another packing's circle is a caller's mistake, and panics unless this packing has an identical one. Once a packing has a close-up, the two may differ in `index`.
+- Circles are compared as F64s are, with no tolerance. So 0 is the same as -0, and two figures share a circle only if their numbers for it agree exactly.
 
 ### Close-ups
 - Adding one costs no more than a few times what the separate fills cost together.
 - One that's refused changes nothing, so a part-filled packing stays part-filled.
 - A close-up's window may be larger than the first, and its smallest radius too. Between two lines, its limits go by its own window.
 - Circles that were already there keep their order, and come before new ones of the same size.
-- A `Circle` that I took from the packing before a close-up is still one of its own for `has`, `address` and `contacts`. Its `index` may be out of date.
 
 ### Starting groups
 - The space outside a starting group isn't a gap, so 2, 3, 6, 23 gives no circle of curvature -1. To fill the outside, start with the ring in the group.

@@ -58,6 +58,7 @@ A group is four circles that all touch. A *ring*, which holds the others inside 
 - **`packing.address(circle)`** is `A` to `D` for the starting circles, in order of curvature. An added circle's letter is the one that the three around its gap lack, and its address is that letter after the address of the circle that left the gap. So `d` is between `A`, `B` and `C`, and `db` is between `A`, `C` and `d`. Circles that touch never share a letter, so four colors are enough.
 - **`packing.contacts(circle)`** lists the circles in `packing.circles` that touch it.
 - **Two circles are equal** when all that you can read of them is the same, apart from `index`, whichever fills they came from.
+- **`packing.has(circle)`** says whether one of the packing's own circles is equal to it. `address` and `contacts` then answer for that one, and they panic for any other circle.
 
 Centers are F64s, so the smallest radius can be as little as a trillionth of the largest circle's. NOTES.md has the other limits. Going past one is a failure that says which.
 

@@ -1,6 +1,7 @@
 // Which gap each circle came from, and so its address and the circles that it touches.
 
 import ./gaps { Disc, Gap, Side, misfit }
+import ./plane { Location }
 import ./routes { Route }
 import ./trios { are_contacts, name_of }
 
@@ -15,6 +16,7 @@ pub type Family {
   members: List<Member>,  // The starting circles are first.
   pub readonly starters: Size,
   is_drawing: Bool,
+  pub readonly shown: Map<Location, Id> = Map(),  // The circles that the caller has been given.
   pub readonly places: ProofOnly<List<Place>>,
 }
   claim @starters <= @members.size == @places.size
@@ -120,6 +122,7 @@ pub spec fn Family.positions(self) -> [Int?] {
 // Whether this is an earlier family with more circles, none of which is shown.
 pub spec fn Family.adds_to(self, earlier: Family) -> Bool {
   @starters == earlier.starters
+    and identical(@shown, earlier.shown)
     and earlier.places.is_prefix_of(@places)
     and every at, position in @positions() {
       if at < earlier.places.size { position == earlier.positions()[at] } else { position is none }
@@ -292,12 +295,16 @@ fn Family.wall_letter(self, wall: Id, if_drawn: Letter) -> Letter {
 
 pub fn Family.gap_count(self) -> Int { @members.size - @starters }
 
-pub fn Family.show(edit self, id: Id, index: Int) {
+pub fn Family.show(edit self, id: Id, index: Int, location: Location) {
   require Int(id) < @members.size, @members[id].index is none
   claim @places == old @places
     and @positions() == (old self).positions().with_item_at(Int(id), index)
+  claim not (old @shown).has(location) and every other: Location {
+    @shown.get(other) == if other == location { some(id) } else { (old @shown).get(other) }
+  }
 
   @members[id].index = index
+  if @shown.put(location, id) is not none { panic("no two discs have the same center") }
 }
 
 // It's none if the circle isn't shown, or if the id is a larger family's.

@@ -428,9 +428,12 @@ fn Packing.id_of(self, circle: Circle) -> Id {
 }
 
 fn Packing.find(self, circle: Circle) -> Id? {
-  index = if @close_ups.is_empty() { circle.index } else { try @family.position(circle.id) }
-  own = try @circles.get(index)
-  if own == circle { own.id } else { none }
+  // A circle that was taken from this packing says where it is, which is quicker than the Map.
+  guess = if @close_ups.is_empty() { some(circle.index) } else { @family.position(circle.id) }
+  if guess is some(index) and @circles.get(index) is some(own) and own == circle { return own.id }
+
+  id = try @family.shown.get(circle.shape.location())
+  if @circles[try @family.position(id)] == circle { id } else { none }
 }
 
 fn has_larger_filler(a: Site, b: Site) -> Bool { a.gap.filler.bend < b.gap.filler.bend }
@@ -739,7 +742,7 @@ fn Job.show(self, edit family: Family, id: Id, disc: Disc, shape: Shape, index: 
   claim family.places == old family.places and (old family).positions().get(Int(id)) is some(none)
   claim family.positions() == (old family).positions().with_item_at(Int(id), index)
 
-  family.show(id, index)
+  family.show(id, index, shape.location())
   Circle {
     index,
     letter: family.letter(id),
@@ -755,7 +758,7 @@ fn Job.show(self, edit family: Family, id: Id, disc: Disc, shape: Shape, index: 
 // The same for a drawn circle, which is just as the caller gave it.
 fn show_drawn(edit family: Family, solid: Solid, index: Int) -> Circle {
   id = family.starter(index)
-  family.show(id, index)
+  family.show(id, index, solid.shape().location())
   Circle {
     index,
     letter: family.letter(id),

@@ -7,6 +7,25 @@ pub type Shape =
   | ring(Point, F64)  // The same for a circle that holds all the others inside it.
   | line(F64)         // A circle of curvature 0 is a horizontal line, at this height.
 
+// Where a shape is, in a form that can be a Map's key. Equal shapes have the same one.
+internal data Location { x: u64, y: u64 }
+
+// A disc goes by its center. A ring may share its center with a disc, so it's put at infinity.
+internal fn Shape.location(self) -> Location {
+  (x, y) = match self {
+    :disc(center, _) => (center.x, center.y)
+    :ring(_, _) => (F64.infinity(), F64.infinity())
+    :line(height) => (F64.infinity(), height)
+  }
+
+  Location { x: key_of(x), y: key_of(y) }
+}
+
+// 0 and -0 are equal, though their bits differ.
+fn key_of(number: F64) -> u64 {
+  if number == 0.0 { 0 } else { number.bits() }
+}
+
 pub fn Point.distance_to(self, other: Point) -> F64 { (@x - other.x).hypot(@y - other.y) }
 
 // A rectangle, including its edges. They may be at infinity, and it may be just a line or a point.

@@ -1,5 +1,6 @@
-import apollonian { Group, Packing, Window, fill }
+import apollonian { Drawing, Group, Packing, Shape, Window, fill, fill_drawing }
 import ./measures { clearance, whole }
+import ./sketches { disc, ring }
 
 const everywhere = Window.everywhere()
 
@@ -12,6 +13,13 @@ fn contacts_of(packing: Packing, address: Str) -> List<Text> {
     else panic("no circle at {address}")
 
   packing.contacts(circle).map(other => packing.address(other))
+}
+
+fn drawn(shapes: [Shape]) -> Packing { fill_drawing(Drawing.new(shapes, 0.001), everywhere, 1.0) }
+
+// What one drawing calls the circles of another.
+fn addresses_in(shapes: [Shape], of: [Shape]) -> List<Text> {
+  drawn(of).circles.map(circle => drawn(shapes).address(circle))
 }
 
 test "an address spells the way to its circle" {
@@ -73,4 +81,18 @@ test "nor one of the same size and index that's somewhere else" {
   expect upper.circles[4].curvature == stranger.curvature
   expect not upper.has(stranger)
   expect upper.has(lower.circles[3])
+}
+
+test "a ring and a disc with the same center and radius are told apart" {
+  (hub, rim) = (disc(0.0, 0.0, 1.0), ring(0.0, 0.0, 1.0))
+  expect addresses_in([hub, rim], of: [rim, hub]) == ["2", "1"]
+}
+
+test "a center at -0 is the same as one at 0" {
+  far = disc(5.0, 0.0, 1.0)
+  expect addresses_in([far, disc(0.0, -0.0, 1.0)], of: [disc(-0.0, 0.0, 1.0)]) == ["2"]
+}
+
+test "a circle of another size on the same center isn't the packing's" {
+  expect not drawn([disc(1.0, 2.0, 1.0)]).has(drawn([disc(1.0, 2.0, 3.0)]).circles[0])
 }
