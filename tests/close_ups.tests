@@ -2,7 +2,7 @@
 
 import apollonian { Circle, Drawing, Group, Packing, Window, fill, fill_drawing }
 import ./measures { whole }
-import ./sketches { rose }
+import ./sketches { rose, two_in_ring }
 
 const everywhere = Window.everywhere()
 const classic = Group.whole(-1, 2, 2, 3)
@@ -174,4 +174,31 @@ test "without a close-up, a packing has another fill's circle just if it has an 
   for stranger in fill(Group.whole(-2, 3, 6, 7), everywhere, 0.05).circles {
     expect not packing.has(stranger) and not overview().has(stranger)
   }
+}
+
+fn in_order(packing: Packing) -> List<Text> {
+  packing.circles.map(circle => packing.address(circle))
+}
+
+test "in a drawing, an earlier circle stays before a close-up's of the same size" {
+  (lower, upper) = (window(3.9, -3.1, 4.1, -2.9), window(3.9, 2.9, 4.1, 3.1))
+  (first, second, pair) =
+    each((lower, upper, "1-2-3:dc 1-3-2:d"), (upper, lower, "1-3-2:d 1-2-3:dc"))
+
+  var packing = fill_drawing(Drawing.new(two_in_ring, 1e-9), first, 0.9)
+  packing.add_close_up(second, 0.9)
+  expect in_order(packing).join(" ") == "1 2 3 {pair}" and packing.circles[3].index == 3
+  expect packing.circles[3..].all(circle => circle.radius == 1.0)
+
+  packing.add_close_up(everywhere, 0.9)
+  expect in_order(packing)[3..7].join(" ") == "1-2-3:d 1-2-3:db {pair}"
+  expect addresses(packing, packing.circles[7..]) == "1-2-3:dbc 1-2-3:dbd"
+}
+
+test "so it does in a group that isn't whole" {
+  (upper, lower) = (window(-5.5, 7.2, -5.4, 7.3), window(5.4, -7.3, 5.5, -7.2))
+  (first, second, pair) = each((upper, lower, "dbd cd"), (lower, upper, "cd dbd"))
+  var packing = fill(Group.of_three(-0.1, 0.2, 0.3), first, 0.9)
+  packing.add_close_up(second, 0.9)
+  expect in_order(packing).join(" ") == "A B C D {pair}" and packing.circles[4].index == 4
 }
