@@ -38,6 +38,13 @@ fn Circle.is_same_size(self, other: Circle) -> Bool {
     and @whole_curvature == other.whole_curvature
 }
 
+// For two discs. Sizes that are very close may differ in only one of these.
+spec fn Circle.is_larger(self, other: Circle) -> Bool {
+  @radius > other.radius
+    or @curvature < other.curvature
+    or (@whole_curvature is some(own) and other.whole_curvature is some(theirs) and own < theirs)
+}
+
 spec fn Circle.is_exact(self, figure: Figure) -> Bool {
   if @whole_curvature is some(whole) {
     figure.is_whole and whole == @bend
@@ -363,6 +370,15 @@ pub fn Packing.add_close_up(edit self, window: Window, smallest_radius: F64) fai
   }
 
   claim identical(@circles[..size], (old @circles)[..size])
+
+  // A circle keeps its index unless a larger one is added.
+  claim if @job.figure.has_ordered_sizes() {
+    every at, circle in old @circles {
+      identical(@circles[at], circle) or any other, route in @routes {
+        not (old @routes).has(route) and @circles[size + other].is_larger(circle)
+      }
+    }
+  }
 
   view = @source.checked_view(window, smallest_radius)
   while @add_next() is not none {}

@@ -6,12 +6,23 @@ import ./sketches { disc, parts, ring, rose, two_in_ring }
 
 // Some have circles in common. The first three and the halves have the same ring, and the
 // renumbered drawing has circles of the wide one under other addresses.
-type Subject = classic | wide | crescent | open | strip | rose | halves | drawn_wide | renumbered
+type Subject =
+  | classic
+  | wide
+  | crescent
+  | open
+  | strip
+  | rounded
+  | rose
+  | halves
+  | drawn_wide
+  | renumbered
 
 // The radius of its largest circle.
 fn Subject.size(self) -> F64 {
   match self {
     :rose => 30.0
+    :rounded => 10.0
     :drawn_wide | :renumbered => 6.0
     :classic | :wide | :crescent | :open | :strip | :halves => 1.0
   }
@@ -32,6 +43,7 @@ fn Subject.begun(self, request: Request) -> Packing {
     :crescent => Group.of_three(-1.0, 1.13, 97.7)
     :open => Group.of_three(1.0, 1.1, 1.7)
     :strip => Group.whole(0, 0, 1, 1)
+    :rounded => Group.of_three(-0.1, 0.2, 0.3)
     :rose => return Packing.of_drawing(Drawing.new(rose, 0.001), window, smallest)
     :halves =>
       return drawn([ring(0.0, 0.0, 1.0), disc(0.0, -0.5, 0.5), disc(0.0, 0.5, 0.5)], request)
@@ -194,5 +206,23 @@ test "a packing answers for just the circles that read the same as one of its ow
       expect packing.address(circle) == packing.address(own)
       expect packing.contacts(circle) == packing.contacts(own)
     }
+  }
+}
+
+test "an index goes up by just the number of larger circles that are added" (
+  history: History,
+  spot: Spot,
+) {
+  subject = each(Subject.all)
+  (before, request) = (subject.after(history), subject.request(spot))
+  var packing = copy before
+  packing.add_close_up(request.window, request.smallest)
+
+  (earlier, later) = (by_address(before), by_address(packing))
+  added = later.filter((address, _) => not earlier.has(address)).values()
+  for circle in before.circles[subject.begun(request).circles.size..] {
+    larger =
+      added.count(other => other.radius > circle.radius or other.curvature < circle.curvature)
+    expect later[before.address(circle)].index == circle.index + larger
   }
 }
