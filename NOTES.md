@@ -1,7 +1,7 @@
 # Notes
 
 ## Open questions
-- **Where do a close-up's circles go in `packing.circles`?** Taken as among the others, by size, so that rule 2 holds of the whole list. A circle's `index` can then go up, though its address stays.
+None.
 
 ## Rules that must always hold
 1. No circle is produced twice, and no two overlap. In a drawing, an added circle touches the three around it to within twice the tolerance, and overlaps nothing by more.
@@ -17,6 +17,7 @@
 11. With close-ups, I get every circle that the separate fills would give me, and no others.
 12. A circle has the same address, place and size with close-ups as without.
 13. A circle is the same circle, whichever fill of the figure I took it from, and whenever.
+14. A circle's index goes up only when a larger circle is added.
 
 ## Other rules
 - A circle reaches the window if any point on it or inside it is in the window or on its edge.
@@ -29,10 +30,10 @@
 - Circles are compared as F64s are, with no tolerance. So 0 is the same as -0, and two figures share a circle only if their numbers for it agree exactly.
 
 ### Close-ups
-- Adding one costs no more than a few times what the separate fills cost together.
+- Adding one costs no more than a few times what the separate fills cost together. That limit is for each close-up by itself.
 - One that's refused changes nothing, so a part-filled packing stays part-filled.
 - A close-up's window may be larger than the first, and its smallest radius too. Between two lines, its limits go by its own window.
-- Circles that were already there keep their order, and come before new ones of the same size.
+- Circles that were already there keep their order, and come before new ones of the same size. Two circles are the same size when their radius, curvature and any whole curvature read the same.
 
 ### Starting groups
 - The space outside a starting group isn't a gap, so 2, 3, 6, 23 gives no circle of curvature -1. To fill the outside, start with the ring in the group.

@@ -154,7 +154,7 @@ ab: 38, touching C D a
 ```
 
 - **`packing.add_close_up(window, smallest_radius)`** finishes the packing if it's part-filled, and adds the circles that a fill of that window would. It works on a group's packing or a drawing's, anywhere and as often as you like. The window and the radius are refused just as that fill's would be, and then the packing is as it was.
-- **The added circles are still largest first,** so a close-up's may go in among the earlier ones, whose `index` then goes up. Addresses, places and sizes never change, and a `Circle` that you kept from before still works with `has`, `address` and `contacts`.
+- **The added circles are still largest first,** so a close-up's may go in among the earlier ones, after any of the same size. An `index` goes up only when a larger circle is added. Addresses, places and sizes never change, and a `Circle` that you kept from before is still equal to the packing's, though its `index` may be out of date.
 
 A close-up costs about what its own fill would, plus a pass to put the packing's circles in order, which is a few hundredths of a second for a million. test/close_ups.stet times some.
 

@@ -20,8 +20,11 @@ pub type Circle {
   pub readonly radius: F64,            // A line's is infinite.
   pub readonly curvature: F64,         // One over the radius, and negative for a ring.
   pub readonly whole_curvature: Int?,  // The exact curvature, if the starting group is whole.
-  bend: i128,                          // A drawn circle has no one bend, and this is 0.
   id: Id,
+
+  // Circles that read the same size may differ in this, so no answer can go by it. A drawn circle
+  // has no one bend, and this is 0.
+  bend: ProofOnly<i128>,
 }
 
 // A circle is the same whichever fill it came from, so this goes by all that a caller can read,
@@ -39,7 +42,7 @@ fn Circle.is_same_size(self, other: Circle) -> Bool {
 }
 
 // For two discs. Sizes that are very close may differ in only one of these.
-spec fn Circle.is_larger(self, other: Circle) -> Bool {
+fn Circle.is_larger(self, other: Circle) -> Bool {
   @radius > other.radius
     or @curvature < other.curvature
     or (@whole_curvature is some(own) and other.whole_curvature is some(theirs) and own < theirs)
@@ -711,7 +714,7 @@ fn Job.put_in_order(
     }
   }
 
-  circles[@figure.size..].sort_with((a, b) => a.bend < b.bend)
+  circles[@figure.size..].sort_with((a, b) => a.is_larger(b))
   spec sorted = circles
   proof sort_keeps_all(self, family, old circles, sorted)
   routes = proof_only(sorted[size..].map(circle => routes[circle.index - size]))
@@ -766,8 +769,8 @@ fn Job.show(self, edit family: Family, id: Id, disc: Disc, shape: Shape, index: 
     radius: @figure.scale.radius_of(disc.bend),
     curvature: @figure.scale.curvature_of(disc.bend),
     whole_curvature: if @figure.is_whole { Int(disc.bend) } else { none },
-    bend: disc.bend,
     id,
+    bend: proof_only(disc.bend),
   }
 }
 
@@ -782,7 +785,7 @@ fn show_drawn(edit family: Family, solid: Solid, index: Int) -> Circle {
     radius: solid.radius,
     curvature: (if solid.is_ring { -1.0 } else { 1.0 }) / solid.radius,
     whole_curvature: none,
-    bend: 0,
     id,
+    bend: proof_only(0),
   }
 }
