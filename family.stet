@@ -194,6 +194,7 @@ pub fn Family.of_drawing(touching: [List<Int>]) -> Family {
     places: proof_only(touching.map(others => Place.drawn(others))),
   }
 
+  family.shown.reserve(touching.size)
   for at, others in touching {
     family.members[at].touching = others.map(other => Id.at(family.members, other))
   }

@@ -13,11 +13,9 @@ pub data Gap { walls: [Disc; 3], filler: Disc }
 
 // Exactly two circles touch three that touch each other. Given one, this returns the other.
 pub fn other_circle(a: Disc, b: Disc, c: Disc, known: Disc) -> Disc {
-  Disc {
-    bend: 2 * (a.bend + b.bend + c.bend) - known.bend,
-    x: 2 * (a.x + b.x + c.x) - known.x,
-    y: 2 * (a.y + b.y + c.y) - known.y,
-  }
+  // Adding doubles an i128 more quickly than multiplying does.
+  (bend, x, y) = (a.bend + b.bend + c.bend, a.x + b.x + c.x, a.y + b.y + c.y)
+  Disc { bend: bend + bend - known.bend, x: x + x - known.x, y: y + y - known.y }
 }
 
 // Returns one of the three gaps that the filler leaves: the one that it cuts off from a given wall.

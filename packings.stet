@@ -247,8 +247,14 @@ data Job { figure: Figure, view: View, smallest_radius: F64 }
 // What they asked for afterwards, in the same figure.
 internal data CloseUp { view: View, smallest_radius: F64 }
 
-// A gap, and the ids of its walls and its filler.
-data Site { gap: Gap, walls: [Id; 3], filler: Id, route: ProofOnly<Route> }
+// A gap, and the ids of its walls and its filler. A large fill spends most of its time moving these
+// in the queue, so the gap is boxed, and the filler's bend is kept beside it.
+data Site { gap: Box<Gap>, bend: i128, walls: [Id; 3], filler: Id, route: ProofOnly<Route> }
+  where bend == gap.filler.bend
+
+fn Site.new(gap: Gap, walls: [Id; 3], filler: Id, route: ProofOnly<Route>) -> Site {
+  Site { gap: Box.of(gap), bend: gap.filler.bend, walls, filler, route }
+}
 
 // Begins with just the starting group. Circles of exactly the smallest radius will be included.
 pub fn Packing.new(group: Group, window: Window, smallest_radius: F64) -> Packing fails FillError {
@@ -455,7 +461,7 @@ fn Packing.find(self, circle: Circle) -> Id? {
   if @circles[try @family.position(id)] == circle { id } else { none }
 }
 
-fn has_larger_filler(a: Site, b: Site) -> Bool { a.gap.filler.bend < b.gap.filler.bend }
+fn has_larger_filler(a: Site, b: Site) -> Bool { a.bend < b.bend }
 
 // Gives ids to the part of this gap that's cut off from one side.
 fn Site.part(self, edit family: Family, side: Side, gap: Gap) -> Site {
@@ -468,7 +474,7 @@ fn Site.part(self, edit family: Family, side: Side, gap: Gap) -> Site {
   walls[side] = @filler
   route: ProofOnly<Route> = proof_only(@route.then(side))
   filler = family.part(@filler, side, walls, proof_only(Place.filling(gap, walls, route)))
-  Site { gap, walls, filler, route }
+  Site.new(gap, walls, filler, route)
 }
 
 fn Source.checked_view(self, window: Window, smallest_radius: F64) -> View fails FillError {
@@ -521,7 +527,7 @@ fn Job.first_sites(self, family: Family) -> List<Site> {
 
     walls = [family.starter(a), family.starter(b), family.starter(c)]
     route: ProofOnly<Route> = proof_only(Route { start, sides: [] })
-    sites.push(Site { gap, walls, filler: family.first_filler(start), route })
+    sites.push(Site.new(gap, walls, family.first_filler(start), route))
   }
 
   prove every route: Route {

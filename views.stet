@@ -23,7 +23,8 @@ pub fn View.new(scale: Scale, extent: F64, window: Window) -> View {
 }
 
 pub fn View.sees_circle(self, disc: Disc) -> Bool {
-  @window.least_distance(@scale.center_of(disc)) <= @scale.radius_of(disc.bend)
+  center = @scale.center_of(disc)
+  @window.has(center) or @window.least_distance(center) <= @scale.radius_of(disc.bend)
 }
 
 // Whether any circle in a gap might reach the window.
