@@ -171,14 +171,16 @@ With those limits, these are proved:
 - **No other circle is added.** Each one meets the size limit and passed the window's test.
 - **Added circles come largest first,** by `radius`, `curvature` and `whole_curvature` alike. The order among circles of the same size isn't proved.
 - **Whole curvatures are exact.** A packing from `Group.whole` begins with the four curvatures that you gave, and all its circles have whole ones. Each added circle meets Descartes' equation with the three around its gap, and so do any four that are in each other's contact lists. `Group.whole` says `cannot_touch` just when your four don't meet that equation, or their sum isn't positive.
+- **A packing has a circle just when one of its own is equal to it,** and then lists the contacts of that one. That it gives that one's address, and that `==` goes by all that you can read but the index, are only tested.
 - **A contact list follows the gaps.** Of the circles in the packing, it has just the three around this one's gap, and those that have this one around theirs. A group's four circles list each other, and contact is always mutual. Which drawn circles list each other, and that a list is in order with no repeats, are only tested.
-- **A close-up adds just what its own fill would.** Afterwards the packing is finished. It has the circles that it would have had anyway, those of the separate fill, and no others, with the same places and sizes. The rules above still hold, with each circle held to the window and the size limit that called for it. That addresses stay the same, and that a `Circle` kept from before still works, are only tested.
+- **A close-up adds just what its own fill would.** Afterwards the packing is finished. It has the circles that it would have had anyway, those of the separate fill, and no others, with the same places and sizes. The rules above still hold, with each circle held to the window and the size limit that called for it. That addresses and letters stay the same, and so that a kept `Circle` is still equal to the packing's, is only tested.
+- **A circle keeps its index unless a larger one is added,** by `radius`, `curvature` or `whole_curvature`. How far it then moves is only tested.
 - **A close-up is refused just when its own fill is,** and then nothing changes. That it gives the same failure is only tested.
 - **A drawing's gaps are listed in order and once each,** and circles are added only to those. Finding the right gaps is only tested: the proof says just that the list has every three circles that pass the package's own tests for touching and for closing in an empty space.
 - **The drawn circles come first,** with exactly the shapes that you gave. No circle of a drawing has a whole curvature.
 - **`whole_groups_in` misses no group.** For its ring, it lists just the whole curvatures a ≤ b ≤ c ≤ d that can touch, share no factor and have a + b + c ≥ d, in order and once each. That every whole-number packing with no common factor has just one such group, its four largest circles, is a published theorem and isn't proved here. Joining the lists in `whole_groups` is only tested.
 
-"No circle is skipped" and "largest first" suppose one fact, which is only tested: that rounding a 128-bit integer to an F64 never puts two numbers out of order. A whole group doesn't need it while its curvatures fit in an Int.
+"No circle is skipped", "largest first" and "keeps its index" suppose one fact, which is only tested: that rounding a 128-bit integer to an F64 never puts two numbers out of order. A whole group doesn't need it while its curvatures fit in an Int.
 
 ### Why the window's test is trusted for wide gaps
 A *wide* gap runs more than halfway around a ring. The proof that no circle is skipped could do without the window's test for those in two ways, and neither works with cheap zooms.
@@ -191,12 +193,14 @@ So views.tests tries the test on wide gaps, of both groups and drawings, with wi
 - Overflow. The limits are chosen to keep clear of it.
 - That the circle in a gap that runs more than halfway around a ring has a positive curvature. The order of the radii rests on that.
 - That no circle is given two positions in `packing.circles`. The contact lists rest on that.
+- That no two discs of a packing have exactly the same center. Finding another fill's circle rests on that.
 
 ## What's only tested
 - The window's tests, which are in floats. They're tried on windows that just touch a circle, down to the finest radius. Whole fills are compared with a plain version on generated groups and windows, with Ford's circles in a zoom of a billion times, and with a plain count of a million circles.
 - Positions, and that no circles overlap. The proofs use the package's own formulas for a circle's shape, radius and curvature as F64s.
 - Addresses and letters, and that they stay the same when a drawing is moved, turned or scaled, or a packing gets a close-up.
 - What a close-up costs, and that earlier circles keep their order. Generated close-ups are compared with the separate fills, and their contact lists with the circles that touch in the plane.
+- That a circle is equal to itself in every fill of a figure, and to no other circle there. Generated packings are compared in pairs.
 - A drawing's geometry. Generated drawings are compared with a plain search for gaps, and with the packings that they were taken from. The bound of twice the tolerance is tried with the worst measurements and the most uneven sizes, down to the finest radius.
 - The groups that `of_three` and `in_ring` make, and that any three circles of a whole group give a whole one.
 - That few gaps are opened beyond those that are shown or on the way.

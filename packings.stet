@@ -118,9 +118,7 @@ pub type Packing {
   // No added circle is larger than the one before it, and none that's still to come will be.
   claim @circles.size >= @job.figure.size
   claim every at in @job.figure.size..@circles.size { @circles[at].bend >= 0 }
-  claim every at in @job.figure.size + 1..@circles.size {
-    @circles[at - 1].bend <= @circles[at].bend
-  }
+  claim @job.are_in_order(@circles)
   claim is_heap(@waiting.items(), has_larger_filler)
   claim if @circles.size > @job.figure.size {
     every site in @waiting.items() { @circles[@circles.size - 1].bend <= site.gap.filler.bend }
@@ -204,6 +202,17 @@ internal spec fn Packing.is_close_up_of(
   smallest_radius: F64,
 ) -> Bool {
   @follows(earlier, [CloseUp { view: @source.view(window), smallest_radius }])
+}
+
+// Whether each of its circles has the same index in a later list, unless a larger one is new there.
+spec fn Packing.keeps_indexes_in(self, circles: [Circle], routes: [Route]) -> Bool {
+  every at, circle in @circles {
+    identical(circles.get(at), some(circle)) or any other, route in routes {
+      not @routes.has(route)
+        and circles.get(@first_added() + other) is some(new)
+        and new.is_larger(circle)
+    }
+  }
 }
 
 // Whether `add_next` has nothing more to add.
@@ -334,7 +343,7 @@ pub fn Packing.add_next(edit self) -> Circle? {
     identical(@circles, old @circles) and @is_full()
   }
 
-  claim @follows(old self, [])
+  claim @follows(old self, []) and (old @routes).is_prefix_of(@routes)
 
   while @waiting.pop(has_larger_filler) is some(site) {
     // A gap whose filler isn't seen adds no circle.
@@ -371,6 +380,7 @@ pub fn Packing.add_next(edit self) -> Circle? {
 // fill's would be, and then nothing changes.
 pub fn Packing.add_close_up(edit self, window: Window, smallest_radius: F64) fails FillError {
   spec size = (old @job).figure.size
+  spec earlier = old self
 
   claim succeeds == (old @source).accepts(window, smallest_radius)
   claim if fails { identical(self, old self) }
@@ -379,28 +389,28 @@ pub fn Packing.add_close_up(edit self, window: Window, smallest_radius: F64) fai
   }
 
   claim identical(@circles[..size], (old @circles)[..size])
-
-  // A circle keeps its index unless a larger one is added.
-  claim if @job.figure.has_ordered_sizes() {
-    every at, circle in old @circles {
-      identical(@circles[at], circle) or any other, route in @routes {
-        not (old @routes).has(route) and @circles[size + other].is_larger(circle)
-      }
-    }
-  }
+  claim if @job.figure.has_ordered_sizes() { earlier.keeps_indexes_in(@circles, @routes) }
 
   view = @source.checked_view(window, smallest_radius)
-  while @add_next() is not none {}
+  while @add_next() is not none {
+    invariant (old @routes).is_prefix_of(@routes)
+    invariant old @circles.size <= @circles.size
+      and every at, circle in old @circles { identical(@circles[at], circle) }
+  }
 
+  prove @job.is_done(@routes)
   close_up = CloseUp { view, smallest_radius }
   job = @job.turned_to(close_up)
   job.show_missing(edit @family, edit @circles, edit @routes)
   @close_ups.push(close_up)
   prove every at, route in @routes { @job.accounts_for(@close_ups, route, @circles[size + at]) }
+  spec unsorted = @circles
+  spec unsorted_routes = @routes
+  proof job.routes_differ(@family, @circles, @routes)
   job.put_in_order(edit @family, edit @circles, edit @routes)
-
-  // Each circle has its own place in the family, and each place has its own route.
-  prove every route: Route { @routes.count_of(route) <= 1 }
+  proof job.routes_differ(@family, @circles, @routes)
+  prove @job.is_done(@routes)
+  proof earlier.gives_way_to_larger(unsorted, unsorted_routes, @circles, @routes)
 }
 
 // How many gaps have been opened or are queued, which is what the time and the memory go by.
@@ -433,11 +443,7 @@ pub fn Packing.contacts(self, circle: Circle) -> List<Circle> {
 
 // Whether either circle is one of the three around the other's gap, or they're drawn touching.
 internal spec fn Packing.touch(self, first: Circle, second: Circle) -> Bool {
-  any a in @circles {
-    any b in @circles {
-      a == first and b == second and touch(@family.places, Int(a.id), Int(b.id))
-    }
-  }
+  @id_at(first) is some(a) and @id_at(second) is some(b) and touch(@family.places, Int(a), Int(b))
 }
 
 // Whether one of this packing's circles is equal to this one, which may be from any fill.
@@ -453,6 +459,9 @@ fn Packing.id_of(self, circle: Circle) -> Id {
 }
 
 fn Packing.find(self, circle: Circle) -> Id? {
+  claim (result is not none) == @circles.has(circle)
+  claim result is none or result == @id_at(circle)
+
   // A circle that was taken from this packing says where it is, which is quicker than the Map.
   guess = if @close_ups.is_empty() { some(circle.index) } else { @family.position(circle.id) }
   if guess is some(index) and @circles.get(index) is some(own) and own == circle { return own.id }
@@ -709,20 +718,24 @@ fn Job.put_in_order(
   spec size = @figure.size
 
   proved require @has_shown(family, circles), @has_routes(family.places, circles, routes)
+  proved require @are_measured(circles)
   claim @has_shown(family, circles), @has_routes(family.places, circles, routes)
   claim family.places == old family.places and circles.size == old circles.size
   claim identical(circles[..size], (old circles)[..size])
-  claim every at in size + 1..circles.size { circles[at - 1].bend <= circles[at].bend }
-  claim every route in old routes { routes.has(route) }
-  claim every at, route in routes {
-    any from, own in old routes {
-      own == route and circles[size + at].is_moved((old circles)[size + from])
-    }
-  }
+  claim @are_in_order(circles)
+  claim if @figure.has_ordered_sizes() { @keeps_settled(old circles, circles) }
+  claim @has_reordered(old circles, old routes, circles, routes)
 
-  circles[@figure.size..].sort_with((a, b) => a.is_larger(b))
+  circles[@figure.size..].sort_with(Circle.is_larger)
   spec sorted = circles
   proof sort_keeps_all(self, family, old circles, sorted)
+  proof @sizes_can_be_sorted(old circles)
+  prove every at in size..sorted.size {
+    if @figure.has_ordered_sizes() and is_settled(old circles, size, at) { sorted[at].index == at }
+  } by {
+    settled_stays(self, family, old circles, sorted, at)
+  }
+
   routes = proof_only(sorted[size..].map(circle => routes[circle.index - size]))
   for index in @figure.size..circles.size {
     invariant every at, circle in circles {

@@ -82,6 +82,24 @@ spec fn Job.has_extended(
     }
 }
 
+// Whether the lists have the same routes as before, each with the same circle.
+spec fn Job.has_reordered(
+  self,
+  old_circles: [Circle],
+  old_routes: [Route],
+  circles: [Circle],
+  routes: [Route],
+) -> Bool {
+  size = @figure.size
+  size + old_routes.size == old_circles.size == circles.size == size + routes.size
+    and (every route in old_routes { routes.has(route) })
+    and every at, route in routes {
+      any from, own in old_routes {
+        own == route and circles[size + at].is_moved(old_circles[size + from])
+      }
+    }
+}
+
 spec fn Circle.is_moved(self, earlier: Circle) -> Bool {
   identical(self, Circle { ..earlier, index: @index })
 }
@@ -163,6 +181,7 @@ spec fn Job.has_shown(self, family: Family, circles: [Circle]) -> Bool {
       and 0 <= Int(circle.id) < family.places.size
       and family.positions()[Int(circle.id)] == at
       and circle.bend == family.bend(Int(circle.id))
+      and family.shown.get(circle.shape.location()) == circle.id
   })
     and every id, position in family.positions() {
       if position is some(at) { circles.get(at) is some(circle) and Int(circle.id) == id }
@@ -175,6 +194,161 @@ spec fn Job.has_routes(self, places: [Place], circles: [Circle], routes: [Route]
     places.get(Int(circle.id)) is some(place)
       and place.route() == if at < @figure.size { none } else { some(routes[at - @figure.size]) }
   }
+}
+
+// The id of the packing's own circle that's in the same place as this one.
+spec fn Packing.id_at(self, circle: Circle) -> Id? { @family.shown.get(circle.shape.location()) }
+
+// Whether a disc's size, as a caller reads it, is that of its bend.
+spec fn Job.measures(self, circle: Circle) -> Bool {
+  circle.bend >= 0
+    and circle.is_exact(@figure)
+    and identical(circle.radius, @figure.scale.radius_of(circle.bend))
+    and identical(circle.curvature, @figure.scale.curvature_of(circle.bend))
+}
+
+spec fn Job.are_measured(self, circles: [Circle]) -> Bool {
+  every at in @figure.size..circles.size { @measures(circles[at]) }
+}
+
+// A fill goes by bends, and a close-up by the sizes that a caller reads.
+spec fn Job.are_in_order(self, circles: [Circle]) -> Bool {
+  every at in @figure.size + 1..circles.size {
+    if @figure.has_ordered_sizes() {
+      circles[at - 1].bend <= circles[at].bend or not circles[at].is_larger(circles[at - 1])
+    }
+  }
+}
+
+spec fn Circle.is_no_smaller(self, other: Circle) -> Bool {
+  @radius >= other.radius
+    and @curvature <= other.curvature
+    and (@whole_curvature else 0) <= (other.whole_curvature else 0)
+}
+
+// Whether no added circle, up to this one, has a larger one after it.
+spec fn is_settled(circles: [Circle], size: Int, at: Int) -> Bool {
+  every first, earlier in circles {
+    every second, later in circles {
+      if size <= first <= at and first < second { not later.is_larger(earlier) }
+    }
+  }
+}
+
+spec fn Job.keeps_settled(self, old_circles: [Circle], circles: [Circle]) -> Bool {
+  circles.size == old_circles.size and every at, circle in old_circles {
+    if is_settled(old_circles, @figure.size, at) { identical(circles[at], circle) }
+  }
+}
+
+// The three readings of a size never disagree.
+proof fn Job.sizes_compare(self, a: Circle, b: Circle) {
+  require @figure.has_ordered_sizes(), @measures(a), @measures(b)
+  claim a.is_no_smaller(b) == not b.is_larger(a)
+  claim if a.bend <= b.bend { a.is_no_smaller(b) }
+
+  @figure.scale.sizes_follow_bends(min(a.bend, b.bend), max(a.bend, b.bend))
+}
+
+proof fn Job.sizes_can_be_sorted(self, circles: [Circle]) {
+  require @figure.size <= circles.size, @are_measured(circles)
+  claim if @figure.has_ordered_sizes() {
+    is_strict_weak_order(circles[@figure.size..], Circle.is_larger)
+  }
+
+  if not @figure.has_ordered_sizes() { return }
+  prove every a in circles[@figure.size..] {
+    every b in circles[@figure.size..] {
+      a.is_no_smaller(b) == (not b.is_larger(a)) and (a.is_no_smaller(b) or b.is_no_smaller(a))
+    }
+  } by {
+    @sizes_compare(a, b)
+    @sizes_compare(b, a)
+  }
+}
+
+// A stable sort leaves the settled circles where they are.
+proof fn settled_stays(job: Job, family: Family, circles: [Circle], sorted: [Circle], at: Int) {
+  spec size = job.figure.size
+
+  require job.has_shown(family, circles), size <= at < circles.size == sorted.size
+  require identical(sorted[..size], circles[..size]), is_settled(circles, size, at)
+  require sorted[size..].sorted(Circle.is_larger),
+    keeps_ties(sorted[size..], circles[size..], Circle.is_larger)
+  decreases at
+
+  claim every before in 0..at + 1 { sorted[before].index == before }
+
+  sort_keeps_all(job, family, circles, sorted)
+  if at > size { settled_stays(job, family, circles, sorted, at - 1) }
+  if sorted.find_where(circle => circle.index == at) is some(now) and now > at {
+    tied_items_kept_order(sorted[size..], circles[size..], at - size, now - size, Circle.is_larger)
+  }
+}
+
+// When circles are put after a packing's own, just a larger one can unsettle one of those.
+proof fn Packing.only_new_ones_unsettle(self, circles: [Circle], at: Int) {
+  spec size = @job.figure.size
+
+  require @job.figure.has_ordered_sizes(), size <= at < @circles.size <= circles.size
+  require @job.are_measured(circles), not is_settled(circles, size, at)
+  require every index, circle in @circles { identical(circles[index], circle) }
+
+  claim any new in @circles.size..circles.size { circles[new].is_larger(circles[at]) }
+
+  prove every first in size..@circles.size {
+    every second in first..@circles.size { @circles[first].is_no_smaller(@circles[second]) }
+  } by {
+    @sizes_are_in_order(first, second)
+  }
+}
+
+proof fn Packing.gives_way_to_larger(
+  self,
+  unsorted: [Circle],
+  unsorted_routes: [Route],
+  circles: [Circle],
+  routes: [Route],
+) {
+  spec size = @job.figure.size
+
+  require @job.has_reordered(unsorted, unsorted_routes, circles, routes),
+    @job.are_measured(unsorted)
+  require @routes.is_prefix_of(unsorted_routes), are_distinct(unsorted_routes)
+  require every at, circle in @circles { identical(unsorted[at], circle) }
+  require if @job.figure.has_ordered_sizes() { @job.keeps_settled(unsorted, circles) }
+
+  claim if @job.figure.has_ordered_sizes() { @keeps_indexes_in(circles, routes) }
+
+  if not @job.figure.has_ordered_sizes() { return }
+  prove every new in @circles.size..unsorted.size {
+    any other, route in routes {
+      route == unsorted_routes[new - size]
+        and not @routes.has(route)
+        and circles[size + other].is_moved(unsorted[new])
+    }
+  }
+
+  prove every at in 0..@circles.size {
+    if not is_settled(unsorted, size, at) {
+      any new in @circles.size..unsorted.size { unsorted[new].is_larger(unsorted[at]) }
+    }
+  } by {
+    @only_new_ones_unsettle(unsorted, at)
+  }
+}
+
+spec fn are_distinct(routes: [Route]) -> Bool {
+  every first in 0..routes.size {
+    every second in first + 1..routes.size { routes[first] != routes[second] }
+  }
+}
+
+// Each circle has its own place in the family, and each place has its own route.
+proof fn Job.routes_differ(self, family: Family, circles: [Circle], routes: [Route]) {
+  require @has_shown(family, circles), @has_routes(family.places, circles, routes)
+  claim are_distinct(routes)
+  claim every route: Route { routes.count_of(route) <= 1 }
 }
 
 // Until the circles are renumbered, each one's index says where it came from.
@@ -230,17 +404,14 @@ internal proof fn Packing.sizes_are_in_order(self, first: Int, second: Int) {
 
   require @job.figure.size <= first <= second < @circles.size
 
-  claim if later.whole_curvature is not none or rounding_keeps_order() {
-    earlier.radius >= later.radius and earlier.curvature <= later.curvature
-  }
+  decreases second
 
-  claim if earlier.whole_curvature is some(low) and later.whole_curvature is some(high) {
-    low <= high
-  }
+  claim if @job.figure.has_ordered_sizes() { earlier.is_no_smaller(later) }
 
-  if later.whole_curvature is not none or rounding_keeps_order() {
-    @job.figure.scale.sizes_follow_bends(earlier.bend, later.bend)
-  }
+  if not @job.figure.has_ordered_sizes() { return }
+  before = max(first, second - 1)
+  if first < second { @sizes_are_in_order(first, before) }
+  @job.sizes_compare(@circles[before], later)
 }
 
 // What bounds the circles in a gap does so however far in you go.
@@ -313,12 +484,13 @@ internal proof fn Packing.four_fit(self, a: Circle, b: Circle, c: Circle, d: Cir
       and misfit(p, q, r, s) == 0
   }
 
-  (i, j, k, l) = (Int(a.id), Int(b.id), Int(c.id), Int(d.id))
   @is_placed(a)
   @is_placed(b)
   @is_placed(c)
   @is_placed(d)
   if not @job.figure.is_whole { return }
+  (some(p), some(q), some(r), some(s)) = (@id_at(a), @id_at(b), @id_at(c), @id_at(d)) else return
+  (i, j, k, l) = (Int(p), Int(q), Int(r), Int(s))
   newest = max(max(i, j), max(k, l))
   if newest == i { @family.four_make_a_gap(j, k, l, i) }
   if newest == j { @family.four_make_a_gap(i, k, l, j) }
@@ -329,8 +501,13 @@ internal proof fn Packing.four_fit(self, a: Circle, b: Circle, c: Circle, d: Cir
 
 proof fn Packing.is_placed(self, circle: Circle) {
   require @has(circle)
-  claim Int(circle.id) < @family.places.size and circle.bend == @family.bend(Int(circle.id))
-  claim circle.is_exact(@job.figure)
+  claim @id_at(circle) is some(id)
+    and Int(id) < @family.places.size
+    and if circle.whole_curvature is some(whole) {
+      @job.figure.is_whole and whole == @family.bend(Int(id))
+    } else {
+      not @job.figure.is_whole
+    }
 }
 
 // A route says where its circle is, and how large.
