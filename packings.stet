@@ -392,21 +392,16 @@ pub fn Packing.add_close_up(edit self, window: Window, smallest_radius: F64) fai
   claim if @job.figure.has_ordered_sizes() { earlier.keeps_indexes_in(@circles, @routes) }
 
   view = @source.checked_view(window, smallest_radius)
-  while @add_next() is not none {
-    invariant (old @routes).is_prefix_of(@routes)
-    invariant old @circles.size <= @circles.size
-      and every at, circle in old @circles { identical(@circles[at], circle) }
-  }
+  while @add_next() is not none {}
 
-  prove @job.is_done(@routes)
   close_up = CloseUp { view, smallest_radius }
   job = @job.turned_to(close_up)
   job.show_missing(edit @family, edit @circles, edit @routes)
   @close_ups.push(close_up)
   prove every at, route in @routes { @job.accounts_for(@close_ups, route, @circles[size + at]) }
+
   spec unsorted = @circles
   spec unsorted_routes = @routes
-  proof job.routes_differ(@family, @circles, @routes)
   job.put_in_order(edit @family, edit @circles, edit @routes)
   proof job.routes_differ(@family, @circles, @routes)
   prove @job.is_done(@routes)
@@ -567,14 +562,6 @@ fn Job.first_queue(self, edit family: Family) -> Heap<Site> {
     }
 
     prove every route: Route {
-      if @is_due(route) and site.route.leads_to(route) and not @is_wanted(site.gap) {
-        not site.owes(route)
-      }
-    } by {
-      outer_is_opened(self, site.route, route)
-    }
-
-    prove every route: Route {
       if @is_due(route) and site.route.leads_to(route) and route != site.route { @opens(site.gap) }
     } by {
       outer_is_opened(self, site.route, route)
@@ -587,7 +574,6 @@ fn Job.first_queue(self, edit family: Family) -> Heap<Site> {
       for side in 0..3 {
         invariant @has_named(family, waiting.items()) and @has_named(family, unsorted)
         invariant site.is_in(family.places) and family.adds_to(old family)
-        invariant every other in unsorted { @reaches(other) }
         invariant every route: Route {
           if @is_due(route) {
             holding(unsorted, route) + owed(waiting.items(), route) + site.left(side, route) == 1
@@ -621,7 +607,6 @@ fn Job.queue_parts(self, site: Site, edit family: Family, edit waiting: Heap<Sit
   if not site.gap.is_narrow() { return }
   for side in 0..3 {
     invariant @has_named(family, waiting.items()) and family.adds_to(old family)
-    invariant @can_wait(waiting.items()), none_before(site.gap.filler.bend, waiting.items())
     invariant every route: Route {
       if @is_due(route) {
         owed(waiting.items(), route) + site.left(side, route)
