@@ -8,7 +8,7 @@ None.
 2. A circle that's added to a gap is never larger than the added one before it in the list, whichever gaps or close-ups they're in.
 3. If I start with whole numbers, every curvature is exactly the right whole number.
 4. No circle that reaches my window and meets my size limit is skipped.
-5. An address names one circle of a group's packing or a drawing's, whatever the window and the size limit, and however I move, turn or scale the drawing with its tolerance.
+5. An address names one circle of a group's packing or a drawing's, whatever the window and the size limit. If I move, turn or scale a drawing with its tolerance, and the same circles still touch, that circle goes with it, apart from any rounding of the centers, which is magnified by no more than README.md's limit.
 6. A contact list has the produced circles that touch this one, and no others.
 7. Every listed starting group is real, and no whole-number packing is missed or listed twice.
 8. Gaps that are well clear of my window, or too thin for my size limit, cost me next to nothing.
@@ -55,5 +55,5 @@ None.
 - The lowest-numbered pair is the one with the lowest first number, and then the lowest second, so 1 and 9 come before 2 and 3.
 - A drawing with several faults is refused for the first of these: one circle's own (a line, its center, its radius, or being a second ring), uneven sizes, the tolerance, an overlap.
 - A ratio of sizes, a tolerance or a smallest radius that's past its limit only by rounding (1e-15 of it) is accepted.
-- A gap is filled as if its three circles kept their centers and changed their radii to touch exactly. No radius changes by more than about one and a half times the tolerance.
+- A gap is filled as if its three circles kept their centers, just as they're given, and changed their radii to touch exactly. No radius changes by more than about one and a half times the tolerance.
 - A drawn circle's `letter` is always `:a`, and means nothing.

@@ -122,6 +122,25 @@ fn main() {
 
 For a panel of ten thousand circles, `Drawing.new` takes about a tenth of a second, so keep the drawing between zooms. Each fill then takes a hundredth to look at the drawing's own gaps, and otherwise costs what a group's does, thin crescents included. test/panel.stet times two such drawings.
 
+### How exactly to measure
+A gap goes by its three circles' centers, just as you give them. So if you move, turn or scale a drawing exactly, with its tolerance, and the same circles still touch, each address names the same circle in its new place. But an error in the centers, from measuring or from rounding them after a turn, shifts the added circles. They still fit to within twice the tolerance, but **the tolerance doesn't limit how far they shift.**
+
+An error that doesn't change which drawn circles touch is magnified at most this much:
+
+| The gap | An error is magnified up to | To place circles within 0.01, have each center within |
+|-|-|-|
+| Between three discs | 2 times | 0.005 |
+| Beside a ring that's *n* times the size of the gap's smaller disc | 3*n*² times | 0.01 / (3*n*²) |
+| *n* = 3, as in the rose | 27 times | 0.0003 |
+| *n* = 10 | 300 times | 0.00003 |
+| *n* = 100 | 30,000 times | 3e-7 |
+| *n* = 1,000 | 3,000,000 times | 3e-9 |
+
+The worst is a gap that runs nearly all the way around a ring, from two equal discs. Its smallest circles, on the far side, can shift by about 2*n*² times the error. Where a circle can shift by more than its radius, its address no longer tells you where it is, and a large shift changes the sizes too.
+
+- Take the ring (0, 0, 1000) and discs of radius 1 at (999, -1) and (999, 1), with a tolerance of 0.01. A fill at 2 adds one circle. Turn the discs and round them to (960.58, 274.4) and (960.02, 276.32), and it adds 687.
+- An F64 rounds even an exact center, by about 1e-16 of its distance from the origin, so count that as an error too. With discs of radius 0.001 in that ring, it's enough for an exact turn to shift a circle by 34 diameters.
+
 ## Close-ups
 A poster may show a whole figure with a spot or two magnified. `add_close_up` puts a spot's finer circles into the same packing, so that each circle has one contact list. Here the first nine are the whole figure's, and the last four are the close-up's.
 
@@ -198,7 +217,8 @@ So views.tests tries the test on wide gaps, of both groups and drawings, with wi
 ## What's only tested
 - The window's tests, which are in floats. They're tried on windows that just touch a circle, down to the finest radius. Whole fills are compared with a plain version on generated groups and windows, with Ford's circles in a zoom of a billion times, and with a plain count of a million circles.
 - Positions, and that no circles overlap. The proofs use the package's own formulas for a circle's shape, radius and curvature as F64s.
-- Addresses and letters, and that they stay the same when a drawing is moved, turned or scaled, or a packing gets a close-up.
+- Addresses and letters, and that they stay the same when a packing gets a close-up.
+- That an address goes with a drawing that's moved, turned or scaled, and the limit on how much an error in the centers is magnified. That limit was measured, and is tried on generated sizes and errors.
 - What a close-up costs, and that earlier circles keep their order. Generated close-ups are compared with the separate fills, and their contact lists with the circles that touch in the plane.
 - That a circle is equal to itself in every fill of a figure, and to no other circle there. Generated packings are compared in pairs.
 - A drawing's geometry. Generated drawings are compared with a plain search for gaps, and with the packings that they were taken from. The bound of twice the tolerance is tried with the worst measurements and the most uneven sizes, down to the finest radius.

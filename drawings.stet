@@ -71,7 +71,8 @@ pub type Precision {
 }
 
 // Takes discs and at most one ring, which are numbered from 1. Two of them touch if they miss or
-// overlap by no more than the tolerance, which is a length.
+// overlap by no more than the tolerance, which is a length. A gap goes by its circles' centers as
+// they're given, and a ring can greatly magnify an error in those. README.md has the limit.
 pub fn Drawing.new(shapes: [Shape], tolerance: F64) -> Drawing fails DrawingError {
   claim if succeeds { identical(result.solids.map(solid => solid.shape()), shapes) }
 

@@ -2,26 +2,7 @@
 
 import apollonian { Drawing, Packing, Point, Shape, Window, fill_drawing }
 import ./measures { clearance, room_to }
-import ./sketches { disc, parts, ring, rose }
-
-// Three circles, each pair of which misses by a given length. A negative first radius is a ring's.
-fn trio(radii: [F64; 3], misses: [F64; 3], origin: F64) -> List<Shape> {
-  [a, b, c] = radii
-  (ab, ac, bc) = ((a + b + misses[0]).abs(), (a + c + misses[1]).abs(), b + c + misses[2])
-
-  // The angle at the first center, by a formula that keeps its accuracy in a thin triangle.
-  half = (ab + ac + bc) / 2.0
-  angle = 2.0 * ((half - ab) * (half - ac)).sqrt().atan2((half * (half - bc)).sqrt())
-  [
-    if a < 0.0 { ring(origin, origin, -a) } else { disc(origin, origin, a) },
-    disc(origin + ab * 0.6, origin + ab * 0.8, b),
-    disc(
-      origin + ac * (angle + 0.8.atan2(0.6)).cos(),
-      origin + ac * (angle + 0.8.atan2(0.6)).sin(),
-      c,
-    ),
-  ]
-}
+import ./sketches { disc, parts, ring, rose, trio }
 
 // The last radius is the smallest.
 const sizes: List<[F64; 3]> = [

@@ -36,6 +36,25 @@ pub const square_of_four: List<Shape> = [
   disc(0.0, 2.0, 1.0),
 ]
 
+// Three circles, each pair of which misses by a given length. A negative first radius is a ring's.
+pub fn trio(radii: [F64; 3], misses: [F64; 3], origin: F64) -> List<Shape> {
+  [a, b, c] = radii
+  (ab, ac, bc) = ((a + b + misses[0]).abs(), (a + c + misses[1]).abs(), b + c + misses[2])
+
+  // The angle at the first center, by a formula that keeps its accuracy in a thin triangle.
+  half = (ab + ac + bc) / 2.0
+  angle = 2.0 * ((half - ab) * (half - ac)).sqrt().atan2((half * (half - bc)).sqrt())
+  [
+    if a < 0.0 { ring(origin, origin, -a) } else { disc(origin, origin, a) },
+    disc(origin + ab * 0.6, origin + ab * 0.8, b),
+    disc(
+      origin + ac * (angle + 0.8.atan2(0.6)).cos(),
+      origin + ac * (angle + 0.8.atan2(0.6)).sin(),
+      c,
+    ),
+  ]
+}
+
 pub fn parts(shape: Shape) -> (Point, F64) {
   match shape {
     :disc(center, radius) | :ring(center, radius) => (center, radius)
