@@ -52,7 +52,7 @@ A group is four circles that all touch. A *ring*, which holds the others inside 
 `group.shapes()` says where the four are. A ring is centered on the origin. Without one, the two largest circles touch at the origin, one above the other, so lines are horizontal.
 
 ## Filling
-`fill(group, window, smallest_radius)` returns a `Packing`. To stop after a certain number of circles, call `Packing.new` with the same arguments, and then `add_next()` for each one. `Window.around(center, reach)` is a square, and `Window.everywhere()` is the whole plane.
+`fill(group, window, smallest_radius)` returns a `Packing`. To stop after a certain number of circles, call `Packing.new` with the same arguments, and then `add_next()` for each one. (Before you give such a packing a close-up, read [A figure that was stopped by count](#a-figure-that-was-stopped-by-count).) `Window.around(center, reach)` is a square, and `Window.everywhere()` is the whole plane.
 
 - **`packing.circles`** has the four starting circles, whatever the window and the limit, and then the added ones, largest first. Each has a `radius`, a `curvature`, a `letter` and a `shape`, which is `:disc(center, radius)`, `:ring(center, radius)` or `:line(y)`. Added circles are always discs. In a whole group, each has an exact `whole_curvature` too.
 - **`packing.address(circle)`** is `A` to `D` for the starting circles, in order of curvature. An added circle's letter is the one that the three around its gap lack, and its address is that letter after the address of the circle that left the gap. So `d` is between `A`, `B` and `C`, and `db` is between `A`, `C` and `d`. Circles that touch never share a letter, so four colors are enough.
@@ -176,6 +176,32 @@ ab: 38, touching C D a
 - **The added circles are still largest first,** so a close-up's may go in among the earlier ones, after any of the same size. An `index` goes up only when a larger circle is added. Addresses, places and sizes never change, and a `Circle` that you kept from before is still equal to the packing's, though its `index` may be out of date.
 
 A close-up costs about what its own fill would, plus a pass to put the packing's circles in order, which is a few hundredths of a second for a million. test/close_ups.stet times some.
+
+### A figure that was stopped by count
+**A close-up finishes the packing first, which can use up all your memory.** It goes on down to the smallest radius that you began with, however few circles you've added so far. The whole plane at 1e-12 can never be finished, and nothing refuses it.
+
+So fill the figure again, down to the radius where you stopped, and give that packing the close-up.
+
+```stet
+import circles/apollonian { Group, Packing, Window, fill }
+
+fn main() {
+  (group, window) = (Group.whole(-1, 2, 2, 3), Window.everywhere())
+  var counted = Packing.new(group, window, 1e-12), reached = F64.infinity()
+  for _ in 0..5 {
+    if counted.add_next() is some(circle) { reached = circle.radius }
+  }
+
+  var packing = fill(group, window, reached)
+  packing.add_close_up(Window { left: 0.19, bottom: -0.1, right: 0.4, top: 0.1 }, 0.025)
+  Console.print(packing.circles.map(circle => packing.address(circle)).join(" "))
+}
+```
+```text
+A B C D d c b dc db a ad ac ab
+```
+
+The new fill has every circle that you counted, and also any others of the same radius as the last. Circles of the same size may come in another order there, so go by `==` or the address, and not by `index`. For a drawing, do the same with `fill_drawing`.
 
 ## What's proved
 The proofs are about arithmetic and bookkeeping. They know a circle by its *route*: which starting gap it's in, and then which of the three smaller gaps at each step. proved.stet has the main ones. They all leave out the same things:

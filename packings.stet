@@ -376,8 +376,11 @@ pub fn Packing.add_next(edit self) -> Circle? {
 }
 
 // Finishes the packing, and adds the circles that a fill of another window would. They go among the
-// others by size, so a circle's index may go up. The window and the radius are refused as that
-// fill's would be, and then nothing changes.
+// others by size, so a circle's index goes up if a larger one is added. The window and the radius
+// are refused as that fill's would be, and then nothing changes.
+//
+// Finishing goes down to the radius that the packing began with, so one that was stopped by count
+// can run out of memory. Fill it again at its last circle's radius, and give that the close-up.
 pub fn Packing.add_close_up(edit self, window: Window, smallest_radius: F64) fails FillError {
   spec size = (old @job).figure.size
   spec earlier = old self

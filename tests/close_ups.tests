@@ -202,3 +202,15 @@ test "so it does in a group that isn't whole" {
   packing.add_close_up(second, 0.9)
   expect in_order(packing).join(" ") == "A B C D {pair}" and packing.circles[4].index == 4
 }
+
+test "a figure that was stopped by count gets a close-up as the README shows" {
+  var counted = Packing.new(classic, everywhere, 1e-12), reached = F64.infinity()
+  for _ in 0..5 {
+    if counted.add_next() is some(circle) { reached = circle.radius }
+  }
+
+  var packing = fill(classic, everywhere, reached)
+  packing.add_close_up(beside_d, 0.025)
+  expect in_order(packing).join(" ") == "A B C D d c b dc db a ad ac ab"
+  expect packing.gaps_opened() < 20
+}

@@ -226,3 +226,19 @@ test "an index goes up by just the number of larger circles that are added" (
     expect later[before.address(circle)].index == circle.index + larger
   }
 }
+
+test "filling to where a count stopped gives the counted circles, and only ties besides" (
+  spot: Spot,
+  count: u8,
+) {
+  subject = each(Subject.all)
+  request = subject.request(spot)
+  var counted = subject.begun(request), reached = F64.infinity()
+  for _ in 0..count {
+    if counted.add_next() is some(circle) { reached = circle.radius }
+  }
+
+  packing = subject.filled(Request { ..request, smallest: reached })
+  expect counted.circles.all(circle => packing.has(circle))
+  expect packing.circles.all(circle => counted.has(circle) or circle.radius == reached)
+}
