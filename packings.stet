@@ -456,7 +456,7 @@ fn Packing.id_of(self, circle: Circle) -> Id {
   @find(circle) else panic("the packing doesn't have this circle")
 }
 
-fn Packing.find(self, circle: Circle) -> Id? {
+inline fn Packing.find(self, circle: Circle) -> Id? {
   claim (result is not none) == @circles.has(circle)
   claim result is none or result == @id_at(circle)
 
