@@ -1,4 +1,6 @@
 import apollonian { Drawing, Group, Packing, Shape, Window, fill, fill_drawing }
+import sim
+import tasks
 import ./measures { clearance, whole }
 import ./sketches { disc, ring }
 
@@ -95,4 +97,13 @@ test "a center at -0 is the same as one at 0" {
 
 test "a circle of another size on the same center isn't the packing's" {
   expect not drawn([disc(1.0, 2.0, 1.0)]).has(drawn([disc(1.0, 2.0, 3.0)]).circles[0])
+}
+
+test "asking about a circle that the packing doesn't have panics" {
+  sim.allow_panics(2)
+  group = Group.whole(-1, 2, 2, 3)
+  packing = fill(group, everywhere, 0.15)
+  too_small = fill(group, everywhere, 0.05).circles[9]
+  expect tasks.isolated(() => packing.address(too_small)) fails tasks.StopReport { .. }
+  expect tasks.isolated(() => packing.contacts(too_small)) fails tasks.StopReport { .. }
 }
