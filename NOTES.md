@@ -9,19 +9,17 @@ None.
 3. If I start with whole numbers, every curvature is exactly the right whole number.
 4. No circle that reaches my window and meets my size limit is skipped.
 5. An address names one circle of a group's packing or a drawing's, whatever the window and the size limit. If I move, turn or scale a drawing with its tolerance, and the same circles still touch, that circle goes with it, apart from any rounding of the centers, which is magnified by no more than README.md's limit.
-6. A contact list has the produced circles that touch this one, and no others.
+6. A contact list has the produced circles that touch this one, and no others, so it leaves out those that miss the window or are too small.
 7. Every listed starting group is real, and no whole-number packing is missed or listed twice.
 8. Gaps that are well clear of my window, or too thin for my size limit, cost me next to nothing.
 9. Every gap of my drawing is found exactly once, and nothing is added anywhere else.
 10. My drawn circles come first, exactly as I gave them.
 11. With close-ups, I get every circle that the separate fills would give me, and no others.
-12. A circle has the same address, place and size with close-ups as without.
-13. A circle is the same circle, whichever fill of the figure I took it from, and whenever.
-14. A circle's index goes up only when a larger circle is added.
+12. A circle is the same circle, with the same address, place and size, whichever fill of the figure I took it from, and whatever close-ups came before or after.
+13. A circle's index goes up only when a larger circle is added, so earlier circles keep their order and come before new ones of the same size. Two circles are the same size when their radius, curvature and any whole curvature read the same.
 
 ## Other rules
 - A circle reaches the window if any point on it or inside it is in the window or on its edge.
-- A contact list leaves out circles that weren't produced, because they miss the window or are too small.
 - A fill that has to go a long way along a thin crescent isn't refused, so it can run out of memory. Where a circle leaves a crescent a ten-millionth of its ring wide, a window a quarter turn from the starting group opens ten million gaps and takes 800 MB, and the thinnest that's accepted takes a hundred times that. A window on the crescent's tip, at the finest radius, takes 1.5 GB even when the width is a hundredth. If the group isn't at the widest part, `Packing.new` goes there first, provided that the window and the size limit admit it.
 - A circle that misses the window by about 1e-14 of the figure's extent or less may be included, so that rounding never drops one that touches it. The extent is the largest circle's radius, or between two lines, the distance to the window's far end if that's more. A drawing's is its farthest reach from the origin.
 - The size limit is compared with a circle's `radius` as it's reported, and an equal one is included.
@@ -31,9 +29,7 @@ None.
 
 ### Close-ups
 - Adding one costs no more than a few times what the separate fills cost together. That limit is for each close-up by itself.
-- One that's refused changes nothing, so a part-filled packing stays part-filled.
 - A close-up's window may be larger than the first, and its smallest radius too. Between two lines, its limits go by its own window.
-- Circles that were already there keep their order, and come before new ones of the same size. Two circles are the same size when their radius, curvature and any whole curvature read the same.
 
 ### Starting groups
 - The space outside a starting group isn't a gap, so 2, 3, 6, 23 gives no circle of curvature -1. To fill the outside, start with the ring in the group.
@@ -48,12 +44,11 @@ None.
 - The list of whole groups leaves out multiples, such as -2, 4, 4, 6, though `Group.whole` accepts them.
 
 ### Drawings
-- The rules above on reaching a window, contact lists and thin crescents hold for drawings too.
 - Rounding doesn't part two circles that miss by just the tolerance. For that test, 2e-15 of the drawing's farthest reach is added to the tolerance, which is at most a five-hundredth of it.
 - The ring may have any number. It counts as a drawn circle in every limit, and a circle that's wholly outside it counts as crossing it.
-- A drawing with a line is refused, and one with no circles is accepted.
+- A drawing with no circles is accepted.
 - The lowest-numbered pair is the one with the lowest first number, and then the lowest second, so 1 and 9 come before 2 and 3.
 - A drawing with several faults is refused for the first of these: one circle's own (a line, its center, its radius, or being a second ring), uneven sizes, the tolerance, an overlap.
 - A ratio of sizes, a tolerance or a smallest radius that's past its limit only by rounding (1e-15 of it) is accepted.
 - A gap is filled as if its three circles kept their centers, just as they're given, and changed their radii to touch exactly. No radius changes by more than about one and a half times the tolerance.
-- A drawn circle's `letter` is always `:a`, and means nothing.
+- A drawn circle's `letter` is always `:a`.
