@@ -6,6 +6,7 @@ import ./figures { Figure }
 import ./gaps { Side }
 import ./groups { Group }
 import ./plane { Shape }
+import ./tests/sketches { disc, ring }
 
 const sample_groups = [
   Group.whole(-1, 2, 2, 3),
@@ -30,10 +31,6 @@ const sample_groups = [
   Group.of_three(-1.0, 1.001, 1001.00000001),
   Group.of_three(-0.3, 0.9, 1.8),
 ]
-
-fn disc(x: F64, y: F64, radius: F64) -> Shape { :disc(Point { x, y }, radius) }
-
-fn ring(x: F64, y: F64, radius: F64) -> Shape { :ring(Point { x, y }, radius) }
 
 // Each has about the least tolerance that it can. The third is a thin crescent, and the last two
 // span their ring, exactly or nearly.

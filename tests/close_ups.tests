@@ -1,56 +1,37 @@
 // Adding close-ups to a packing.
 
 import apollonian { Circle, Drawing, Group, Packing, Window, fill, fill_drawing }
+import ./helpers {
+  addresses, alphabetical, beside_d, circle_at, classic, contacts_of, everywhere, overview,
+  rectangle,
+}
 import ./measures { whole }
 import ./sketches { rose, two_in_ring }
 
-const everywhere = Window.everywhere()
-const classic = Group.whole(-1, 2, 2, 3)
-
-fn window(left: F64, bottom: F64, right: F64, top: F64) -> Window {
-  Window { left, bottom, right, top }
-}
-
-const beside_d = window(0.19, -0.1, 0.4, 0.1)
-
-fn overview() -> Packing { fill(classic, everywhere, 0.15) }
-
 fn rose_overview() -> Packing { fill_drawing(Drawing.new(rose, 0.001), everywhere, 1.5) }
-
-fn addresses(packing: Packing, circles: [Circle]) -> Text {
-  circles.map(circle => packing.address(circle)).sorted().join(" ")
-}
-
-fn circle_at(packing: Packing, address: Str) -> Circle {
-  packing.circles.first_where(circle => packing.address(circle) == address)
-    else panic("no circle at {address}")
-}
-
-fn contacts_of(packing: Packing, address: Str) -> Text {
-  addresses(packing, packing.contacts(circle_at(packing, address)))
-}
 
 test "a close-up adds its circles, and the contact lists take them in" {
   var packing = overview()
-  expect addresses(packing, packing.circles) == "A B C D b c d db dc"
+  expect alphabetical(addresses(packing, packing.circles)) == "A B C D b c d db dc"
   packing.add_close_up(beside_d, 0.025)
   expect packing.circles[..9] == overview().circles
   expect packing.circles[9..].map(circle => (whole(circle), packing.address(circle))).sorted()
     == [(15, "a"), (35, "ad"), (38, "ab"), (38, "ac")]
-  expect contacts_of(packing, "D") == "A B C a ab ac b c"
+  expect alphabetical(contacts_of(packing, "D")) == "A B C a ab ac b c"
 }
 
 test "another can be added afterwards" {
   var packing = overview()
   packing.add_close_up(beside_d, 0.025)
-  packing.add_close_up(window(0.1, -0.02, 0.13, 0.02), 0.015)
+  packing.add_close_up(rectangle(0.1, -0.02, 0.13, 0.02), 0.015)
   expect packing.circles.size == 14
   expect packing.address(packing.circles[13]) == "ada" and whole(packing.circles[13]) == 63
-  expect contacts_of(packing, "ada") == "B C ad"
+  expect alphabetical(contacts_of(packing, "ada")) == "B C ad"
 }
 
 test "a close-up with nothing new to show is no error" {
-  (spot, smallest) = each((window(-0.1, 0.4, 0.1, 0.6), 0.001), (window(0.0, 0.0, 1.0, 1.0), 0.3))
+  (spot, smallest) =
+    each((rectangle(-0.1, 0.4, 0.1, 0.6), 0.001), (rectangle(0.0, 0.0, 1.0, 1.0), 0.3))
   var packing = overview()
   packing.add_close_up(spot, smallest)
   expect packing.circles == overview().circles
@@ -68,15 +49,15 @@ test "a close-up finishes a part-filled packing" {
 test "a drawing can have a close-up" {
   var packing = rose_overview()
   expect packing.circles.size == 32
-  packing.add_close_up(window(108.0, 54.0, 122.0, 62.0), 0.9)
-  expect addresses(packing, packing.circles[32..]) == "1-4-3:da"
-  expect contacts_of(packing, "1-4-3:d") == "1 1-4-3:da 1-4-3:db 1-4-3:dc 3 4"
+  packing.add_close_up(rectangle(108.0, 54.0, 122.0, 62.0), 0.9)
+  expect alphabetical(addresses(packing, packing.circles[32..])) == "1-4-3:da"
+  expect alphabetical(contacts_of(packing, "1-4-3:d")) == "1 1-4-3:da 1-4-3:db 1-4-3:dc 3 4"
 }
 
 test "a deep close-up opens few gaps" {
   var packing = fill(classic, everywhere, 0.01)
   expect packing.circles.size == 169
-  packing.add_close_up(window(0.2905, 0.0935, 0.2915, 0.0945), 0.000001)
+  packing.add_close_up(rectangle(0.2905, 0.0935, 0.2915, 0.0945), 0.000001)
   expect packing.circles.size == 247 and packing.gaps_opened() < 300
 }
 
@@ -84,20 +65,20 @@ test "a close-up's larger circles go before the first window's smaller ones" {
   var packing = fill(classic, beside_d, 0.025)
   packing.add_close_up(everywhere, 0.15)
   expect packing.circles.map(whole) == [-1, 2, 2, 3, 3, 6, 6, 6, 6, 15, 35, 38, 38]
-  expect contacts_of(packing, "D") == "A B C a ab ac b c"
+  expect alphabetical(contacts_of(packing, "D")) == "A B C a ab ac b c"
   for at, circle in packing.circles { expect circle.index == at }
 }
 
 test "a close-up is refused as a fill is, and the packing stays as it was" {
   var packing = overview(), drawn = rose_overview()
   (limit, drawn_limit) = (1e-12, 0.01)
-  expect packing.add_close_up(window(0.0, 0.0, 1.0, 1.0), 1e-13) fails :too_fine(limit)
-  expect packing.add_close_up(window(1.0, 0.0, 0.0, 1.0), 0.01) fails :bad_window
+  expect packing.add_close_up(rectangle(0.0, 0.0, 1.0, 1.0), 1e-13) fails :too_fine(limit)
+  expect packing.add_close_up(rectangle(1.0, 0.0, 0.0, 1.0), 0.01) fails :bad_window
   expect packing.add_close_up(everywhere, each(0.0, -1.0, F64.nan())) fails :bad_smallest_radius
   expect packing.circles == overview().circles
 
   expect drawn.add_close_up(everywhere, each(0.005, 0.0, F64.nan())) fails :too_fine(drawn_limit)
-  expect drawn.add_close_up(window(1.0, 0.0, 0.0, 1.0), 1.0) fails :bad_window
+  expect drawn.add_close_up(rectangle(1.0, 0.0, 0.0, 1.0), 1.0) fails :bad_window
   expect drawn.circles == rose_overview().circles
 }
 
@@ -109,12 +90,12 @@ test "a refusal leaves a part-filled packing part-filled" {
 }
 
 test "between two lines, a close-up's limits go by its own window" {
-  (near, far) = (window(0.9, 0.9, 0.95, 0.95), window(4095.0, 0.0, 4096.0, 1.0))
+  (near, far) = (rectangle(0.9, 0.9, 0.95, 0.95), rectangle(4095.0, 0.0, 4096.0, 1.0))
   var packing = fill(Group.whole(0, 0, 1, 1), each(near, far), 0.5)
   limit = 4096e-12
   expect packing.add_close_up(everywhere, 0.5) fails :too_far_along_strip
   expect packing.add_close_up(far, 1e-9) fails :too_fine(limit)
-  expect packing.add_close_up(window(0.0, 1.0, 0.1, 1.1), 1e-12) succeeds
+  expect packing.add_close_up(rectangle(0.0, 1.0, 0.1, 1.1), 1e-12) succeeds
 }
 
 test "a circle that was kept from before a close-up still has its address and contacts" {
@@ -124,13 +105,13 @@ test "a circle that was kept from before a close-up still has its address and co
   packing.add_close_up(everywhere, 0.07)
   expect packing.circles[kept.index] != kept
   expect packing.has(kept) and packing.address(kept) == "a"
-  expect addresses(packing, packing.contacts(kept)) == "B C D ab ac ad"
+  expect alphabetical(addresses(packing, packing.contacts(kept))) == "B C D ab ac ad"
 }
 
 test "a packing with a close-up doesn't mistake another's circle for its own" {
   var packing = overview(), other = overview()
-  packing.add_close_up(window(0.5, 0.1, 1.0, 1.0), 0.05)
-  other.add_close_up(window(0.5, -1.0, 1.0, -0.1), 0.01)
+  packing.add_close_up(rectangle(0.5, 0.1, 1.0, 1.0), 0.05)
+  other.add_close_up(rectangle(0.5, -1.0, 1.0, -0.1), 0.01)
   expect packing.circles.all(circle => packing.has(circle))
   expect other.circles[..9].all(circle => packing.has(circle))
   expect other.circles.size > packing.circles.size
@@ -143,7 +124,8 @@ test "a kept circle is still equal to itself, and its neighbors list it" {
   packing.add_close_up(everywhere, 0.15)
   expect kept.circles.size == 8 and packing.circles.size == 13
   for circle in kept.circles {
-    expect addresses(packing, packing.circles.filter(own => own == circle)) == kept.address(circle)
+    expect alphabetical(addresses(packing, packing.circles.filter(own => own == circle)))
+      == kept.address(circle)
   }
 
   touching = packing.contacts(circle_at(packing, "D"))
@@ -163,25 +145,23 @@ test "a packing with a close-up has the separate fill's circles" {
     expect packing.has(circle) and packing.address(circle) == inset.address(circle)
   }
 
-  expect addresses(packing, packing.contacts(circle_at(inset, "ad"))) == "B C a"
+  expect alphabetical(addresses(packing, packing.contacts(circle_at(inset, "ad")))) == "B C a"
 }
 
 test "without a close-up, a packing has another fill's circle just if it has an equal one" {
   early = circle_at(fill(classic, beside_d, 0.025), "a")
   packing = fill(classic, everywhere, 0.025)
   expect packing.circles.size == 57 and packing.has(early) and not overview().has(early)
-  expect addresses(packing, packing.contacts(early)) == "B C D ab ac ad"
+  expect alphabetical(addresses(packing, packing.contacts(early))) == "B C D ab ac ad"
   for stranger in fill(Group.whole(-2, 3, 6, 7), everywhere, 0.05).circles {
     expect not packing.has(stranger) and not overview().has(stranger)
   }
 }
 
-fn in_order(packing: Packing) -> List<Text> {
-  packing.circles.map(circle => packing.address(circle))
-}
+fn in_order(packing: Packing) -> List<Text> { addresses(packing, packing.circles) }
 
 test "in a drawing, an earlier circle stays before a close-up's of the same size" {
-  (lower, upper) = (window(3.9, -3.1, 4.1, -2.9), window(3.9, 2.9, 4.1, 3.1))
+  (lower, upper) = (rectangle(3.9, -3.1, 4.1, -2.9), rectangle(3.9, 2.9, 4.1, 3.1))
   (first, second, pair) =
     each((lower, upper, "1-2-3:dc 1-3-2:d"), (upper, lower, "1-3-2:d 1-2-3:dc"))
 
@@ -192,11 +172,11 @@ test "in a drawing, an earlier circle stays before a close-up's of the same size
 
   packing.add_close_up(everywhere, 0.9)
   expect in_order(packing)[3..7].join(" ") == "1-2-3:d 1-2-3:db {pair}"
-  expect addresses(packing, packing.circles[7..]) == "1-2-3:dbc 1-2-3:dbd"
+  expect alphabetical(addresses(packing, packing.circles[7..])) == "1-2-3:dbc 1-2-3:dbd"
 }
 
 test "so it does in a group that isn't whole" {
-  (upper, lower) = (window(-5.5, 7.2, -5.4, 7.3), window(5.4, -7.3, 5.5, -7.2))
+  (upper, lower) = (rectangle(-5.5, 7.2, -5.4, 7.3), rectangle(5.4, -7.3, 5.5, -7.2))
   (first, second, pair) = each((upper, lower, "dbd cd"), (lower, upper, "cd dbd"))
   var packing = fill(Group.of_three(-0.1, 0.2, 0.3), first, 0.9)
   packing.add_close_up(second, 0.9)

@@ -1,27 +1,9 @@
 // Filling a drawing.
 
 import apollonian { Circle, Drawing, Packing, Point, Shape, Window, fill_drawing }
+import ./helpers { addresses, circle_at, contacts_of, everywhere, filled }
 import ./measures { distance }
 import ./sketches { disc, halves, parts, rose, square_of_four, three_discs, two_in_ring }
-
-const everywhere = Window.everywhere()
-
-fn filled(shapes: [Shape], tolerance: F64, smallest: F64) -> Packing {
-  fill_drawing(Drawing.new(shapes, tolerance), everywhere, smallest)
-}
-
-fn addresses(packing: Packing, circles: [Circle]) -> List<Text> {
-  circles.map(circle => packing.address(circle))
-}
-
-fn circle_at(packing: Packing, address: Str) -> Circle {
-  packing.circles.first_where(circle => packing.address(circle) == address)
-    else panic("no circle at {address}")
-}
-
-fn contacts_of(packing: Packing, address: Str) -> List<Text> {
-  addresses(packing, packing.contacts(circle_at(packing, address)))
-}
 
 fn is_at(packing: Packing, address: Str, x: F64, y: F64, radius: F64) -> Bool {
   (center, found) = parts(circle_at(packing, address).shape)

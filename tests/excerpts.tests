@@ -5,10 +5,9 @@ import apollonian {
   Circle, Drawing, GapName, Group, Packing, Point, Shape, Window, fill, fill_drawing,
 }
 import random
+import ./helpers { by_address, everywhere, filled }
 import ./measures { clearance, distance, room_to }
 import ./sketches { Motion, parts, placed }
-
-const everywhere = Window.everywhere()
 
 // In each of these the largest circle's radius is 1.
 const groups = [
@@ -91,12 +90,6 @@ fn plain_gaps(shapes: [Shape], tolerance: F64) -> List<GapName> {
   gaps
 }
 
-fn by_address(packing: Packing) -> Map<Text, Circle> {
-  named = Map.of(packing.circles, circle => (packing.address(circle), circle))
-  expect named.size == packing.circles.size
-  named
-}
-
 fn is_about(first: Shape, second: Shape, doubt: F64) -> Bool {
   ((p, r), (q, s)) = (parts(first), parts(second))
   distance(p, q) < doubt and r.is_near(s, doubt)
@@ -111,7 +104,7 @@ test "the gaps are those that a plain search finds" (excerpt: Excerpt) {
 test "just the packing's own circles are added, each under its gap's name" (excerpt: Excerpt) {
   shapes = excerpt.shapes()
   smallest = 0.0101
-  packing = fill_drawing(Drawing.new(shapes, 1e-11), everywhere, smallest)
+  packing = filled(shapes, 1e-11, smallest)
   added = packing.circles[shapes.size..]
   expect added.map(circle => -circle.radius).is_sorted()
 
@@ -131,7 +124,7 @@ test "just the packing's own circles are added, each under its gap's name" (exce
 test "contacts touch to within twice the tolerance, and nothing else is close" (excerpt: Excerpt) {
   tolerance = each(1e-11, 1e-4)
   shapes = excerpt.measured(tolerance)
-  packing = fill_drawing(Drawing.new(shapes, tolerance), everywhere, 0.015)
+  packing = filled(shapes, tolerance, 0.015)
   for circle in packing.circles {
     close = packing.circles.filter(other => {
       other.index != circle.index and clearance(circle.shape, other.shape) <= 2.0 * tolerance
@@ -145,7 +138,7 @@ test "contacts touch to within twice the tolerance, and nothing else is close" (
 // An address says which three circles are around its own: the latest with each other letter.
 test "each circle touches the three that its address names" (excerpt: Excerpt) {
   shapes = excerpt.measured(1e-4)
-  packing = fill_drawing(Drawing.new(shapes, 1e-4), everywhere, 0.01)
+  packing = filled(shapes, 1e-4, 0.01)
   named = by_address(packing)
   for address, circle in named {
     (gap, some(letters)) = address.cut(':') else continue
@@ -188,7 +181,7 @@ test "a window and a limit only choose among the same circles" (
 
 test "an address moves, turns and scales with the drawing" (excerpt: Excerpt, motion: Motion) {
   (shapes, scale) = (excerpt.measured(1e-4), motion.scale())
-  before = by_address(fill_drawing(Drawing.new(shapes, 1e-4), everywhere, 0.0101))
+  before = by_address(filled(shapes, 1e-4, 0.0101))
   moved = Drawing.new(shapes.map(shape => motion.of(shape)), 1e-4 * scale)
   after = by_address(fill_drawing(moved, everywhere, 0.0101 * scale))
   expect after.size == before.size

@@ -1,7 +1,6 @@
 import apollonian { Group, Packing, Window, fill }
+import ./helpers { everywhere }
 import ./measures { clearance, whole }
-
-const everywhere = Window.everywhere()
 
 fn curvatures(packing: Packing) -> List<Int> { packing.circles.map(whole) }
 

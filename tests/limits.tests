@@ -1,9 +1,8 @@
 // Each limit in NOTES.md, tried from both sides.
 
 import apollonian { Group, Packing, Window, fill }
+import ./helpers { everywhere }
 import ./measures { whole }
-
-const everywhere = Window.everywhere()
 
 fn band(left: F64, right: F64) -> Window { Window { left, bottom: 0.0, right, top: 1.0 } }
 

@@ -1,23 +1,15 @@
 import apollonian { Drawing, Group, Packing, Shape, Window, fill, fill_drawing }
 import sim
 import tasks
+import ./helpers { contacts_of, everywhere, filled }
 import ./measures { clearance, whole }
 import ./sketches { disc, ring }
-
-const everywhere = Window.everywhere()
 
 fn curvatures_by_address(packing: Packing) -> Map<Text, Int> {
   Map.of(packing.circles, circle => (packing.address(circle), whole(circle)))
 }
 
-fn contacts_of(packing: Packing, address: Str) -> List<Text> {
-  circle = packing.circles.first_where(circle => packing.address(circle) == address)
-    else panic("no circle at {address}")
-
-  packing.contacts(circle).map(other => packing.address(other))
-}
-
-fn drawn(shapes: [Shape]) -> Packing { fill_drawing(Drawing.new(shapes, 0.001), everywhere, 1.0) }
+fn drawn(shapes: [Shape]) -> Packing { filled(shapes, 0.001, 1.0) }
 
 // What one drawing calls the circles of another.
 fn addresses_in(shapes: [Shape], of: [Shape]) -> List<Text> {

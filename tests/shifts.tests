@@ -1,12 +1,9 @@
 // How far an error in a drawing's centers shifts the circles that are added to it.
 
 import apollonian { Drawing, Packing, Point, Shape, Window, fill_drawing }
+import ./helpers { filled }
 import ./measures { distance }
 import ./sketches { disc, parts, placed, ring, trio }
-
-fn filled(shapes: [Shape], tolerance: F64, smallest: F64) -> Packing {
-  fill_drawing(Drawing.new(shapes, tolerance), Window.everywhere(), smallest)
-}
 
 fn centers(packing: Packing) -> Map<Text, Point> {
   Map.of(packing.circles, circle => (packing.address(circle), parts(circle.shape).0))

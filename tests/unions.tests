@@ -1,6 +1,7 @@
 // Compares a packing that has generated close-ups with the separate fills that it stands for.
 
 import apollonian { Circle, Drawing, Group, Packing, Point, Shape, Window }
+import ./helpers { by_address }
 import ./measures { clearance }
 import ./sketches { disc, parts, ring, rose, two_in_ring }
 
@@ -95,12 +96,6 @@ fn Subject.after(self, history: History) -> Packing {
   }
 
   packing
-}
-
-fn by_address(packing: Packing) -> Map<Text, Circle> {
-  named = Map.of(packing.circles, circle => (packing.address(circle), circle))
-  expect named.size == packing.circles.size
-  named
 }
 
 // All that a caller can read, apart from the index.

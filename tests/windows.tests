@@ -1,11 +1,8 @@
 import apollonian { Group, Packing, Point, Shape, Window, fill }
+import ./helpers { addresses, everywhere, square }
 import ./measures { clearance, room_to, whole }
 
-fn added(packing: Packing) -> List<Text> {
-  packing.circles[4..].map(circle => packing.address(circle)).sorted()
-}
-
-fn square(x: F64, y: F64, reach: F64) -> Window { Window.around(Point { x, y }, reach) }
+fn added(packing: Packing) -> List<Text> { addresses(packing, packing.circles[4..]).sorted() }
 
 test "a window gets the circles that reach it, wherever it is" {
   (group, size) = each(
@@ -15,7 +12,7 @@ test "a window gets the circles that reach it, wherever it is" {
     (Group.whole(0, 1, 4, 9), 0.8),
   )
 
-  full = fill(group, Window.everywhere(), size / 200.0)
+  full = fill(group, everywhere, size / 200.0)
   for column in -7..=7 {
     for row in -7..=7 {
       window = square(F64(column) * size / 7.0, F64(row) * size / 7.0, size / 11.0)
@@ -77,18 +74,14 @@ test "a window that's inside out, or runs too far along a strip, is refused" {
   expect fill(group, square(0.0, F64.nan(), 1.0), 0.1) fails :bad_window
 
   strip = Group.whole(0, 0, 1, 1)
-  expect fill(
-    strip,
-    each(Window.everywhere(), square(-2e7, 0.0, 1.0)),
-    0.1,
-  ) fails :too_far_along_strip
+  expect fill(strip, each(everywhere, square(-2e7, 0.0, 1.0)), 0.1) fails :too_far_along_strip
 
   expect fill(strip, square(1e6, 0.0, 0.0), 1e-7) fails :too_fine(_)
 }
 
 test "rounding doesn't lose a circle whose rim the window is on" {
   group = each(Group.in_ring(1.0, 1.1, 1.7), Group.whole(-6, 11, 14, 15))
-  full = fill(group, Window.everywhere(), 1.0 / group.curvatures()[1] / 20.0)
+  full = fill(group, everywhere, 1.0 / group.curvatures()[1] / 20.0)
   for circle in full.circles[4..] {
     :disc(center, radius) = circle.shape else panic("only discs are added to gaps")
     for turn in 0..8 {
