@@ -1,4 +1,4 @@
-// Adding close-ups to a packing.
+// Adding close-ups to a packing. unions.tests has the generated ones.
 
 import apollonian { Circle, Drawing, Group, Packing, Window, fill, fill_drawing }
 import ./helpers {
@@ -96,66 +96,6 @@ test "between two lines, a close-up's limits go by its own window" {
   expect packing.add_close_up(everywhere, 0.5) fails :too_far_along_strip
   expect packing.add_close_up(far, 1e-9) fails :too_fine(limit)
   expect packing.add_close_up(rectangle(0.0, 1.0, 0.1, 1.1), 1e-12) succeeds
-}
-
-test "a circle that was kept from before a close-up still has its address and contacts" {
-  var packing = fill(classic, beside_d, 0.025)
-  kept = packing.circles[4]
-  packing.add_close_up(everywhere, 0.15)
-  packing.add_close_up(everywhere, 0.07)
-  expect packing.circles[kept.index] != kept
-  expect packing.has(kept) and packing.address(kept) == "a"
-  expect alphabetical(addresses(packing, packing.contacts(kept))) == "B C D ab ac ad"
-}
-
-test "a packing with a close-up doesn't mistake another's circle for its own" {
-  var packing = overview(), other = overview()
-  packing.add_close_up(rectangle(0.5, 0.1, 1.0, 1.0), 0.05)
-  other.add_close_up(rectangle(0.5, -1.0, 1.0, -0.1), 0.01)
-  expect packing.circles.all(circle => packing.has(circle))
-  expect other.circles[..9].all(circle => packing.has(circle))
-  expect other.circles.size > packing.circles.size
-    and not other.circles[9..].any(circle => packing.has(circle))
-}
-
-test "a kept circle is still equal to itself, and its neighbors list it" {
-  var packing = fill(classic, beside_d, 0.025)
-  kept = packing
-  packing.add_close_up(everywhere, 0.15)
-  expect kept.circles.size == 8 and packing.circles.size == 13
-  for circle in kept.circles {
-    expect alphabetical(addresses(packing, packing.circles.filter(own => own == circle)))
-      == kept.address(circle)
-  }
-
-  touching = packing.contacts(circle_at(packing, "D"))
-  for address in ["a", "ab", "ac"] { expect touching.has(circle_at(kept, address)) }
-  expect not touching.has(circle_at(kept, "ad"))
-
-  (b, db) = (circle_at(packing, "b"), circle_at(packing, "db"))
-  expect b.radius == db.radius and b.letter == db.letter and b != db
-}
-
-test "a packing with a close-up has the separate fill's circles" {
-  var packing = overview()
-  packing.add_close_up(beside_d, 0.025)
-  inset = fill(classic, beside_d, 0.025)
-  expect inset.circles.size == 8
-  for circle in inset.circles {
-    expect packing.has(circle) and packing.address(circle) == inset.address(circle)
-  }
-
-  expect alphabetical(addresses(packing, packing.contacts(circle_at(inset, "ad")))) == "B C a"
-}
-
-test "without a close-up, a packing has another fill's circle just if it has an equal one" {
-  early = circle_at(fill(classic, beside_d, 0.025), "a")
-  packing = fill(classic, everywhere, 0.025)
-  expect packing.circles.size == 57 and packing.has(early) and not overview().has(early)
-  expect alphabetical(addresses(packing, packing.contacts(early))) == "B C D ab ac ad"
-  for stranger in fill(Group.whole(-2, 3, 6, 7), everywhere, 0.05).circles {
-    expect not packing.has(stranger) and not overview().has(stranger)
-  }
 }
 
 fn in_order(packing: Packing) -> List<Text> { addresses(packing, packing.circles) }

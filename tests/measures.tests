@@ -31,3 +31,8 @@ pub fn room_to(window: Window, shape: Shape) -> F64 {
 }
 
 pub fn whole(circle: Circle) -> Int { circle.whole_curvature else panic("the group isn't whole") }
+
+// All that a caller can read, apart from the index.
+pub fn looks(circle: Circle) -> (Shape, F64, F64, Int?, Text) {
+  (circle.shape, circle.radius, circle.curvature, circle.whole_curvature, circle.letter.name)
+}

@@ -1,19 +1,11 @@
-import apollonian { Drawing, Group, Packing, Shape, Window, fill, fill_drawing }
-import sim
-import tasks
-import ./helpers { contacts_of, everywhere, filled }
+// A group's addresses and contact lists. drawings.tests has a drawing's.
+
+import apollonian { Group, Packing, fill }
+import ./helpers { contacts_of, everywhere }
 import ./measures { clearance, whole }
-import ./sketches { disc, ring }
 
 fn curvatures_by_address(packing: Packing) -> Map<Text, Int> {
   Map.of(packing.circles, circle => (packing.address(circle), whole(circle)))
-}
-
-fn drawn(shapes: [Shape]) -> Packing { filled(shapes, 0.001, 1.0) }
-
-// What one drawing calls the circles of another.
-fn addresses_in(shapes: [Shape], of: [Shape]) -> List<Text> {
-  drawn(of).circles.map(circle => drawn(shapes).address(circle))
 }
 
 test "an address spells the way to its circle" {
@@ -59,43 +51,4 @@ test "contacts are exactly the circles that touch, and have other letters" {
     expect packing.contacts(circle) == touching
     expect touching.all(other => other.letter != circle.letter)
   }
-}
-
-test "a packing doesn't mistake another's circle for its own" {
-  first = fill(Group.whole(-1, 2, 2, 3), everywhere, 0.1)
-  second = fill(Group.whole(-2, 3, 6, 7), everywhere, 0.1)
-  expect first.has(first.circles[4]) and not first.has(second.circles[4])
-}
-
-test "nor one of the same size and index that's somewhere else" {
-  group = Group.whole(-1, 2, 2, 3)
-  upper = fill(group, Window { left: 0.5, bottom: 0.1, right: 1.0, top: 1.0 }, 0.1)
-  lower = fill(group, Window { left: 0.5, bottom: -1.0, right: 1.0, top: -0.1 }, 0.1)
-  stranger = lower.circles[4]
-  expect upper.circles[4].curvature == stranger.curvature
-  expect not upper.has(stranger)
-  expect upper.has(lower.circles[3])
-}
-
-test "a ring and a disc with the same center and radius are told apart" {
-  (hub, rim) = (disc(0.0, 0.0, 1.0), ring(0.0, 0.0, 1.0))
-  expect addresses_in([hub, rim], of: [rim, hub]) == ["2", "1"]
-}
-
-test "a center at -0 is the same as one at 0" {
-  far = disc(5.0, 0.0, 1.0)
-  expect addresses_in([far, disc(0.0, -0.0, 1.0)], of: [disc(-0.0, 0.0, 1.0)]) == ["2"]
-}
-
-test "a circle of another size on the same center isn't the packing's" {
-  expect not drawn([disc(1.0, 2.0, 1.0)]).has(drawn([disc(1.0, 2.0, 3.0)]).circles[0])
-}
-
-test "asking about a circle that the packing doesn't have panics" {
-  sim.allow_panics(2)
-  group = Group.whole(-1, 2, 2, 3)
-  packing = fill(group, everywhere, 0.15)
-  too_small = fill(group, everywhere, 0.05).circles[9]
-  expect tasks.isolated(() => packing.address(too_small)) fails tasks.StopReport { .. }
-  expect tasks.isolated(() => packing.contacts(too_small)) fails tasks.StopReport { .. }
 }
