@@ -84,18 +84,3 @@ test "a drawing can be filled a circle at a time" {
   for circle in filled(rose, 0.001, 1.5).circles[8..] { expect packing.add_next() == circle }
   expect packing.add_next() is none
 }
-
-test "a smallest radius under ten times the tolerance is refused, and so is a bad window" {
-  (drawing, limit) = (Drawing.new(rose, 0.001), 0.01)
-  expect drawing.finest_radius() == limit
-    and Packing.of_drawing(drawing, everywhere, limit) succeeds
-  expect fill_drawing(
-    drawing,
-    everywhere,
-    each(0.005, 0.0099999, 0.0, -1.0, F64.nan()),
-  ) fails :too_fine(limit)
-  expect fill_drawing(drawing, Window { ..everywhere, left: F64.nan() }, 1.0) fails :bad_window
-
-  // As floats, ten times the first is more than the second.
-  expect Packing.of_drawing(Drawing.new(rose, 0.07), everywhere, 0.7) succeeds
-}

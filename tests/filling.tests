@@ -54,13 +54,6 @@ test "circles can be added one at a time" {
   expect curvatures(packing) == [-2, 3, 6, 7, 7, 10, 10]
 }
 
-test "a size limit that can't be met is refused" {
-  group = Group.whole(-1, 2, 2, 3)
-  expect fill(group, everywhere, each(0.0, -1.0, F64.nan())) fails :bad_smallest_radius
-  expect fill(group, everywhere, 9e-13) fails :too_fine(_)
-  expect group.finest_radius(everywhere) == 1e-12
-}
-
 test "curvatures are exact up to the size of an Int" {
   n = 600_000_000_000_000_001
   group = Group.whole(-n, 2 * n, 2 * n, 3 * n)

@@ -54,9 +54,3 @@ test "the largest curvatures are checked exactly" {
   expect Group.whole(-n, 2 * n, 2 * n, 3 * n - 1) fails :cannot_touch
   expect Group.whole(Int.min_value(), Int.max_value(), 1, 1) fails :cannot_touch
 }
-
-test "sizes may differ by a factor of a billion" {
-  n = 999_999_998
-  expect all_touch(Group.whole(-n, n + 1, n * (n + 1), n * (n + 1) + 1).shapes(), 1e-24)
-  expect Group.whole(0, 1, 40_000 * 40_000, 40_001 * 40_001) fails :too_uneven
-}

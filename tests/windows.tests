@@ -68,17 +68,6 @@ test "a deep zoom has every Ford circle, and opens few other gaps" {
   expect packing.gaps_opened() < packing.circles.size + 100
 }
 
-test "a window that's inside out, or runs too far along a strip, is refused" {
-  group = Group.whole(-1, 2, 2, 3)
-  expect fill(group, square(0.0, 0.0, -1.0), 0.1) fails :bad_window
-  expect fill(group, square(0.0, F64.nan(), 1.0), 0.1) fails :bad_window
-
-  strip = Group.whole(0, 0, 1, 1)
-  expect fill(strip, each(everywhere, square(-2e7, 0.0, 1.0)), 0.1) fails :too_far_along_strip
-
-  expect fill(strip, square(1e6, 0.0, 0.0), 1e-7) fails :too_fine(_)
-}
-
 test "rounding doesn't lose a circle whose rim the window is on" {
   group = each(Group.in_ring(1.0, 1.1, 1.7), Group.whole(-6, 11, 14, 15))
   full = fill(group, everywhere, 1.0 / group.curvatures()[1] / 20.0)

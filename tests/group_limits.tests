@@ -1,10 +1,28 @@
-// Each limit in NOTES.md, tried from both sides.
+// Each limit on a group and its fills, tried from both sides. drawing_limits.tests has a drawing's.
 
 import apollonian { Group, Packing, Window, fill }
-import ./helpers { everywhere }
-import ./measures { whole }
+import ./helpers { everywhere, square }
+import ./measures { all_touch, whole }
 
 fn band(left: F64, right: F64) -> Window { Window { left, bottom: 0.0, right, top: 1.0 } }
+
+test "a size limit that can't be met is refused" {
+  group = Group.whole(-1, 2, 2, 3)
+  expect fill(group, everywhere, each(0.0, -1.0, F64.nan())) fails :bad_smallest_radius
+  expect fill(group, everywhere, 9e-13) fails :too_fine(_)
+  expect group.finest_radius(everywhere) == 1e-12
+}
+
+test "a window that's inside out, or runs too far along a strip, is refused" {
+  group = Group.whole(-1, 2, 2, 3)
+  expect fill(group, square(0.0, 0.0, -1.0), 0.1) fails :bad_window
+  expect fill(group, square(0.0, F64.nan(), 1.0), 0.1) fails :bad_window
+
+  strip = Group.whole(0, 0, 1, 1)
+  expect fill(strip, each(everywhere, square(-2e7, 0.0, 1.0)), 0.1) fails :too_far_along_strip
+
+  expect fill(strip, square(1e6, 0.0, 0.0), 1e-7) fails :too_fine(_)
+}
 
 test "between two lines, either end of a window may go ten million radii and no farther" {
   (strip, limit) = each((Group.whole(0, 0, 1, 1), 1e7), (Group.of_three(0.0, 0.0, 0.25), 4e7))
@@ -79,4 +97,10 @@ test "one starting circle may be a billion times the size of another, and no mor
 
   n = 999_999_999
   expect Group.whole(-n, n + 1, n * (n + 1), n * (n + 1) + 1) fails :too_uneven
+}
+
+test "sizes may differ by a factor of a billion" {
+  n = 999_999_998
+  expect all_touch(Group.whole(-n, n + 1, n * (n + 1), n * (n + 1) + 1).shapes(), 1e-24)
+  expect Group.whole(0, 1, 40_000 * 40_000, 40_001 * 40_001) fails :too_uneven
 }

@@ -1,6 +1,7 @@
-// Each limit on a drawing, tried from both sides.
+// Each limit on a drawing and its fills, tried from both sides. group_limits.tests has a group's.
 
-import apollonian { Drawing, DrawingError, Shape }
+import apollonian { Drawing, DrawingError, Packing, Shape, Window, fill_drawing }
+import ./helpers { everywhere }
 import ./sketches { disc, ring, rose }
 
 const unit = disc(0.0, 0.0, 1.0)
@@ -79,4 +80,19 @@ test "a refusal says which rule was broken, and gives its limit" {
   expect "{DrawingError.overlap(1, 4)}" == "circles 1 and 4 overlap by more than the tolerance"
   expect "{DrawingError.tolerance_too_large(0.1)}"
     == "the tolerance can be at most 0.1, a hundredth of the smallest drawn radius"
+}
+
+test "a smallest radius under ten times the tolerance is refused, and so is a bad window" {
+  (drawing, limit) = (Drawing.new(rose, 0.001), 0.01)
+  expect drawing.finest_radius() == limit
+    and Packing.of_drawing(drawing, everywhere, limit) succeeds
+  expect fill_drawing(
+    drawing,
+    everywhere,
+    each(0.005, 0.0099999, 0.0, -1.0, F64.nan()),
+  ) fails :too_fine(limit)
+  expect fill_drawing(drawing, Window { ..everywhere, left: F64.nan() }, 1.0) fails :bad_window
+
+  // As floats, ten times the first is more than the second.
+  expect Packing.of_drawing(Drawing.new(rose, 0.07), everywhere, 0.7) succeeds
 }
