@@ -19,7 +19,7 @@ test "each circle whose box meets an area is found once" (seeds: List<(i8, i8, u
   }
 }
 
-test "few others are" {
+test "few circles are found whose boxes don't meet the area" {
   solids = List.filled_by(2500, at => solid(i8(at * 7 % 50 * 2), i8(at / 50 * 2), 0))
   tree = Tree.new(solids)
   expect solids.all(solid => tree.near(solid.box()).size < 60)

@@ -151,7 +151,7 @@ test "a window that touches a circle sees each gap around it" (start: u8, moves:
   expect_in_sight(sample, way_in(sample, starts[start % starts.size].gap, moves), F64(turn))
 }
 
-test "so it does for every circle of the first few levels" {
+test "a window on any circle of the first few levels sees each gap around it" {
   sample = each(samples)
   var work = sample.figure().starts.map(start => way_in(sample, start.gap, []))
   while work.pop() is some(way) {

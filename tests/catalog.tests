@@ -1,3 +1,5 @@
+// The list of whole starting groups.
+
 import apollonian { Group, whole_groups, whole_groups_in }
 
 fn numbers(groups: [Group]) -> List<[Int; 4]> {

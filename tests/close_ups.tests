@@ -20,7 +20,7 @@ test "a close-up adds its circles, and the contact lists take them in" {
   expect alphabetical(contacts_of(packing, "D")) == "A B C a ab ac b c"
 }
 
-test "another can be added afterwards" {
+test "a second close-up can be added after the first" {
   var packing = overview()
   packing.add_close_up(beside_d, 0.025)
   packing.add_close_up(rectangle(0.1, -0.02, 0.13, 0.02), 0.015)
@@ -82,7 +82,7 @@ test "a close-up is refused as a fill is, and the packing stays as it was" {
   expect drawn.circles == rose_overview().circles
 }
 
-test "a refusal leaves a part-filled packing part-filled" {
+test "a refused close-up leaves a part-filled packing part-filled" {
   var packing = Packing.new(classic, everywhere, 0.15)
   expect packing.add_close_up(everywhere, 1e-13) fails :too_fine(_)
   expect packing.circles.size == 4
@@ -115,7 +115,7 @@ test "in a drawing, an earlier circle stays before a close-up's of the same size
   expect alphabetical(addresses(packing, packing.circles[7..])) == "1-2-3:dbc 1-2-3:dbd"
 }
 
-test "so it does in a group that isn't whole" {
+test "in a group that isn't whole, an earlier circle stays before a close-up's of the same size" {
   (upper, lower) = (rectangle(-5.5, 7.2, -5.4, 7.3), rectangle(5.4, -7.3, 5.5, -7.2))
   (first, second, pair) = each((upper, lower, "dbd cd"), (lower, upper, "cd dbd"))
   var packing = fill(Group.of_three(-0.1, 0.2, 0.3), first, 0.9)

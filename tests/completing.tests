@@ -1,3 +1,5 @@
+// Making a starting group from three circles.
+
 import apollonian { Group, Packing, Window, fill }
 import ./measures { all_touch, clearance }
 

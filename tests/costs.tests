@@ -28,7 +28,7 @@ test "a gap that runs most of the way around a ring isn't opened if it's too thi
   expect packing.circles.size == 4 and packing.gaps_opened() <= 4
 }
 
-test "the thinnest crescents cost no more" {
+test "even the thinnest crescents open few gaps" {
   n = 999_999_998
   group = each(
     Group.whole(-n, n + 1, n * (n + 1), n * (n + 1) + 1),
@@ -111,7 +111,10 @@ test "a zoom costs only what it shows and the way there" (crescent: Crescent, pi
 }
 
 // The limit goes from a little under the crescent's largest circle to far over it.
-test "so does a whole figure, whatever the size limit" (crescent: Crescent, step: u8) {
+test "a whole figure costs only what it shows and the way there, whatever the size limit" (
+  crescent: Crescent,
+  step: u8,
+) {
   smallest = 2.0.powi(-crescent.thinness) * 1.02.powi(Int(step) - 30)
   expect_little_waste(fill(crescent.group(), Window.everywhere(), smallest))
 }

@@ -1,5 +1,4 @@
-// Which circles are equal, which ones a packing has, and what it answers for those from other
-// fills.
+// `==` and `has`, and what a packing answers for a kept circle or another fill's.
 
 import apollonian { Group, Packing, Shape, Window, fill }
 import sim
@@ -25,7 +24,7 @@ test "a packing doesn't mistake another's circle for its own" {
   expect first.has(first.circles[4]) and not first.has(second.circles[4])
 }
 
-test "nor one of the same size and index that's somewhere else" {
+test "a packing doesn't have a circle of the same size and index that's somewhere else" {
   group = Group.whole(-1, 2, 2, 3)
   upper = fill(group, Window { left: 0.5, bottom: 0.1, right: 1.0, top: 1.0 }, 0.1)
   lower = fill(group, Window { left: 0.5, bottom: -1.0, right: 1.0, top: -0.1 }, 0.1)

@@ -1,3 +1,5 @@
+// Filling a group, with the whole plane in view.
+
 import apollonian { Group, Packing, Window, fill }
 import ./helpers { everywhere }
 import ./measures { clearance, whole }

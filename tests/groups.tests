@@ -1,3 +1,5 @@
+// Making a whole starting group, and where its circles are.
+
 import apollonian { Group, Point }
 import ./measures { all_touch }
 

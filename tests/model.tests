@@ -68,7 +68,13 @@ table reach(span: Span) -> F64 {
 }
 
 // The window is centered on the rim of one of the circles, where the small ones crowd.
-test "it agrees with a plain version" (start: Start, pick: u16, turn: u8, wide: Span, tall: Span) {
+test "a fill agrees with a plain version" (
+  start: Start,
+  pick: u16,
+  turn: u8,
+  wide: Span,
+  tall: Span,
+) {
   group = start.group()
   size = 1.0 / (group.curvatures().first_where(k => k != 0.0) else panic("four lines")).abs()
   size_limit = min(size / 70.3, 1.0 / group.curvatures()[2] / 9.1)

@@ -35,7 +35,7 @@ test "between three discs, an error is at most doubled" (large: u8, middle: u8, 
   expect magnification(shapes, 1e-4, turns.map(turn => F64(turn)), 0.02) <= 2.0
 }
 
-test "beside a ring, it's magnified by at most three times the square of the sizes' ratio" (
+test "beside a ring, an error is magnified by at most three times the square of the sizes' ratio" (
   large: u8,
   middle: u8,
   turns: [u8; 3],
@@ -45,7 +45,7 @@ test "beside a ring, it's magnified by at most three times the square of the siz
   expect magnification(shapes, 1e-4, turns.map(turn => F64(turn)), 0.05) <= 3.0 * ratio * ratio
 }
 
-test "two equal discs come near that limit, if one is too far out and the other too far in" {
+test "two equal discs, one too far out and one too far in, magnify an error nearly to the limit" {
   (ratio, smallest, least) =
     each((3.0, 0.002, 2.0), (10.0, 0.01, 2.0), (100.0, 0.05, 1.8), (1000.0, 0.2, 1.5))
   shapes = trio([-ratio, 1.0, 1.0], [0.0; 3], 0.0)
@@ -70,7 +70,7 @@ test "an uneven drawing keeps its picture when it's turned exactly" {
   }
 }
 
-test "when it's turned and rounded, its gaps go by the centers as they're given" {
+test "when an uneven drawing is turned and rounded, its gaps go by the centers as they're given" {
   rounded = pair_in_ring(1.0, (960.58, 274.4), (960.02, 276.32))
   expect filled(uneven, 0.01, 2.0).circles[3..].size == 1
   expect filled(rounded, 0.01, 2.0).circles[3..].size == 687

@@ -1,3 +1,5 @@
+// Which of a group's circles a window gets.
+
 import apollonian { Group, Packing, Point, Shape, Window, fill }
 import ./helpers { addresses, everywhere, square }
 import ./measures { clearance, room_to, whole }
