@@ -3,7 +3,7 @@
 import apollonian { Circle, Drawing, Group, Packing, Window, fill, fill_drawing }
 import ./helpers {
   addresses, alphabetical, beside_d, circle_at, classic, contacts_of, everywhere, overview,
-  rectangle,
+  rectangle, square,
 }
 import ./measures { whole }
 import ./sketches { rose, two_in_ring }
@@ -121,6 +121,28 @@ test "in a group that isn't whole, an earlier circle stays before a close-up's o
   var packing = fill(Group.of_three(-0.1, 0.2, 0.3), first, 0.9)
   packing.add_close_up(second, 0.9)
   expect in_order(packing).join(" ") == "A B C D {pair}" and packing.circles[4].index == 4
+}
+
+test "a close-up's circle goes first if only its whole curvature shows that it's larger" {
+  group = Group.whole(-999_999_998, 999_999_999, 999_999_997_000_000_002, 999_999_997_000_000_003)
+  var packing = fill(group, rectangle(4e-18, 0.0, 4e-18, 1.0), 9e-19)
+  expect in_order(packing).join(" ") == "A B C D c"
+  packing.add_close_up(rectangle(-2e-18, 0.0, -2e-18, 1.0), 9e-19)
+  expect in_order(packing).join(" ") == "A B C D d c"
+
+  (c, d) = (circle_at(packing, "c"), circle_at(packing, "d"))
+  expect whole(c) == 999_999_997_000_000_006 and whole(d) == 999_999_997_000_000_003
+  expect c.radius == d.radius and c.curvature == d.curvature
+  expect d.index == 4 and c.index == 5
+}
+
+test "contact lists follow the packing's order when a close-up adds a circle's parent" {
+  var packing = fill(Group.whole(0, 0, 1, 1), square(6.0, 1.0, 0.0), 0.5)
+  expect in_order(packing).join(" ") == "A B C D cd" and contacts_of(packing, "cd") == ["A", "B"]
+  packing.add_close_up(square(4.0, 1.0, 0.0), 0.5)
+  expect in_order(packing).join(" ") == "A B C D cd c"
+  expect contacts_of(packing, "cd") == ["A", "B", "c"]
+  expect contacts_of(packing, "c") == ["A", "B", "D", "cd"]
 }
 
 test "a figure that was stopped by count gets a close-up as the README shows" {

@@ -68,6 +68,14 @@ test "the tolerance has to be a trillionth of the farthest reach from the origin
   expect Drawing.new([disc(1.7e308, 1.7e308, 1.0)], 0.001) fails :tolerance_too_small(_)
 }
 
+test "a drawing with several faults is refused for the one that comes first" {
+  shapes = [unit, disc(1.0, 0.0, 1.0), disc(1e7, 0.0, 2e6), disc(5.0, 5.0, 0.0)]
+  expect refusal(shapes, 0.5) == :radius_out_of_range(4)
+  expect refusal(shapes[..3], 0.5) == :too_uneven(3, 1)
+  expect refusal(shapes[..2], 0.5) == :tolerance_too_large(0.01)
+  expect refusal(shapes[..2], 0.001) == :overlap(1, 2)
+}
+
 test "a limit that's met in decimals is met" (hundredths: u16) {
   radius = F64(Int(hundredths) + 1) / 100.0
   shapes = [disc(0.0, 0.0, radius), ring(0.0, 0.0, F64(Int(hundredths) + 1) * 1e4)]

@@ -7,8 +7,8 @@ import ./helpers {
   addresses, alphabetical, beside_d, by_address, circle_at, classic, everywhere, filled, overview,
   rectangle,
 }
-import ./measures { looks }
-import ./sketches { disc, ring }
+import ./measures { distance, looks }
+import ./sketches { disc, parts, ring }
 import ./subjects { History, Subject }
 
 fn drawn(shapes: [Shape]) -> Packing { filled(shapes, 0.001, 1.0) }
@@ -37,6 +37,32 @@ test "a packing doesn't have a circle of the same size and index that's somewher
 test "a ring and a disc with the same center and radius are told apart" {
   (hub, rim) = (disc(0.0, 0.0, 1.0), ring(0.0, 0.0, 1.0))
   expect addresses_in([hub, rim], of: [rim, hub]) == ["2", "1"]
+}
+
+test "another fill's ring, and its circle on the ring's center, are both found" {
+  group = Group.in_ring(1.0, 1.0, 1.0)
+  middle = fill(group, rectangle(0.0, 0.0, 0.0, 0.0), 0.15)
+  expect addresses(middle, middle.circles[4..]) == ["a"]
+  (rim, hub) = (circle_at(middle, "A"), circle_at(middle, "a"))
+  expect distance(parts(hub.shape).0, parts(rim.shape).0) < 1e-15
+  expect hub.radius.to_fixed(4) == "0.1547"
+
+  packing = fill(group, everywhere, 0.15)
+  expect packing.circles.size == 14 and packing.has(rim) and packing.has(hub)
+  expect addresses(packing, [rim, hub]) == ["A", "a"]
+  expect addresses(packing, packing.contacts(hub)) == ["B", "C", "D"]
+}
+
+test "a packing doesn't have a circle that differs only in its letter or its whole curvature" {
+  (packing, other) = (overview(), fill(Group.whole(-1, 2, 3, 6), everywhere, 0.3))
+  expect other.circles.size == 6
+  expect addresses(other, other.circles.filter(circle => packing.has(circle))) == ["A", "B"]
+  for circle in other.circles[2..] {
+    expect packing.circles.any(own => own.shape == circle.shape and own.letter != circle.letter)
+  }
+
+  rim = drawn([ring(0.0, 0.0, 1.0)]).circles[0]
+  expect rim.shape == packing.circles[0].shape and not packing.has(rim)
 }
 
 test "a center at -0 is the same as one at 0" {

@@ -6,6 +6,21 @@ import ./measures { all_touch, whole }
 
 fn band(left: F64, right: F64) -> Window { Window { left, bottom: 0.0, right, top: 1.0 } }
 
+fn refusal(group: Group, window: Window, smallest: F64) -> Text {
+  _ = fill(group, window, smallest) catch e { return "{e}" }
+  panic("the fill was accepted")
+}
+
+test "a fill with several faults is refused in the words of the one that comes first" {
+  strip = Group.whole(0, 0, 1, 1)
+  expect refusal(strip, band(2e7, 0.0), 0.0) == "the window needs left <= right and bottom <= top"
+  expect refusal(strip, band(0.0, 2e7), 0.0) == "the smallest radius has to be more than 0"
+  expect refusal(strip, band(0.0, 2e7), 1e-13)
+    == "between two lines, the window has to end within ten million radii"
+  expect refusal(strip, band(0.0, 1.0), 1e-13)
+    == "in this figure, circles can't be placed below a radius of 1e-12"
+}
+
 test "a size limit that can't be met is refused" {
   group = Group.whole(-1, 2, 2, 3)
   expect fill(group, everywhere, each(0.0, -1.0, F64.nan())) fails :bad_smallest_radius
