@@ -57,7 +57,7 @@ pub type Drawing {
   internal readonly figure: Figure,
   internal readonly precision: Precision,
 }
-  claim @solids.size == @touching.size == @figure.size and are_contacts(@touching)
+  claim @solids.size == @touching.size == @figure.starter_count and are_contacts(@touching)
   claim not @figure.is_whole
   claim every start in @figure.starts {
     [a, b, c] = start.walls
@@ -95,7 +95,7 @@ pub fn Drawing.new(shapes: [Shape], tolerance: F64) -> Drawing fails DrawingErro
     Start { gap: fit([solids[walls[0]], solids[walls[1]], solids[walls[2]]], reach), walls }
   })
 
-  figure = Figure { size: solids.size, scale: scale_for(reach), is_whole: false, starts }
+  figure = Figure { starter_count: solids.size, scale: scale_for(reach), is_whole: false, starts }
   Drawing { solids, touching, figure, precision: Precision { reach, tolerance } }
 }
 

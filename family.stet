@@ -14,12 +14,12 @@ pub type Id = index of Family.members
 // Every circle that has been worked out, including those that aren't shown to the caller.
 pub type Family {
   members: List<Member>,  // The starting circles are first.
-  pub readonly starters: Size,
+  pub readonly starter_count: Size,
   is_drawing: Bool,
   pub readonly shown: Map<Location, Id> = Map(),  // The circles that the caller has been given.
   pub readonly places: ProofOnly<List<Place>>,
 }
-  claim @starters <= @members.size == @places.size
+  claim @starter_count <= @members.size == @places.size
   claim every place in @places { is_walled(@places, place) }
   claim every at, place in @places {
     if place is :filling(_, walls, _) {
@@ -40,7 +40,7 @@ pub type Family {
   }
 
   // No gap is worked out twice, however many windows see it.
-  claim every at, member in @members { has_lineage(@places, @starters, at, member) }
+  claim every at, member in @members { has_lineage(@places, @starter_count, at, member) }
   claim every first in 0..@places.size {
     every second in 0..@places.size {
       if first != second and @places[first].route() is some(route) {
@@ -59,13 +59,13 @@ pub spec fn Place.route(self) -> Route? {
 
 // Whether a circle is where its route says: in one of the figure's own gaps, or else in a part of
 // its parent's gap.
-spec fn has_lineage(places: [Place], starters: Int, at: Int, member: Member) -> Bool {
+spec fn has_lineage(places: [Place], starter_count: Int, at: Int, member: Member) -> Bool {
   some(:filling(_, walls, some(route))) = places.get(at) else return member.parent is none
   if walls.any(wall => Int(wall) >= at) { return false }
   side = route.sides.last()
-    else return member.parent is none and starters <= at == starters + route.start
+    else return member.parent is none and starter_count <= at == starter_count + route.start
   outer = walls[side]
-  starters <= Int(outer) < at
+  starter_count <= Int(outer) < at
     and member.parent == outer
     and (every i in 0..3 { member.touching.get(i) == walls[i] })
     and is_part(places[Int(outer)], outer, side, places[at])
@@ -121,7 +121,7 @@ pub spec fn Family.positions(self) -> [Int?] {
 
 // Whether this is an earlier family with more circles, none of which is shown.
 pub spec fn Family.adds_to(self, earlier: Family) -> Bool {
-  @starters == earlier.starters
+  @starter_count == earlier.starter_count
     and identical(@shown, earlier.shown)
     and earlier.places.is_prefix_of(@places)
     and every at, position in @positions() {
@@ -140,7 +140,7 @@ const group_size = 4
 
 // Begins with a starting group's circles.
 pub fn Family.new(discs: [Disc; 4]) -> Family {
-  claim result.places.size == result.starters == group_size
+  claim result.places.size == result.starter_count == group_size
     and every position in result.positions() { position is none }
   claim every at, place in result.places {
     place is :filling(gap, _, none) and gap.filler == discs[at] and gap.walls == discs.without(at)
@@ -148,7 +148,7 @@ pub fn Family.new(discs: [Disc; 4]) -> Family {
 
   var family = Family {
     members: Letter.all.map(letter => Member { letter, parent: none, touching: [] }),
-    starters: group_size,
+    starter_count: group_size,
     is_drawing: false,
     places: proof_only([]),
   }
@@ -183,13 +183,13 @@ spec fn starting_place(discs: [Disc; 4], id: Id, walls: [Id; 3]) -> Place {
 // Begins with a drawing's circles, given those that each one touches.
 pub fn Family.of_drawing(touching: [List<Int>]) -> Family {
   proved require are_contacts(touching)
-  claim result.places.size == result.starters == touching.size
+  claim result.places.size == result.starter_count == touching.size
     and every position in result.positions() { position is none }
   claim every at, place in result.places { place == :drawn(touching[at]) }
 
   var family = Family {
     members: touching.map(_ => Member { letter: :a, parent: none, touching: [] }),
-    starters: touching.size,
+    starter_count: touching.size,
     is_drawing: true,
     places: proof_only(touching.map(others => Place.drawn(others))),
   }
@@ -205,7 +205,7 @@ pub fn Family.of_drawing(touching: [List<Int>]) -> Family {
 pub fn Family.starter(self, at: Int) -> Id { Id.at(@members, at) }
 
 // The circles that fill the figure's own gaps are the first to be added.
-pub fn Family.first_filler(self, start: Int) -> Id { Id.at(@members, @starters + start) }
+pub fn Family.first_filler(self, start: Int) -> Id { Id.at(@members, @starter_count + start) }
 
 // The circle that fills a part of another's gap. It's added, unless it's been worked out before.
 pub fn Family.part(
@@ -247,7 +247,7 @@ proof fn Family.part_is_at(self, outer: Id, side: Side, place: Place, at: Int) {
     is_found and at > Int(outer) and any id in @members[outer].touching { Int(id) == at }
   }
 
-  prove has_lineage(@places, @starters, at, member) and is_walled(@places, @places[at])
+  prove has_lineage(@places, @starter_count, at, member) and is_walled(@places, @places[at])
   if @places[at].route() == place.route() {
     if member.parent is some(parent) {
       prove @places[Int(parent)].route() == @places[Int(outer)].route()
@@ -266,7 +266,7 @@ pub fn Family.add(edit self, walls: [Id; 3], place: ProofOnly<Place>) -> Id {
     else panic("three walls can't have all four letters")
 
   newest = max(walls[0], max(walls[1], walls[2]))
-  parent = if Int(newest) < @starters { none } else { some(newest) }
+  parent = if Int(newest) < @starter_count { none } else { some(newest) }
   @members.push(Member { letter, parent, touching: copy walls[..] })
   @places = proof_only(@places + [place])
   id = Id.at(@members, @members.size - 1)
@@ -280,21 +280,22 @@ pub spec fn Family.is_next(self, walls: [Id; 3], place: Place) -> Bool {
   own == walls
     and if route.sides.last() is some(side) {
       outer = walls[side]
-      @starters <= Int(outer) < @places.size
+      @starter_count <= Int(outer) < @places.size
         and (every wall in walls { wall <= outer })
         and is_part(@places[Int(outer)], outer, side, place)
         and every other in @places { other.route() != route }
     } else {
-      @places.size == @starters + route.start and every wall in walls { Int(wall) < @starters }
+      @places.size == @starter_count + route.start
+        and every wall in walls { Int(wall) < @starter_count }
     }
 }
 
 // A wall keeps its side in every part of a gap, so that's what a drawn circle's letter goes by.
 fn Family.wall_letter(self, wall: Id, if_drawn: Letter) -> Letter {
-  if @is_drawing and Int(wall) < @starters { if_drawn } else { @letter(wall) }
+  if @is_drawing and Int(wall) < @starter_count { if_drawn } else { @letter(wall) }
 }
 
-pub fn Family.gap_count(self) -> Int { @members.size - @starters }
+pub fn Family.gap_count(self) -> Int { @members.size - @starter_count }
 
 pub fn Family.show(edit self, id: Id, index: Int, location: Location) {
   require Int(id) < @members.size, @members[id].index is none
@@ -328,7 +329,7 @@ pub fn Family.letter(self, id: Id) -> Letter { @members[id].letter }
 // An address is worked out on demand because, where two circles meet, it can be a million letters
 // long.
 pub fn Family.address(self, id: Id) -> Text {
-  if Int(id) < @starters {
+  if Int(id) < @starter_count {
     return if @is_drawing { "{Int(id) + 1}" } else { @letter(id).name.upper_ascii() }
   }
 

@@ -4,7 +4,7 @@ import ./gaps { Gap }
 import ./scales { Scale, rounding_keeps_order }
 
 pub data Figure {
-  size: Size,  // How many starting circles there are.
+  starter_count: Size,  // How many starting circles there are.
   scale: Scale,
   is_whole: Bool,
   starts: List<Start>,

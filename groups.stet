@@ -155,7 +155,9 @@ internal fn Group.is_strip(self) -> Bool { @bends[1] == 0 }
 
 // The four circles, and the gaps that they close in.
 internal fn Group.figure(self) -> Figure {
-  claim result.size == 4 and identical(result.scale, @scale) and result.is_whole == @is_whole
+  claim result.starter_count == 4
+    and identical(result.scale, @scale)
+    and result.is_whole == @is_whole
   claim every start in result.starts { result.fits(start.gap) }
   claim result.starts.size == if @bends[0] < 0 or @bends[1] == 0 { 4 } else { 3 }
   claim every at, start in result.starts {
@@ -176,7 +178,7 @@ internal fn Group.figure(self) -> Figure {
     starts.push(Start { gap: gap_facing(a, b, c, d), walls: [0, 1, 2] })
   }
 
-  Figure { size: 4, scale: @scale, is_whole: @is_whole, starts }
+  Figure { starter_count: 4, scale: @scale, is_whole: @is_whole, starts }
 }
 
 // The gap on the far side of three circles from a fourth.

@@ -116,11 +116,11 @@ pub type Packing {
   internal readonly routes: ProofOnly<List<Route>>,  // One for each added circle.
 }
   // No added circle is larger than the one before it, and none that's still to come will be.
-  claim @circles.size >= @job.figure.size
-  claim every at in @job.figure.size..@circles.size { @circles[at].bend >= 0 }
+  claim @circles.size >= @job.figure.starter_count
+  claim every at in @job.figure.starter_count..@circles.size { @circles[at].bend >= 0 }
   claim @job.are_in_order(@circles)
   claim is_heap(@waiting.items(), has_larger_filler)
-  claim if @circles.size > @job.figure.size {
+  claim if @circles.size > @job.figure.starter_count {
     every site in @waiting.items() { @circles[@circles.size - 1].bend <= site.gap.filler.bend }
   }
 
@@ -132,9 +132,9 @@ pub type Packing {
   claim every site in @waiting.items() { @job.figure.fits(site.gap) }
 
   // Each added circle is due, and meets the size limit, in the first window or in a close-up.
-  claim @circles.size == @job.figure.size + @routes.size
+  claim @circles.size == @job.figure.starter_count + @routes.size
   claim every at, route in @routes {
-    @job.accounts_for(@close_ups, route, @circles[@job.figure.size + at])
+    @job.accounts_for(@close_ups, route, @circles[@job.figure.starter_count + at])
   }
 
   // Each one that's due has been added once, or else is in just one of the gaps that are waiting.
@@ -186,7 +186,7 @@ internal spec fn Packing.is_of_drawing(self, drawing: Drawing) -> Bool {
   identical(@job.figure, drawing.figure) and identical(@source, Source.drawing(drawing.precision))
 }
 
-internal spec fn Packing.first_added(self) -> Int { @job.figure.size }
+internal spec fn Packing.starter_count(self) -> Int { @job.figure.starter_count }
 
 // Whether it was asked for all that an earlier one was, and for these close-ups too.
 internal spec fn Packing.follows(self, earlier: Packing, more: [CloseUp]) -> Bool {
@@ -209,7 +209,7 @@ spec fn Packing.keeps_indexes_in(self, circles: [Circle], routes: [Route]) -> Bo
   every at, circle in @circles {
     identical(circles.get(at), some(circle)) or any other, route in routes {
       not @routes.has(route)
-        and circles.get(@first_added() + other) is some(new)
+        and circles.get(@starter_count() + other) is some(new)
         and new.is_larger(circle)
     }
   }
@@ -229,7 +229,7 @@ internal spec fn Packing.takes_in(self, other: Packing) -> Bool {
   every from, route in other.routes {
     any at, own in @routes {
       own == route
-        and @circles[@first_added() + at].looks_like(other.circles[other.first_added() + from])
+        and @circles[@starter_count() + at].looks_like(other.circles[other.starter_count() + from])
     }
   }
 }
@@ -324,7 +324,7 @@ fn Packing.begin(
   take circles: List<Circle>,
 ) -> Packing {
   proved require job.has_starters(family), job.has_shown(family, circles)
-  proved require circles.size == job.figure.size,
+  proved require circles.size == job.figure.starter_count,
     every circle in circles { circle.is_exact(job.figure) }
   claim identical(result.source, source) and identical(result.job, old job)
   claim identical(result.circles, old circles) and result.close_ups.is_empty()
@@ -350,7 +350,7 @@ pub fn Packing.add_next(edit self) -> Circle? {
     invariant identical(@circles, old @circles) and @routes == old @routes
     invariant identical(@job, old @job) and @job.can_wait(@waiting.items())
     invariant @job.has_begun(@family) and @job.has_routes(@family.places, @circles, @routes)
-    invariant if @circles.size > @job.figure.size {
+    invariant if @circles.size > @job.figure.starter_count {
       none_before(@circles[@circles.size - 1].bend, @waiting.items())
     }
 
@@ -382,7 +382,7 @@ pub fn Packing.add_next(edit self) -> Circle? {
 // Finishing goes down to the radius that the packing began with, so one that was stopped by count
 // can run out of memory. Fill it again at its last circle's radius, and give that the close-up.
 pub fn Packing.add_close_up(edit self, window: Window, smallest_radius: F64) fails FillError {
-  spec size = (old @job).figure.size
+  spec starter_count = (old @job).figure.starter_count
   spec earlier = old self
 
   claim succeeds == (old @source).accepts(window, smallest_radius)
@@ -391,7 +391,7 @@ pub fn Packing.add_close_up(edit self, window: Window, smallest_radius: F64) fai
     @is_full() and @is_close_up_of(old self, window, smallest_radius)
   }
 
-  claim identical(@circles[..size], (old @circles)[..size])
+  claim identical(@circles[..starter_count], (old @circles)[..starter_count])
   claim if @job.figure.has_ordered_sizes() { earlier.keeps_indexes_in(@circles, @routes) }
 
   view = @source.checked_view(window, smallest_radius)
@@ -401,7 +401,9 @@ pub fn Packing.add_close_up(edit self, window: Window, smallest_radius: F64) fai
   job = @job.turned_to(close_up)
   job.show_missing(edit @family, edit @circles, edit @routes)
   @close_ups.push(close_up)
-  prove every at, route in @routes { @job.accounts_for(@close_ups, route, @circles[size + at]) }
+  prove every at, route in @routes {
+    @job.accounts_for(@close_ups, route, @circles[starter_count + at])
+  }
 
   spec unsorted = @circles
   spec unsorted_routes = @routes
@@ -703,29 +705,31 @@ fn Job.put_in_order(
   edit circles: List<Circle>,
   edit routes: ProofOnly<List<Route>>,
 ) {
-  spec size = @figure.size
+  spec starter_count = @figure.starter_count
 
   proved require @has_shown(family, circles), @has_routes(family.places, circles, routes)
   proved require @are_measured(circles)
   claim @has_shown(family, circles), @has_routes(family.places, circles, routes)
   claim family.places == old family.places and circles.size == old circles.size
-  claim identical(circles[..size], (old circles)[..size])
+  claim identical(circles[..starter_count], (old circles)[..starter_count])
   claim @are_in_order(circles)
   claim if @figure.has_ordered_sizes() { @keeps_settled(old circles, circles) }
   claim @has_reordered(old circles, old routes, circles, routes)
 
-  circles[@figure.size..].sort_with(Circle.is_larger)
+  circles[@figure.starter_count..].sort_with(Circle.is_larger)
   spec sorted = circles
   proof sort_keeps_all(self, family, old circles, sorted)
   proof @sizes_can_be_sorted(old circles)
-  prove every at in size..sorted.size {
-    if @figure.has_ordered_sizes() and is_settled(old circles, size, at) { sorted[at].index == at }
+  prove every at in starter_count..sorted.size {
+    if @figure.has_ordered_sizes() and is_settled(old circles, starter_count, at) {
+      sorted[at].index == at
+    }
   } by {
     settled_stays(self, family, old circles, sorted, at)
   }
 
-  routes = proof_only(sorted[size..].map(circle => routes[circle.index - size]))
-  for index in @figure.size..circles.size {
+  routes = proof_only(sorted[starter_count..].map(circle => routes[circle.index - starter_count]))
+  for index in @figure.starter_count..circles.size {
     invariant every at, circle in circles {
       identical(circle, if at < index { Circle { ..sorted[at], index: at } } else { sorted[at] })
     }

@@ -35,7 +35,7 @@ pub proof fn none_is_out_of_order(packing: Packing, first: Int, second: Int) {
   spec earlier = packing.circles[first]
   spec later = packing.circles[second]
 
-  require packing.first_added() <= first <= second < packing.circles.size
+  require packing.starter_count() <= first <= second < packing.circles.size
 
   claim if later.whole_curvature is not none or rounding_keeps_order() {
     earlier.radius >= later.radius and earlier.curvature <= later.curvature
@@ -145,8 +145,8 @@ pub proof fn none_is_skipped_in_a_drawing(
   require rounding_keeps_order()
 
   claim if fill_drawing(drawing, window, smallest) returns packing {
-    any at in figure.size..packing.circles.size {
-      packing.routes[at - figure.size] == route
+    any at in figure.starter_count..packing.circles.size {
+      packing.routes[at - figure.starter_count] == route
         and packing.circles[at].shows(figure.scale, gap.filler)
     }
   }
@@ -165,9 +165,9 @@ pub proof fn none_is_made_up_in_a_drawing(
   spec figure = drawing.figure
 
   require packing.is_for_drawing(drawing, window, smallest),
-    figure.size <= at < packing.circles.size
+    figure.starter_count <= at < packing.circles.size
 
-  claim gap_at(figure, packing.routes[at - figure.size]) is some(gap)
+  claim gap_at(figure, packing.routes[at - figure.starter_count]) is some(gap)
     and packing.circles[at].shows(figure.scale, gap.filler)
     and drawing.precision.view(window).admits_circle(gap.filler)
   claim packing.circles[at].radius >= smallest
@@ -177,7 +177,7 @@ pub proof fn none_is_made_up_in_a_drawing(
 pub proof fn the_drawn_come_first(shapes: [Shape], tolerance: F64, window: Window, smallest: F64) {
   claim if Drawing.new(shapes, tolerance) returns drawing
       and fill_drawing(drawing, window, smallest) returns packing {
-    packing.first_added() == shapes.size
+    packing.starter_count() == shapes.size
       and (every at, shape in shapes { identical(packing.circles[at].shape, shape) })
       and every circle in packing.circles { circle.whole_curvature is none }
   }

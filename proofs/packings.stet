@@ -72,13 +72,13 @@ spec fn Job.has_extended(
   circles: [Circle],
   routes: [Route],
 ) -> Bool {
-  circles.size == @figure.size + routes.size
+  circles.size == @figure.starter_count + routes.size
     and old_circles.size <= circles.size
     and (every at, circle in old_circles { identical(circles[at], circle) })
     and old_routes.is_prefix_of(routes)
     and every at in old_routes.size..routes.size {
-      @calls_for(routes[at], circles[@figure.size + at])
-        and @is_at(routes[at], circles[@figure.size + at])
+      @calls_for(routes[at], circles[@figure.starter_count + at])
+        and @is_at(routes[at], circles[@figure.starter_count + at])
     }
 }
 
@@ -90,12 +90,12 @@ spec fn Job.has_reordered(
   circles: [Circle],
   routes: [Route],
 ) -> Bool {
-  size = @figure.size
-  size + old_routes.size == old_circles.size == circles.size == size + routes.size
+  starter_count = @figure.starter_count
+  starter_count + old_routes.size == old_circles.size == circles.size == starter_count + routes.size
     and (every route in old_routes { routes.has(route) })
     and every at, route in routes {
       any from, own in old_routes {
-        own == route and circles[size + at].is_moved(old_circles[size + from])
+        own == route and circles[starter_count + at].is_moved(old_circles[starter_count + from])
       }
     }
 }
@@ -141,7 +141,7 @@ spec fn Site.is_in(self, places: [Place]) -> Bool { places.get(Int(@filler)) == 
 
 // The family has just the starting circles, which are the walls of the figure's own gaps.
 spec fn Job.has_starters(self, family: Family) -> Bool {
-  family.places.size == family.starters
+  family.places.size == family.starter_count
     and (every place in family.places { place.route() is none })
     and @has_named(family, [])
     and every start in @figure.starts {
@@ -156,7 +156,7 @@ spec fn Job.has_begun(self, family: Family) -> Bool {
 
 spec fn Job.has_start(self, family: Family, start: Int) -> Bool {
   @figure.starts.get(start) is some(own)
-    and family.places.get(family.starters + start) is some(:filling(gap, [a, b, c], route))
+    and family.places.get(family.starter_count + start) is some(:filling(gap, [a, b, c], route))
     and gap == own.gap
     and [Int(a), Int(b), Int(c)] == own.walls
     and route == Route { start, sides: [] }
@@ -190,9 +190,10 @@ spec fn Job.has_shown(self, family: Family, circles: [Circle]) -> Bool {
 
 // The family has the same route for each added circle, and none for a starting one.
 spec fn Job.has_routes(self, places: [Place], circles: [Circle], routes: [Route]) -> Bool {
-  circles.size == @figure.size + routes.size and every at, circle in circles {
+  circles.size == @figure.starter_count + routes.size and every at, circle in circles {
     places.get(Int(circle.id)) is some(place)
-      and place.route() == if at < @figure.size { none } else { some(routes[at - @figure.size]) }
+      and place.route()
+        == if at < @figure.starter_count { none } else { some(routes[at - @figure.starter_count]) }
   }
 }
 
@@ -208,12 +209,12 @@ spec fn Job.measures(self, circle: Circle) -> Bool {
 }
 
 spec fn Job.are_measured(self, circles: [Circle]) -> Bool {
-  every at in @figure.size..circles.size { @measures(circles[at]) }
+  every at in @figure.starter_count..circles.size { @measures(circles[at]) }
 }
 
 // A fill goes by bends, and a close-up by the sizes that a caller reads.
 spec fn Job.are_in_order(self, circles: [Circle]) -> Bool {
-  every at in @figure.size + 1..circles.size {
+  every at in @figure.starter_count + 1..circles.size {
     if @figure.has_ordered_sizes() {
       circles[at - 1].bend <= circles[at].bend or not circles[at].is_larger(circles[at - 1])
     }
@@ -227,17 +228,17 @@ spec fn Circle.is_no_smaller(self, other: Circle) -> Bool {
 }
 
 // Whether no added circle, up to this one, has a larger one after it.
-spec fn is_settled(circles: [Circle], size: Int, at: Int) -> Bool {
+spec fn is_settled(circles: [Circle], starter_count: Int, at: Int) -> Bool {
   every first, earlier in circles {
     every second, later in circles {
-      if size <= first <= at and first < second { not later.is_larger(earlier) }
+      if starter_count <= first <= at and first < second { not later.is_larger(earlier) }
     }
   }
 }
 
 spec fn Job.keeps_settled(self, old_circles: [Circle], circles: [Circle]) -> Bool {
   circles.size == old_circles.size and every at, circle in old_circles {
-    if is_settled(old_circles, @figure.size, at) { identical(circles[at], circle) }
+    if is_settled(old_circles, @figure.starter_count, at) { identical(circles[at], circle) }
   }
 }
 
@@ -251,14 +252,14 @@ proof fn Job.sizes_compare(self, a: Circle, b: Circle) {
 }
 
 proof fn Job.sizes_can_be_sorted(self, circles: [Circle]) {
-  require @figure.size <= circles.size, @are_measured(circles)
+  require @figure.starter_count <= circles.size, @are_measured(circles)
   claim if @figure.has_ordered_sizes() {
-    is_strict_weak_order(circles[@figure.size..], Circle.is_larger)
+    is_strict_weak_order(circles[@figure.starter_count..], Circle.is_larger)
   }
 
   if not @figure.has_ordered_sizes() { return }
-  prove every a in circles[@figure.size..] {
-    every b in circles[@figure.size..] {
+  prove every a in circles[@figure.starter_count..] {
+    every b in circles[@figure.starter_count..] {
       a.is_no_smaller(b) == (not b.is_larger(a)) and (a.is_no_smaller(b) or b.is_no_smaller(a))
     }
   } by {
@@ -269,34 +270,41 @@ proof fn Job.sizes_can_be_sorted(self, circles: [Circle]) {
 
 // A stable sort leaves the settled circles where they are.
 proof fn settled_stays(job: Job, family: Family, circles: [Circle], sorted: [Circle], at: Int) {
-  spec size = job.figure.size
+  spec starter_count = job.figure.starter_count
 
-  require job.has_shown(family, circles), size <= at < circles.size == sorted.size
-  require identical(sorted[..size], circles[..size]), is_settled(circles, size, at)
-  require sorted[size..].sorted(Circle.is_larger),
-    keeps_ties(sorted[size..], circles[size..], Circle.is_larger)
+  require job.has_shown(family, circles), starter_count <= at < circles.size == sorted.size
+  require identical(sorted[..starter_count], circles[..starter_count]),
+    is_settled(circles, starter_count, at)
+  require sorted[starter_count..].sorted(Circle.is_larger),
+    keeps_ties(sorted[starter_count..], circles[starter_count..], Circle.is_larger)
   decreases at
 
   claim every before in 0..at + 1 { sorted[before].index == before }
 
   sort_keeps_all(job, family, circles, sorted)
-  if at > size { settled_stays(job, family, circles, sorted, at - 1) }
+  if at > starter_count { settled_stays(job, family, circles, sorted, at - 1) }
   if sorted.find_where(circle => circle.index == at) is some(now) and now > at {
-    tied_items_kept_order(sorted[size..], circles[size..], at - size, now - size, Circle.is_larger)
+    tied_items_kept_order(
+      sorted[starter_count..],
+      circles[starter_count..],
+      at - starter_count,
+      now - starter_count,
+      Circle.is_larger,
+    )
   }
 }
 
 // When circles are put after a packing's own, just a larger one can unsettle one of those.
 proof fn Packing.only_new_ones_unsettle(self, circles: [Circle], at: Int) {
-  spec size = @job.figure.size
+  spec starter_count = @job.figure.starter_count
 
-  require @job.figure.has_ordered_sizes(), size <= at < @circles.size <= circles.size
-  require @job.are_measured(circles), not is_settled(circles, size, at)
+  require @job.figure.has_ordered_sizes(), starter_count <= at < @circles.size <= circles.size
+  require @job.are_measured(circles), not is_settled(circles, starter_count, at)
   require every index, circle in @circles { identical(circles[index], circle) }
 
   claim any new in @circles.size..circles.size { circles[new].is_larger(circles[at]) }
 
-  prove every first in size..@circles.size {
+  prove every first in starter_count..@circles.size {
     every second in first..@circles.size { @circles[first].is_no_smaller(@circles[second]) }
   } by {
     @sizes_are_in_order(first, second)
@@ -310,7 +318,7 @@ proof fn Packing.gives_way_to_larger(
   circles: [Circle],
   routes: [Route],
 ) {
-  spec size = @job.figure.size
+  spec starter_count = @job.figure.starter_count
 
   require @job.has_reordered(unsorted, unsorted_routes, circles, routes),
     @job.are_measured(unsorted)
@@ -323,14 +331,14 @@ proof fn Packing.gives_way_to_larger(
   if not @job.figure.has_ordered_sizes() { return }
   prove every new in @circles.size..unsorted.size {
     any other, route in routes {
-      route == unsorted_routes[new - size]
+      route == unsorted_routes[new - starter_count]
         and not @routes.has(route)
-        and circles[size + other].is_moved(unsorted[new])
+        and circles[starter_count + other].is_moved(unsorted[new])
     }
   }
 
   prove every at in 0..@circles.size {
-    if not is_settled(unsorted, size, at) {
+    if not is_settled(unsorted, starter_count, at) {
       any new in @circles.size..unsorted.size { unsorted[new].is_larger(unsorted[at]) }
     }
   } by {
@@ -353,15 +361,18 @@ proof fn Job.routes_differ(self, family: Family, circles: [Circle], routes: [Rou
 
 // Until the circles are renumbered, each one's index says where it came from.
 proof fn sort_keeps_all(job: Job, family: Family, circles: [Circle], sorted: [Circle]) {
-  spec size = job.figure.size
+  spec starter_count = job.figure.starter_count
 
-  require job.has_shown(family, circles), size <= circles.size == sorted.size
-  require identical(sorted[..size], circles[..size]),
-    is_permutation(sorted[size..], circles[size..])
+  require job.has_shown(family, circles), starter_count <= circles.size == sorted.size
+  require identical(sorted[..starter_count], circles[..starter_count]),
+    is_permutation(sorted[starter_count..], circles[starter_count..])
 
   claim every at, circle in sorted {
-    (if at < size { circle.index == at } else { size <= circle.index < circles.size })
-      and identical(circle, circles[circle.index])
+    (if at < starter_count {
+      circle.index == at
+    } else {
+      starter_count <= circle.index < circles.size
+    }) and identical(circle, circles[circle.index])
   }
 
   claim every from in 0..circles.size {
@@ -402,7 +413,7 @@ internal proof fn Packing.sizes_are_in_order(self, first: Int, second: Int) {
   spec earlier = @circles[first]
   spec later = @circles[second]
 
-  require @job.figure.size <= first <= second < @circles.size
+  require @job.figure.starter_count <= first <= second < @circles.size
 
   decreases second
 
@@ -465,8 +476,9 @@ internal proof fn Packing.has_added(self, route: Route, gap: Gap) {
   require @job.figure.scale.radius_of(gap.filler.bend) >= @job.smallest_radius
   require gap.filler.bend <= Int.max_value() or rounding_keeps_order()
   require @job.view.admits_circle(gap.filler), is_in_sight(@job.view, @job.figure, route)
-  claim any at in @job.figure.size..@circles.size {
-    @routes[at - @job.figure.size] == route and @circles[at].shows(@job.figure.scale, gap.filler)
+  claim any at in @job.figure.starter_count..@circles.size {
+    @routes[at - @job.figure.starter_count] == route
+      and @circles[at].shows(@job.figure.scale, gap.filler)
   }
 
   way_is_open(@job, route, gap, route, gap.filler.bend)
