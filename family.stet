@@ -1,6 +1,6 @@
 // Which gap each circle came from, and so its address and the circles that it touches.
 
-import ./gaps { Disc, Gap, Side, misfit }
+import ./gaps { IntCircle, Gap, Side, misfit }
 import ./plane { Location }
 import ./routes { Route }
 import ./trios { are_contacts, name_of }
@@ -90,7 +90,7 @@ pub spec fn is_walled(places: [Place], place: Place) -> Bool {
   }
 }
 
-// A drawn circle has no one Disc, since it's fitted anew for each of its gaps.
+// A drawn circle has no one IntCircle, since it's fitted anew for each of its gaps.
 pub spec fn are_walls(places: [Place], ids: [Int; 3], gap: Gap) -> Bool {
   [a, b, c] = ids
   a != b and a != c and b != c and every side, id in ids {
@@ -139,11 +139,13 @@ type Member {
 const group_size = 4
 
 // Begins with a starting group's circles.
-pub fn Family.new(discs: [Disc; 4]) -> Family {
+pub fn Family.new(circles: [IntCircle; 4]) -> Family {
   claim result.places.size == result.starter_count == group_size
     and every position in result.positions() { position is none }
   claim every at, place in result.places {
-    place is :filling(gap, _, none) and gap.filler == discs[at] and gap.walls == discs.without(at)
+    place is :filling(gap, _, none)
+      and gap.filler == circles[at]
+      and gap.walls == circles.without(at)
   }
 
   var family = Family {
@@ -163,21 +165,21 @@ pub fn Family.new(discs: [Disc; 4]) -> Family {
   family.members[d].touching = [a, b, c]
   family.places = proof_only(
     [
-      starting_place(discs, a, [b, c, d]),
-      starting_place(discs, b, [a, c, d]),
-      starting_place(discs, c, [a, b, d]),
-      starting_place(discs, d, [a, b, c]),
+      starting_place(circles, a, [b, c, d]),
+      starting_place(circles, b, [a, c, d]),
+      starting_place(circles, c, [a, b, d]),
+      starting_place(circles, d, [a, b, c]),
     ]
   )
 
   family
 }
 
-spec fn starting_place(discs: [Disc; 4], id: Id, walls: [Id; 3]) -> Place {
+spec fn starting_place(circles: [IntCircle; 4], id: Id, walls: [Id; 3]) -> Place {
   require Int(id) < group_size, every wall in walls { Int(wall) < group_size }
 
-  around = [discs[Int(walls[0])], discs[Int(walls[1])], discs[Int(walls[2])]]
-  :filling(Gap { walls: around, filler: discs[Int(id)] }, walls, none)
+  around = [circles[Int(walls[0])], circles[Int(walls[1])], circles[Int(walls[2])]]
+  :filling(Gap { walls: around, filler: circles[Int(id)] }, walls, none)
 }
 
 // Begins with a drawing's circles, given those that each one touches.

@@ -2,7 +2,7 @@
 // any misfit, so this is done in big integers, to far more bits than are kept.
 
 import big { Integer }
-import ./gaps { Disc, Gap }
+import ./gaps { IntCircle, Gap }
 import ./scales { Scale, bend_bits, fraction_bits }
 import ./solids { Solid }
 
@@ -26,10 +26,10 @@ pub fn fit(circles: [Solid; 3], reach: F64) -> Gap {
 
   walls = [wall(a, radii[0]), wall(b, radii[1]), wall(c, radii[2])]
   corners = through_corners(a, b, c, radii)
-  filler = Disc {
-    bend: walls.sum(disc => disc.bend) + 2 * corners.bend,
-    x: walls.sum(disc => disc.x) + 2 * corners.x,
-    y: walls.sum(disc => disc.y) + 2 * corners.y,
+  filler = IntCircle {
+    bend: walls.sum(circle => circle.bend) + 2 * corners.bend,
+    x: walls.sum(circle => circle.x) + 2 * corners.x,
+    y: walls.sum(circle => circle.y) + 2 * corners.y,
   }
 
   Gap { walls, filler }
@@ -54,15 +54,15 @@ fn sum_of_radii(p: Center, q: Center) -> Integer {
   if p.is_ring or q.is_ring { distance.neg() } else { distance }
 }
 
-fn wall(center: Center, radius: Integer) -> Disc {
-  disc_over(radius, Integer.from_int(1), center.x, center.y)
+fn wall(center: Center, radius: Integer) -> IntCircle {
+  from_fractions(radius, Integer.from_int(1), center.x, center.y)
 }
 
 // The circle through the gap's corners, with the gap on its solid side. Its curvature is the area
 // of the centers' triangle over the product of the radii. Descartes' equation gives that as a
 // square root, but then neither the sign nor the size can be trusted where two circles nearly span
 // a ring.
-fn through_corners(a: Center, b: Center, c: Center, radii: [Integer; 3]) -> Disc {
+fn through_corners(a: Center, b: Center, c: Center, radii: [Integer; 3]) -> IntCircle {
   (across, up) = (b.x.sub(a.x), b.y.sub(a.y))
   twice_area = across.mul(c.y.sub(a.y)).sub(up.mul(c.x.sub(a.x)))
   twice_product = radii[0].mul(radii[1]).mul(radii[2]).shl(1)
@@ -72,12 +72,12 @@ fn through_corners(a: Center, b: Center, c: Center, radii: [Integer; 3]) -> Disc
   // line from a to b.
   x = twice_area.mul(a.x.mul(radii[1]).add(b.x.mul(radii[0]))).sub(twice_product.mul(up))
   y = twice_area.mul(a.y.mul(radii[1]).add(b.y.mul(radii[0]))).add(twice_product.mul(across))
-  disc_over(twice_product.mul(ab), twice_area.mul(ab), x, y)
+  from_fractions(twice_product.mul(ab), twice_area.mul(ab), x, y)
 }
 
-// A Disc from three fractions with the same denominator.
-fn disc_over(bottom: Integer, curvature: Integer, x: Integer, y: Integer) -> Disc {
-  Disc {
+// An IntCircle from three fractions with the same denominator.
+fn from_fractions(bottom: Integer, curvature: Integer, x: Integer, y: Integer) -> IntCircle {
+  IntCircle {
     bend: quotient(curvature.shl(bend_bits + working_bits), bottom),
     x: quotient(x.shl(fraction_bits), bottom),
     y: quotient(y.shl(fraction_bits), bottom),

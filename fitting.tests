@@ -5,10 +5,10 @@ fn solid(x: F64, y: F64, signed_radius: F64) -> Solid {
   Solid { center: Point { x, y }, radius: signed_radius.abs(), is_ring: signed_radius < 0.0 }
 }
 
-fn seen(disc: Disc, reach: F64) -> Solid {
+fn seen(circle: IntCircle, reach: F64) -> Solid {
   scale = scale_for(reach)
-  point = scale.center_of(disc)
-  solid(point.x, point.y, 1.0 / scale.curvature_of(disc.bend))
+  point = scale.center_of(circle)
+  solid(point.x, point.y, 1.0 / scale.curvature_of(circle.bend))
 }
 
 fn Solid.is_about(self, other: Solid) -> Bool {

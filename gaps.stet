@@ -3,19 +3,19 @@
 // A circle as three numbers: its curvature, and its curvature times each coordinate of its center.
 // The group that it comes from chooses their units. A ring, which holds the other circles inside
 // it, has a negative bend. A line has a bend of 0, and x and y point to its solid side.
-pub data Disc { bend: i128, x: i128, y: i128 }
+pub data IntCircle { bend: i128, x: i128, y: i128 }
 
 // One of a gap's three walls.
 pub type Side = Int where 0 <= it < 3
 
 // The space between three touching circles, and the circle in it that touches them all.
-pub data Gap { walls: [Disc; 3], filler: Disc }
+pub data Gap { walls: [IntCircle; 3], filler: IntCircle }
 
 // Exactly two circles touch three that touch each other. Given one, this returns the other.
-pub fn other_circle(a: Disc, b: Disc, c: Disc, known: Disc) -> Disc {
+pub fn other_circle(a: IntCircle, b: IntCircle, c: IntCircle, known: IntCircle) -> IntCircle {
   // Adding doubles an i128 more quickly than multiplying does.
   (bend, x, y) = (a.bend + b.bend + c.bend, a.x + b.x + c.x, a.y + b.y + c.y)
-  Disc { bend: bend + bend - known.bend, x: x + x - known.x, y: y + y - known.y }
+  IntCircle { bend: bend + bend - known.bend, x: x + x - known.x, y: y + y - known.y }
 }
 
 // Returns one of the three gaps that the filler leaves: the one that it cuts off from a given wall.
@@ -32,9 +32,9 @@ pub fn Gap.part(self, side: Side) -> Gap {
 
 // The circle through the gap's three corners, which is solid on the side away from the gap. The gap
 // is just what this and the walls leave clear.
-pub fn Gap.fence(self) -> Disc {
+pub fn Gap.fence(self) -> IntCircle {
   [a, b, c] = @walls
-  Disc {
+  IntCircle {
     bend: (a.bend + b.bend + c.bend - @filler.bend) / 2,
     x: (a.x + b.x + c.x - @filler.x) / 2,
     y: (a.y + b.y + c.y - @filler.y) / 2,
@@ -100,7 +100,7 @@ pub proof fn Gap.parts_have_none_below(self, least: Int, side: Side) {
 
 // Descartes' equation has two answers for a gap's walls, which add up to twice the walls. This says
 // that the filler is one and a given circle is the other.
-pub spec fn Gap.is_opposite(self, other: Disc) -> Bool {
+pub spec fn Gap.is_opposite(self, other: IntCircle) -> Bool {
   @filler.bend + other.bend == 2 * @walls.sum(wall => wall.bend)
     and @filler.x + other.x == 2 * @walls.sum(wall => wall.x)
     and @filler.y + other.y == 2 * @walls.sum(wall => wall.y)

@@ -3,7 +3,7 @@
 import big { Integer }
 import ./completing { complete }
 import ./figures { Figure, Start }
-import ./gaps { Disc, Gap, misfit, other_circle }
+import ./gaps { IntCircle, Gap, misfit, other_circle }
 import ./plane { Shape, Window }
 import ./scales { Scale, Unit, one }
 import ./views { View }
@@ -131,7 +131,7 @@ pub fn Group.whole_curvatures(self) -> [Int; 4]? {
 
 // Where the four circles are. A ring is centered on the origin, with the second circle at its
 // bottom. Without a ring, the first two circles touch at the origin, with the second on top.
-pub fn Group.shapes(self) -> [Shape; 4] { map_four(@discs(), disc => @shape_of(disc)) }
+pub fn Group.shapes(self) -> [Shape; 4] { map_four(@int_circles(), circle => @shape_of(circle)) }
 
 // The smallest radius that can be asked for. It's a trillionth of the figure's extent, unless a
 // whole curvature would then be too large for an Int.
@@ -162,11 +162,11 @@ internal fn Group.figure(self) -> Figure {
   claim result.starts.size == if @bends[0] < 0 or @bends[1] == 0 { 4 } else { 3 }
   claim every at, start in result.starts {
     start.walls == [0, 1, 2, 3].without(at)
-      and start.gap.walls == @discs().without(at)
-      and start.gap.is_opposite(@discs()[at])
+      and start.gap.walls == @int_circles().without(at)
+      and start.gap.is_opposite(@int_circles()[at])
   }
 
-  [a, b, c, d] = @discs()
+  [a, b, c, d] = @int_circles()
   var starts: List<Start> = [
     Start { gap: gap_facing(b, c, d, a), walls: [1, 2, 3] },
     Start { gap: gap_facing(a, c, d, b), walls: [0, 2, 3] },
@@ -182,43 +182,48 @@ internal fn Group.figure(self) -> Figure {
 }
 
 // The gap on the far side of three circles from a fourth.
-fn gap_facing(a: Disc, b: Disc, c: Disc, behind: Disc) -> Gap {
+fn gap_facing(a: IntCircle, b: IntCircle, c: IntCircle, behind: IntCircle) -> Gap {
   Gap { walls: [a, b, c], filler: other_circle(a, b, c, behind) }
 }
 
-internal fn Group.discs(self) -> [Disc; 4] {
+internal fn Group.int_circles(self) -> [IntCircle; 4] {
   claim every at in 0..4 { result[at].bend == @bends[at] }
 
   [a, b, c, d] = @bends
-  below = Disc { bend: a, x: 0, y: -one }
-  above = Disc { bend: b, x: 0, y: one }
+  below = IntCircle { bend: a, x: 0, y: -one }
+  above = IntCircle { bend: b, x: 0, y: one }
   if @is_strip() {
-    return [below, above, Disc { bend: c, x: 0, y: one }, Disc { bend: d, x: 2 * one, y: one }]
+    return [
+      below,
+      above,
+      IntCircle { bend: c, x: 0, y: one },
+      IntCircle { bend: d, x: 2 * one, y: one },
+    ]
   }
 
   // Inverting about the origin turns the first two circles into parallel lines, and the others into
   // equal circles between them. Undoing that gives these, with no square root to take.
   x = fraction(d - a - b - c, a + b)
   y = fraction(b - a, a + b)
-  discs = [below, above, Disc { bend: c, x, y }, Disc { bend: d, x: x + 2 * one, y }]
-  if a >= 0 { return discs }
-  map_four(discs, disc => Disc { ..disc, y: disc.y - fraction(disc.bend, -a) })
+  circles = [below, above, IntCircle { bend: c, x, y }, IntCircle { bend: d, x: x + 2 * one, y }]
+  if a >= 0 { return circles }
+  map_four(circles, circle => IntCircle { ..circle, y: circle.y - fraction(circle.bend, -a) })
 }
 
 fn fraction(top: i128, bottom: i128) -> i128 {
   top.mul_div(one, bottom, :half_even) else panic("a group's sizes are within max_size_ratio")
 }
 
-internal fn Group.shape_of(self, disc: Disc) -> Shape {
-  if disc.bend > 0 {
-    return :disc(@scale.center_of(disc), @scale.radius_of(disc.bend))
+internal fn Group.shape_of(self, circle: IntCircle) -> Shape {
+  if circle.bend > 0 {
+    return :disc(@scale.center_of(circle), @scale.radius_of(circle.bend))
   }
 
-  if disc.bend < 0 {
-    return :ring(@scale.center_of(disc), @scale.radius_of(disc.bend))
+  if circle.bend < 0 {
+    return :ring(@scale.center_of(circle), @scale.radius_of(circle.bend))
   }
 
-  :line(if disc.y < 0 { 0.0 } else { 2.0 * @scale.radius_of(@bends[2]) })
+  :line(if circle.y < 0 { 0.0 } else { 2.0 * @scale.radius_of(@bends[2]) })
 }
 
 fn map_four<T, U>(items: [T; 4], f: fn(T) -> U) -> [U; 4] {

@@ -5,7 +5,7 @@ part proofs/packings
 import ./drawings { Drawing, Precision }
 import ./family { Family, Id, Letter, Place, are_walls, touch }
 import ./figures { Figure, Start }
-import ./gaps { Disc, Gap, Side, misfit, narrow }
+import ./gaps { IntCircle, Gap, Side, misfit, narrow }
 import ./groups { Group }
 import ./plane { Shape, Window }
 import ./routes { Route, gap_at, is_in_sight }
@@ -57,13 +57,13 @@ spec fn Circle.is_exact(self, figure: Figure) -> Bool {
 }
 
 // Whether this is how a caller sees a disc.
-internal spec fn Circle.shows(self, scale: Scale, disc: Disc) -> Bool {
+internal spec fn Circle.shows(self, scale: Scale, int_circle: IntCircle) -> Bool {
   opaque
 
-  @bend == disc.bend
-    and identical(@shape, :disc(scale.center_of(disc), scale.radius_of(disc.bend)))
-    and identical(@radius, scale.radius_of(disc.bend))
-    and identical(@curvature, scale.curvature_of(disc.bend))
+  @bend == int_circle.bend
+    and identical(@shape, :disc(scale.center_of(int_circle), scale.radius_of(int_circle.bend)))
+    and identical(@radius, scale.radius_of(int_circle.bend))
+    and identical(@curvature, scale.curvature_of(int_circle.bend))
 }
 
 // The same for one of a group's four circles, which may be a ring or a line.
@@ -71,7 +71,9 @@ spec fn Circle.is_starter(self, group: Group, at: Int) -> Bool {
   require 0 <= at < 4
 
   @bend == group.bends[at]
-    and (if group.discs() returns discs { identical(@shape, group.shape_of(discs[at])) })
+    and (if group.int_circles() returns int_circles {
+      identical(@shape, group.shape_of(int_circles[at]))
+    })
     and identical(@radius, group.scale.radius_of(@bend))
     and identical(@curvature, group.scale.curvature_of(@bend))
 }
@@ -276,15 +278,17 @@ pub fn Packing.new(group: Group, window: Window, smallest_radius: F64) -> Packin
   source = Source.group(group)
   view = source.checked_view(window, smallest_radius)
   job = Job { figure: group.figure(), view, smallest_radius }
-  discs = group.discs()
-  var circles = List<Circle>(), family = Family.new(discs)
-  for index, disc in discs {
+  int_circles = group.int_circles()
+  var circles = List<Circle>(), family = Family.new(int_circles)
+  for index, int_circle in int_circles {
     invariant circles.size == index and job.has_shown(family, circles) and job.has_named(family, [])
     invariant every at, circle in circles {
       circle.is_starter(group, at) and circle.is_exact(job.figure)
     }
 
-    circles.push(job.show(edit family, family.starter(index), disc, group.shape_of(disc), index))
+    circles.push(
+      job.show(edit family, family.starter(index), int_circle, group.shape_of(int_circle), index)
+    )
   }
 
   Packing.begin(source, job, family, circles)
@@ -660,8 +664,8 @@ fn Job.splits(self, gap: Gap) -> Bool {
   @view.sees_gap(gap)
 }
 
-fn Job.is_large_enough(self, disc: Disc) -> Bool {
-  @figure.scale.radius_of(disc.bend) >= @smallest_radius
+fn Job.is_large_enough(self, int_circle: IntCircle) -> Bool {
+  @figure.scale.radius_of(int_circle.bend) >= @smallest_radius
 }
 
 // Opens the same gaps as a fill of its own would, whatever the other windows see, and puts the
@@ -764,11 +768,18 @@ fn Job.show_filler(self, edit family: Family, site: Site, circles: [Circle]) -> 
 }
 
 // Makes the Circle that the caller sees, and notes its position for the contact lists.
-fn Job.show(self, edit family: Family, id: Id, disc: Disc, shape: Shape, index: Int) -> Circle {
-  claim result.bend == disc.bend and result.is_exact(@figure)
+fn Job.show(
+  self,
+  edit family: Family,
+  id: Id,
+  int_circle: IntCircle,
+  shape: Shape,
+  index: Int,
+) -> Circle {
+  claim result.bend == int_circle.bend and result.is_exact(@figure)
   claim result.index == index
     and result.id == id
-    and identical(result.radius, @figure.scale.radius_of(disc.bend))
+    and identical(result.radius, @figure.scale.radius_of(int_circle.bend))
   claim family.places == old family.places and (old family).positions().get(Int(id)) is some(none)
   claim family.positions() == (old family).positions().with_item_at(Int(id), index)
 
@@ -777,11 +788,11 @@ fn Job.show(self, edit family: Family, id: Id, disc: Disc, shape: Shape, index: 
     index,
     letter: family.letter(id),
     shape,
-    radius: @figure.scale.radius_of(disc.bend),
-    curvature: @figure.scale.curvature_of(disc.bend),
-    whole_curvature: if @figure.is_whole { Int(disc.bend) } else { none },
+    radius: @figure.scale.radius_of(int_circle.bend),
+    curvature: @figure.scale.curvature_of(int_circle.bend),
+    whole_curvature: if @figure.is_whole { Int(int_circle.bend) } else { none },
     id,
-    bend: proof_only(disc.bend),
+    bend: proof_only(int_circle.bend),
   }
 }
 

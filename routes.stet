@@ -28,7 +28,7 @@ pub spec fn Route.turns_toward(self, other: Route) -> Side? {
   if @leads_to(other) { other.sides.get(@sides.size) } else { none }
 }
 
-// It's none if the figure has no such start, or if the gap's numbers don't fit in a Disc.
+// It's none if the figure has no such start, or if the gap's numbers don't fit in an IntCircle.
 pub spec fn gap_at(figure: Figure, route: Route) -> Gap? {
   decreases route.sides.size
 

@@ -1,11 +1,11 @@
-// The units of a figure's Discs, which turn them into the caller's own lengths.
+// The units of a figure's IntCircles, which turn them into the caller's own lengths.
 
-import ./gaps { Disc }
+import ./gaps { IntCircle }
 import ./plane { Point }
 
-// A Disc's x and y are counted in steps of 2^-80, and unless the figure is whole, a circle as large
-// as the figure has a bend of 84 bits. An i128 then has room for circles a trillionth the size of
-// the figure, which is also about as fine as an F64 can place them.
+// An IntCircle's x and y are counted in steps of 2^-80, and unless the figure is whole, a circle as
+// large as the figure has a bend of 84 bits. An i128 then has room for circles a trillionth the
+// size of the figure, which is also about as fine as an F64 can place them.
 pub const fraction_bits = 80
 pub const bend_bits = 84
 pub const one: i128 = 1 << fraction_bits
@@ -19,9 +19,9 @@ pub fn Scale.curvature_of(self, bend: i128) -> F64 { F64(bend) / @unit }
 
 pub fn Scale.radius_of(self, bend: i128) -> F64 { @unit / F64(bend).abs() }
 
-pub fn Scale.center_of(self, disc: Disc) -> Point {
-  divisor = @curvature_of(disc.bend) * F64(one)
-  Point { x: F64(disc.x) / divisor, y: F64(disc.y) / divisor }
+pub fn Scale.center_of(self, circle: IntCircle) -> Point {
+  divisor = @curvature_of(circle.bend) * F64(one)
+  Point { x: F64(circle.x) / divisor, y: F64(circle.y) / divisor }
 }
 
 // Rounding never puts two integers out of order. The prover knows that only of those that fit in an

@@ -2,7 +2,7 @@
 // every doubt is settled in favor of "it can": a wrong "yes" costs a little, and a wrong "no" would
 // leave a hole in the picture.
 
-import ./gaps { Disc, Gap }
+import ./gaps { IntCircle, Gap }
 import ./plane { Point, Window }
 import ./scales { Scale }
 import ./solids { Solid, cover_outline }
@@ -22,9 +22,9 @@ pub fn View.new(scale: Scale, extent: F64, window: Window) -> View {
   View { scale, window: window.grown_by(slack), slack }
 }
 
-pub fn View.sees_circle(self, disc: Disc) -> Bool {
-  center = @scale.center_of(disc)
-  @window.has(center) or @window.least_distance(center) <= @scale.radius_of(disc.bend)
+pub fn View.sees_circle(self, circle: IntCircle) -> Bool {
+  center = @scale.center_of(circle)
+  @window.has(center) or @window.least_distance(center) <= @scale.radius_of(circle.bend)
 }
 
 // Whether any circle in a gap might reach the window.
@@ -41,10 +41,10 @@ pub fn View.sees_gap(self, gap: Gap) -> Bool {
 }
 
 // For claims: the two tests above don't say "no".
-pub spec fn View.admits_circle(self, disc: Disc) -> Bool {
+pub spec fn View.admits_circle(self, circle: IntCircle) -> Bool {
   opaque
 
-  if @sees_circle(disc) returns answer { answer }
+  if @sees_circle(circle) returns answer { answer }
 }
 
 pub spec fn View.admits_gap(self, gap: Gap) -> Bool {
@@ -65,10 +65,10 @@ fn View.solids_around(self, gap: Gap) -> List<Solid> {
   solids
 }
 
-fn View.solid(self, disc: Disc, slack: F64) -> Solid {
-  is_ring = disc.bend < 0
-  radius = @scale.radius_of(disc.bend) + if is_ring { slack } else { -slack }
-  Solid { center: @scale.center_of(disc), radius, is_ring }
+fn View.solid(self, circle: IntCircle, slack: F64) -> Solid {
+  is_ring = circle.bend < 0
+  radius = @scale.radius_of(circle.bend) + if is_ring { slack } else { -slack }
+  Solid { center: @scale.center_of(circle), radius, is_ring }
 }
 
 // Without a ring, a gap lies within the triangle of its corners.
@@ -91,12 +91,12 @@ fn View.box_around(self, gap: Gap) -> Window {
 }
 
 // Two circles touch at the mean of their centers, weighted by curvature.
-fn View.meeting_point(self, a: Disc, b: Disc) -> Point {
-  @scale.center_of(Disc { bend: a.bend + b.bend, x: a.x + b.x, y: a.y + b.y })
+fn View.meeting_point(self, a: IntCircle, b: IntCircle) -> Point {
+  @scale.center_of(IntCircle { bend: a.bend + b.bend, x: a.x + b.x, y: a.y + b.y })
 }
 
 // Whether an area is all inside a wall. The box around a gap already stops at a line.
-fn View.is_hidden_by(self, wall: Disc, area: Window) -> Bool {
+fn View.is_hidden_by(self, wall: IntCircle, area: Window) -> Bool {
   wall.bend > 0
     and area.greatest_distance(@scale.center_of(wall)) < @scale.radius_of(wall.bend) - @slack
 }
