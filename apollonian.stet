@@ -29,7 +29,7 @@ pub type Window = plane.Window
 // number instead, use `Packing.new` and `Packing.add_next`.
 pub fn fill(group: Group, window: Window, smallest_radius: F64) -> Packing fails FillError {
   claim if succeeds {
-    result.is_for(group, window, smallest_radius) and result.is_full()
+    result.is_for_group(group, window, smallest_radius) and result.is_full()
   }
 
   claim succeeds == (Packing.new(group, window, smallest_radius) succeeds)

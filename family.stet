@@ -139,7 +139,7 @@ type Member {
 const group_size = 4
 
 // Begins with a starting group's circles.
-pub fn Family.new(circles: [IntCircle; 4]) -> Family {
+pub fn Family.of_group(circles: [IntCircle; 4]) -> Family {
   claim result.places.size == result.starter_count == group_size
     and every position in result.positions() { position is none }
   claim every at, place in result.places {

@@ -149,12 +149,19 @@ pub type Packing {
   claim every close_up in @close_ups { @job.turned_to(close_up).is_done(@routes) }
 
   // The family knows each circle and each waiting gap.
-  claim @job.has_shown(@family, @circles) and @job.has_named(@family, @waiting.items())
-  claim @job.has_begun(@family) and @job.has_routes(@family.places, @circles, @routes)
+  claim @job.has_shown(@family, @circles)
+    and @job.all_places_fit(@family)
+    and has_sites(@family, @waiting.items())
+  claim @job.has_first_gaps(@family) and @job.has_routes(@family.places, @circles, @routes)
 
 // Whether it was made with these arguments.
-internal spec fn Packing.is_for(self, group: Group, window: Window, smallest_radius: F64) -> Bool {
-  @is_of(group)
+internal spec fn Packing.is_for_group(
+  self,
+  group: Group,
+  window: Window,
+  smallest_radius: F64,
+) -> Bool {
+  @is_of_group(group)
     and @fills(group.figure(), group.view(window), smallest_radius)
     and @circles.size >= 4
     and every at in 0..4 { @circles[at].is_starter(group, at) }
@@ -178,7 +185,7 @@ internal spec fn Packing.fills(self, figure: Figure, view: View, smallest_radius
 }
 
 // Whether it came from this group, whatever its windows are.
-internal spec fn Packing.is_of(self, group: Group) -> Bool {
+internal spec fn Packing.is_of_group(self, group: Group) -> Bool {
   group.figure() returns _
     and identical(@job.figure, group.figure())
     and identical(@source, Source.group(group))
@@ -270,7 +277,7 @@ fn Site.new(gap: Gap, walls: [Id; 3], filler: Id, route: ProofOnly<Route>) -> Si
 // Begins with just the starting group. Circles of exactly the smallest radius will be included.
 pub fn Packing.new(group: Group, window: Window, smallest_radius: F64) -> Packing fails FillError {
   claim if succeeds {
-    result.is_for(group, window, smallest_radius) and result.circles.size == 4
+    result.is_for_group(group, window, smallest_radius) and result.circles.size == 4
   }
 
   claim succeeds == Source.group(group).accepts(window, smallest_radius)
@@ -279,9 +286,11 @@ pub fn Packing.new(group: Group, window: Window, smallest_radius: F64) -> Packin
   view = source.checked_view(window, smallest_radius)
   job = Job { figure: group.figure(), view, smallest_radius }
   int_circles = group.int_circles()
-  var circles = List<Circle>(), family = Family.new(int_circles)
+  var circles = List<Circle>(), family = Family.of_group(int_circles)
   for index, int_circle in int_circles {
-    invariant circles.size == index and job.has_shown(family, circles) and job.has_named(family, [])
+    invariant circles.size == index
+      and job.has_shown(family, circles)
+      and job.all_places_fit(family)
     invariant every at, circle in circles {
       circle.is_starter(group, at) and circle.is_exact(job.figure)
     }
@@ -353,7 +362,7 @@ pub fn Packing.add_next(edit self) -> Circle? {
     // A gap whose filler isn't seen adds no circle.
     invariant identical(@circles, old @circles) and @routes == old @routes
     invariant identical(@job, old @job) and @job.can_wait(@waiting.items())
-    invariant @job.has_begun(@family) and @job.has_routes(@family.places, @circles, @routes)
+    invariant @job.has_first_gaps(@family) and @job.has_routes(@family.places, @circles, @routes)
     invariant if @circles.size > @job.figure.starter_count {
       none_before(@circles[@circles.size - 1].bend, @waiting.items())
     }
@@ -516,7 +525,7 @@ fn Job.turned_to(self, close_up: CloseUp) -> Job {
 
 fn Job.add_first_fillers(self, edit family: Family) {
   proved require @has_starters(family)
-  claim @has_begun(family) and @has_named(family, []) and family.adds_to(old family)
+  claim @has_first_gaps(family) and @all_places_fit(family) and family.adds_to(old family)
 
   for start, Start { gap, walls: [a, b, c] } in @figure.starts {
     walls = [family.starter(a), family.starter(b), family.starter(c)]
@@ -526,8 +535,8 @@ fn Job.add_first_fillers(self, edit family: Family) {
 
 // The figure's own gaps.
 fn Job.first_sites(self, family: Family) -> List<Site> {
-  proved require @has_begun(family), @has_named(family, [])
-  claim @has_named(family, result)
+  proved require @has_first_gaps(family), @all_places_fit(family)
+  claim has_sites(family, result)
   claim every site in result { @reaches(site) }
   claim every route: Route {
     if @is_due(route) { holding(result, route) == 1 }
@@ -555,8 +564,8 @@ fn Job.first_sites(self, family: Family) -> List<Site> {
 // A wide gap can lead to circles that are larger than its own filler. So it's split now or not at
 // all, and once a circle has been added, every gap that's split is narrow.
 fn Job.first_queue(self, edit family: Family) -> Heap<Site> {
-  proved require @has_begun(family), @has_named(family, [])
-  claim @has_named(family, result.items()) and family.adds_to(old family)
+  proved require @has_first_gaps(family), @all_places_fit(family)
+  claim @all_places_fit(family) and has_sites(family, result.items()) and family.adds_to(old family)
   claim @can_wait(result.items())
   claim every route: Route {
     if @is_due(route) { owed(result.items(), route) == 1 }
@@ -564,7 +573,9 @@ fn Job.first_queue(self, edit family: Family) -> Heap<Site> {
 
   var unsorted = @first_sites(family), waiting = Heap<Site>()
   while unsorted.pop() is some(site) {
-    invariant @has_named(family, waiting.items()) and @has_named(family, unsorted)
+    invariant @all_places_fit(family)
+      and has_sites(family, waiting.items())
+      and has_sites(family, unsorted)
     invariant @can_wait(waiting.items()) and every other in unsorted { @reaches(other) }
     invariant every route: Route {
       if @is_due(route) { holding(unsorted, route) + owed(waiting.items(), route) == 1 }
@@ -581,7 +592,9 @@ fn Job.first_queue(self, edit family: Family) -> Heap<Site> {
     if @wants(site.gap) { @enqueue(site, edit waiting) }
     if is_wide and @splits(site.gap) {
       for side in 0..3 {
-        invariant @has_named(family, waiting.items()) and @has_named(family, unsorted)
+        invariant @all_places_fit(family)
+          and has_sites(family, waiting.items())
+          and has_sites(family, unsorted)
         invariant site.is_in(family.places) and family.adds_to(old family)
         invariant every route: Route {
           if @is_due(route) {
@@ -603,8 +616,11 @@ fn Job.first_queue(self, edit family: Family) -> Heap<Site> {
 fn Job.queue_parts(self, site: Site, edit family: Family, edit waiting: Heap<Site>) {
   proved require @reaches(site), @is_wanted(site.gap), @can_wait(waiting.items())
   proved require none_before(site.gap.filler.bend, waiting.items())
-  proved require @has_named(family, waiting.items()), site.is_in(family.places)
-  claim @has_named(family, waiting.items()) and family.adds_to(old family)
+  proved require @all_places_fit(family) and has_sites(family, waiting.items()),
+    site.is_in(family.places)
+  claim @all_places_fit(family)
+    and has_sites(family, waiting.items())
+    and family.adds_to(old family)
   claim @can_wait(waiting.items()), none_before(site.gap.filler.bend, waiting.items())
   claim every route: Route {
     if @is_due(route) {
@@ -615,7 +631,9 @@ fn Job.queue_parts(self, site: Site, edit family: Family, edit waiting: Heap<Sit
 
   if not site.gap.is_narrow() { return }
   for side in 0..3 {
-    invariant @has_named(family, waiting.items()) and family.adds_to(old family)
+    invariant @all_places_fit(family)
+      and has_sites(family, waiting.items())
+      and family.adds_to(old family)
     invariant every route: Route {
       if @is_due(route) {
         owed(waiting.items(), route) + site.left(side, route)
@@ -676,9 +694,9 @@ fn Job.show_missing(
   edit circles: List<Circle>,
   edit routes: ProofOnly<List<Route>>,
 ) {
-  proved require @has_begun(family), @has_named(family, [])
+  proved require @has_first_gaps(family), @all_places_fit(family)
   proved require @has_shown(family, circles), @has_routes(family.places, circles, routes)
-  claim @has_begun(family), @has_named(family, [])
+  claim @has_first_gaps(family), @all_places_fit(family)
   claim @has_shown(family, circles), @has_routes(family.places, circles, routes)
   claim @has_extended(old circles, old routes, circles, routes), @is_done(routes)
 

@@ -76,7 +76,7 @@ pub proof fn none_is_made_up(
   smallest: F64,
   at: Int,
 ) {
-  require packing.is_for(group, window, smallest), 4 <= at < packing.circles.size
+  require packing.is_for_group(group, window, smallest), 4 <= at < packing.circles.size
   claim gap_at(group.figure(), packing.routes[at - 4]) is some(gap)
     and packing.circles[at].shows(group.scale, gap.filler)
     and group.view(window).admits_circle(gap.filler)
@@ -209,7 +209,7 @@ pub proof fn a_close_up_adds_just_its_own_fill(
   window: Window,
   smallest: F64,
 ) {
-  require packing.is_of(group)
+  require packing.is_of_group(group)
   claim if fill(group, window, smallest) succeeds {
     not (with_close_up(packing, window, smallest) fails)
   }
@@ -221,7 +221,7 @@ pub proof fn a_close_up_adds_just_its_own_fill(
   claim if with_close_up(packing, window, smallest) returns joined
       and finished(packing) returns earlier
       and fill(group, window, smallest) returns alone {
-    joined.is_of(group) and joined.is_union_of(earlier, alone)
+    joined.is_of_group(group) and joined.is_union_of(earlier, alone)
   }
 
   if with_close_up(packing, window, smallest) returns joined
@@ -231,7 +231,7 @@ pub proof fn a_close_up_adds_just_its_own_fill(
   }
 }
 
-pub proof fn so_it_does_in_a_drawing(
+pub proof fn a_close_up_adds_just_its_own_fill_in_a_drawing(
   packing: Packing,
   drawing: Drawing,
   window: Window,

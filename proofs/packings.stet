@@ -143,14 +143,14 @@ spec fn Site.is_in(self, places: [Place]) -> Bool { places.get(Int(@filler)) == 
 spec fn Job.has_starters(self, family: Family) -> Bool {
   family.places.size == family.starter_count
     and (every place in family.places { place.route() is none })
-    and @has_named(family, [])
+    and @all_places_fit(family)
     and every start in @figure.starts {
       @figure.fits(start.gap) and are_walls(family.places, start.walls, start.gap)
     }
 }
 
-// It has those gaps too.
-spec fn Job.has_begun(self, family: Family) -> Bool {
+// The family has each of the figure's own gaps, just after the starting circles.
+spec fn Job.has_first_gaps(self, family: Family) -> Bool {
   every start in 0..@figure.starts.size { @has_start(family, start) }
 }
 
@@ -162,13 +162,17 @@ spec fn Job.has_start(self, family: Family, start: Int) -> Bool {
     and route == Route { start, sides: [] }
 }
 
-// The family has these gaps under their ids, and each gap that it has meets Descartes' equation.
-spec fn Job.has_named(self, family: Family, sites: [Site]) -> Bool {
-  (every place in family.places { @allows(place) })
-    and every site in sites { site.is_in(family.places) }
+// The family has these gaps under their ids.
+spec fn has_sites(family: Family, sites: [Site]) -> Bool {
+  every site in sites { site.is_in(family.places) }
 }
 
-spec fn Job.allows(self, place: Place) -> Bool {
+// In a whole figure, each gap that the family has meets Descartes' equation.
+spec fn Job.all_places_fit(self, family: Family) -> Bool {
+  every place in family.places { @place_fits(place) }
+}
+
+spec fn Job.place_fits(self, place: Place) -> Bool {
   if place is :filling(gap, _, _) { @figure.fits(gap) } else { not @figure.is_whole }
 }
 
@@ -508,7 +512,7 @@ internal proof fn Packing.four_fit(self, a: Circle, b: Circle, c: Circle, d: Cir
   if newest == j { @family.four_make_a_gap(i, k, l, j) }
   if newest == k { @family.four_make_a_gap(i, j, l, k) }
   if newest == l { @family.four_make_a_gap(i, j, k, l) }
-  prove @job.allows(@family.places[newest])
+  prove @job.place_fits(@family.places[newest])
 }
 
 proof fn Packing.is_placed(self, circle: Circle) {
