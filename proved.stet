@@ -2,27 +2,12 @@
 
 import ./apollonian { fill, fill_drawing }
 import ./drawings { Drawing }
-import ./gaps { Gap, Side, misfit, narrow }
+import ./gaps { Gap, misfit }
 import ./groups { Group }
 import ./packings { Circle, FillError, Packing }
 import ./plane { Shape, Window }
 import ./routes { Route, gap_at, is_in_sight }
 import ./scales { rounding_keeps_order }
-
-// However far into a narrow gap you go, no circle is larger than its filler. That's why a gap whose
-// filler is too small can be dropped.
-pub fn deep_inside(gap: Gap, route: [Side]) -> Gap {
-  claim if narrow(gap) { result.filler.bend >= gap.filler.bend }
-
-  var inner = gap
-  for side in route {
-    invariant if narrow(gap) { narrow(inner) and inner.filler.bend >= gap.filler.bend }
-
-    inner = inner.part(side)
-  }
-
-  inner
-}
 
 // At any time while a packing is being filled, no two of its circles have the same route.
 pub proof fn none_comes_twice(packing: Packing, first: Int, second: Int) {

@@ -429,7 +429,8 @@ internal proof fn Packing.sizes_are_in_order(self, first: Int, second: Int) {
   @job.sizes_compare(@circles[before], later)
 }
 
-// What bounds the circles in a gap does so however far in you go.
+// What bounds the circles in a gap does so however far in you go. That's why a narrow gap whose
+// filler is too small can be dropped.
 proof fn bound_holds_inside(figure: Figure, outer: Route, route: Route, least: Int) {
   require outer.leads_to(route),
     gap_at(figure, outer) is some(around) and around.has_none_below(least)
