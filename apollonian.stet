@@ -8,12 +8,14 @@ import ./family
 import ./groups
 import ./packings
 import ./plane
+import ./refusals
+import ./sources { Source }
 import ./trios
 
 pub type Circle = packings.Circle
 pub type Drawing = drawings.Drawing
 pub type DrawingError = drawings.DrawingError
-pub type FillError = packings.FillError
+pub type FillError = refusals.FillError
 pub type GapName = trios.GapName
 pub type Group = groups.Group
 pub type GroupError = groups.GroupError
@@ -33,7 +35,7 @@ pub fn fill(group: Group, window: Window, smallest_radius: F64) -> Packing fails
   }
 
   claim succeeds == (Packing.new(group, window, smallest_radius) succeeds)
-  claim succeeds == packings.Source.group(group).accepts(window, smallest_radius)
+  claim succeeds == Source.group(group).accepts(window, smallest_radius)
 
   var packing = Packing.new(group, window, smallest_radius)
   while packing.add_next() is not none {}
@@ -49,7 +51,7 @@ pub fn fill_drawing(drawing: Drawing, window: Window, smallest_radius: F64) -> P
   }
 
   claim succeeds == (Packing.of_drawing(drawing, window, smallest_radius) succeeds)
-  claim succeeds == packings.Source.drawing(drawing.precision).accepts(window, smallest_radius)
+  claim succeeds == Source.drawing(drawing.precision).accepts(window, smallest_radius)
 
   var packing = Packing.of_drawing(drawing, window, smallest_radius)
   while packing.add_next() is not none {}

@@ -3,6 +3,7 @@
 import ./figures { Figure, Start }
 import ./fitting { fit, scale_for }
 import ./plane { Point, Shape, Window }
+import ./refusals { FillError }
 import ./solids { Solid }
 import ./trees { Tree }
 import ./trios {
@@ -115,10 +116,17 @@ spec fn Drawing.trios(self) -> [Trio] { @figure.starts.map(start => start.walls)
 // The smallest radius that can be asked for, which is ten times the tolerance.
 pub fn Drawing.finest_radius(self) -> F64 { @precision.finest_radius() }
 
-internal fn Precision.finest_radius(self) -> F64 { 10.0 * @tolerance }
+fn Precision.finest_radius(self) -> F64 { 10.0 * @tolerance }
 
 internal fn Precision.is_too_fine(self, radius: F64) -> Bool {
   not is_at_most(@finest_radius(), radius)
+}
+
+// Refuses a fill that's past the drawing's limit.
+internal fn Precision.checked_view(self, window: Window, smallest_radius: F64) -> View
+    fails FillError {
+  if @is_too_fine(smallest_radius) { fail :too_fine(@finest_radius()) }
+  @view(window)
 }
 
 internal fn Precision.view(self, window: Window) -> View {

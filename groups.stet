@@ -5,6 +5,7 @@ import ./completing { complete }
 import ./figures { Figure, Start }
 import ./gaps { IntCircle, Gap, misfit, other_circle }
 import ./plane { Shape, Window }
+import ./refusals { FillError }
 import ./scales { Scale, Unit, one }
 import ./views { View }
 
@@ -13,6 +14,10 @@ const finest_share = 1e-12
 // The figure is worked out from the group's circles, which magnifies their rounding by up to the
 // ratio of their sizes. Within this ratio, the error stays as small as an F64's own.
 const max_size_ratio = 1_000_000_000
+
+// Every circle on the way to the window is kept for the addresses, so a window that's far along a
+// strip would use up memory before it showed anything.
+const max_strip_radii = 1e7
 
 pub type GroupError = cannot_touch | no_ring | too_uneven | out_of_range
 
@@ -140,10 +145,20 @@ pub fn Group.finest_radius(self, window: Window) -> F64 {
   if @is_whole { max(finest, 1.0 / 9e18) } else { finest }
 }
 
+// Refuses a fill that's past one of the group's limits.
+internal fn Group.checked_view(self, window: Window, smallest_radius: F64) -> View fails FillError {
+  if not smallest_radius > 0.0 { fail :bad_smallest_radius }
+  if @extent(window) > @largest_radius() * max_strip_radii { fail :too_far_along_strip }
+
+  finest = @finest_radius(window)
+  if smallest_radius < finest { fail :too_fine(finest) }
+  @view(window)
+}
+
 internal fn Group.view(self, window: Window) -> View { View.new(@scale, @extent(window), window) }
 
 // Roughly the largest number that's needed to place a circle, so rounding is in proportion to it.
-internal fn Group.extent(self, window: Window) -> F64 {
+fn Group.extent(self, window: Window) -> F64 {
   if not @is_strip() { return @largest_radius() }
   max(@largest_radius(), max(window.left.abs(), window.right.abs()))
 }

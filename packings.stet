@@ -2,15 +2,17 @@
 
 part proofs/packings
 
-import ./drawings { Drawing, Precision }
+import ./drawings { Drawing }
 import ./family { Family, Id, Letter, Place, are_walls, touch }
 import ./figures { Figure, Start }
 import ./gaps { IntCircle, Gap, Side, misfit, narrow }
 import ./groups { Group }
 import ./plane { Shape, Window }
+import ./refusals { FillError }
 import ./routes { Route, gap_at, is_in_sight }
 import ./scales { Scale, rounding_keeps_order }
 import ./solids { Solid }
+import ./sources { Source }
 import ./views { View }
 
 pub type Circle {
@@ -83,27 +85,6 @@ spec fn Circle.looks_like(self, other: Circle) -> Bool {
     and identical(@radius, other.radius)
     and identical(@curvature, other.curvature)
     and @whole_curvature == other.whole_curvature
-}
-
-// Every circle on the way to the window is kept for the addresses, so a window that's far along a
-// strip would use up memory before it showed anything.
-const max_strip_radii = 1e7
-
-pub type FillError =
-  | bad_window
-  | bad_smallest_radius
-  | too_fine(F64)  // It holds the smallest radius that would be accepted.
-  | too_far_along_strip
-
-FillError is Shown {
-  fn text(self) -> Text {
-    match self {
-      :bad_window => "the window needs left <= right and bottom <= top"
-      :bad_smallest_radius => "the smallest radius has to be more than 0"
-      :too_fine(limit) => "in this figure, circles can't be placed below a radius of {limit}"
-      :too_far_along_strip => "between two lines, the window has to end within ten million radii"
-    }
-  }
 }
 
 // A figure that's being filled. Its circles are the starting ones, and then those that have been
@@ -241,22 +222,6 @@ internal spec fn Packing.takes_in(self, other: Packing) -> Bool {
         and @circles[@starter_count() + at].looks_like(other.circles[other.starter_count() + from])
     }
   }
-}
-
-// What a packing came from, as far as it's needed to check a window and a smallest radius.
-internal type Source = group(Group) | drawing(Precision)
-
-spec fn Source.view(self, window: Window) -> View {
-  match self {
-    :group(group) => group.view(window)
-    :drawing(precision) => precision.view(window)
-  }
-}
-
-internal spec fn Source.accepts(self, window: Window, smallest_radius: F64) -> Bool {
-  opaque
-
-  @checked_view(window, smallest_radius) succeeds
 }
 
 // What the caller asked for.
@@ -497,26 +462,6 @@ fn Site.part(self, edit family: Family, side: Side, gap: Gap) -> Site {
   route: ProofOnly<Route> = proof_only(@route.then(side))
   filler = family.part(@filler, side, walls, proof_only(Place.filling(gap, walls, route)))
   Site.new(gap, walls, filler, route)
-}
-
-fn Source.checked_view(self, window: Window, smallest_radius: F64) -> View fails FillError {
-  if window.is_empty() { fail :bad_window }
-  match self {
-    :group(group) => {
-      if not smallest_radius > 0.0 { fail :bad_smallest_radius }
-      if group.extent(window) > group.largest_radius() * max_strip_radii {
-        fail :too_far_along_strip
-      }
-
-      finest = group.finest_radius(window)
-      if smallest_radius < finest { fail :too_fine(finest) }
-      group.view(window)
-    }
-    :drawing(precision) => {
-      if precision.is_too_fine(smallest_radius) { fail :too_fine(precision.finest_radius()) }
-      precision.view(window)
-    }
-  }
 }
 
 fn Job.turned_to(self, close_up: CloseUp) -> Job {

@@ -4,8 +4,9 @@ import ./apollonian { fill, fill_drawing }
 import ./drawings { Drawing }
 import ./gaps { Gap, misfit }
 import ./groups { Group }
-import ./packings { Circle, FillError, Packing }
+import ./packings { Circle, Packing }
 import ./plane { Shape, Window }
+import ./refusals { FillError }
 import ./routes { Route, gap_at, is_in_sight }
 import ./scales { rounding_keeps_order }
 
