@@ -3,7 +3,8 @@
 import ./gaps { IntCircle, Gap, Side, misfit }
 import ./plane { Location }
 import ./routes { Route }
-import ./trios { are_contacts, name_of }
+import ./sources { Source }
+import ./trios { are_contacts }
 
 // A group's circles are a to d, and a drawing's count as a to c in each of their gaps. Every other
 // has the letter that its three walls lack, so it shares none with a circle that it touches.
@@ -15,15 +16,18 @@ pub type Id = index of Family.members
 pub type Family {
   members: List<Member>,  // The starting circles are first.
   pub readonly starter_count: Size,
-  is_drawing: Bool,
   pub readonly shown: Map<Location, Id> = Map(),  // The circles that the caller has been given.
   pub readonly places: ProofOnly<List<Place>>,
 }
   claim @starter_count <= @members.size == @places.size
   claim every place in @places { is_walled(@places, place) }
+
+  // An added circle's walls are older than it is. Only a group's own four have walls and no route.
   claim every at, place in @places {
-    if place is :filling(_, walls, _) {
-      every wall in walls { Int(wall) < max(at, group_size) and Int(wall) != at }
+    if place is :filling(_, walls, route) {
+      every wall in walls {
+        if route is none { are_in_group(at, Int(wall)) } else { Int(wall) < at }
+      }
     }
   }
 
@@ -130,13 +134,18 @@ pub spec fn Family.adds_to(self, earlier: Family) -> Bool {
 }
 
 type Member {
-  letter: Letter,
+  letter: Letter?,     // A drawn circle has none of its own.
   parent: Id?,         // The circle that left its gap. It's none if the starting circles did.
   touching: List<Id>,  // An added circle's begins with its three walls, in order.
   index: Int? = none,  // Its position in the Packing's circles, once it's there.
 }
 
 const group_size = 4
+
+// Whether these are two different circles of a starting group.
+spec fn are_in_group(first: Int, second: Int) -> Bool {
+  first != second and first < group_size and second < group_size
+}
 
 // Begins with a starting group's circles.
 pub fn Family.of_group(circles: [IntCircle; 4]) -> Family {
@@ -151,7 +160,6 @@ pub fn Family.of_group(circles: [IntCircle; 4]) -> Family {
   var family = Family {
     members: Letter.all.map(letter => Member { letter, parent: none, touching: [] }),
     starter_count: group_size,
-    is_drawing: false,
     places: proof_only([]),
   }
 
@@ -190,9 +198,8 @@ pub fn Family.of_drawing(touching: [List<Int>]) -> Family {
   claim every at, place in result.places { place == :drawn(touching[at]) }
 
   var family = Family {
-    members: touching.map(_ => Member { letter: :a, parent: none, touching: [] }),
+    members: touching.map(_ => Member { letter: none, parent: none, touching: [] }),
     starter_count: touching.size,
-    is_drawing: true,
     places: proof_only(touching.map(others => Place.drawn(others))),
   }
 
@@ -294,7 +301,7 @@ pub spec fn Family.is_next(self, walls: [Id; 3], place: Place) -> Bool {
 
 // A wall keeps its side in every part of a gap, so that's what a drawn circle's letter goes by.
 fn Family.wall_letter(self, wall: Id, if_drawn: Letter) -> Letter {
-  if @is_drawing and Int(wall) < @starter_count { if_drawn } else { @letter(wall) }
+  @members[wall].letter else if_drawn
 }
 
 pub fn Family.gap_count(self) -> Int { @members.size - @starter_count }
@@ -326,14 +333,13 @@ pub fn Family.move(edit self, id: Id, index: Int) {
   @members[id].index = index
 }
 
-pub fn Family.letter(self, id: Id) -> Letter { @members[id].letter }
+// The letter that a caller reads, which is :a for a drawn circle.
+pub fn Family.letter(self, id: Id) -> Letter { @members[id].letter else :a }
 
 // An address is worked out on demand because, where two circles meet, it can be a million letters
 // long.
-pub fn Family.address(self, id: Id) -> Text {
-  if Int(id) < @starter_count {
-    return if @is_drawing { "{Int(id) + 1}" } else { @letter(id).name.upper_ascii() }
-  }
+pub fn Family.address(self, id: Id, source: Source) -> Text {
+  if Int(id) < @starter_count { return source.starter_address(Int(id)) }
 
   var letters: List<Letter> = [@letter(id)], eldest = id
   while @members[eldest].parent is some(parent) {
@@ -342,11 +348,7 @@ pub fn Family.address(self, id: Id) -> Text {
   }
 
   walls = @members[eldest].touching
-  var address = ""
-  if @is_drawing {
-    address.add("{name_of([Int(walls[0]), Int(walls[1]), Int(walls[2])])}:")
-  }
-
+  var address = source.address_prefix([Int(walls[0]), Int(walls[1]), Int(walls[2])])
   for letter in reverse letters { address.add(letter.name) }
   address
 }

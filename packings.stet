@@ -400,7 +400,7 @@ pub fn Packing.gaps_opened(self) -> Int { @family.gap_count() }
 pub fn Packing.address(self, circle: Circle) -> Text {
   require @has(circle)
 
-  @family.address(@id_of(circle))
+  @family.address(@id_of(circle), @source)
 }
 
 // The circles that touch this one, out of those that have been added so far, and in the same order.
