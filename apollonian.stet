@@ -3,6 +3,7 @@
 pub module
 
 import ./catalog
+import ./circles
 import ./drawings
 import ./family
 import ./groups
@@ -12,7 +13,7 @@ import ./refusals
 import ./sources { Source }
 import ./trios
 
-pub type Circle = packings.Circle
+pub type Circle = circles.Circle
 pub type Drawing = drawings.Drawing
 pub type DrawingError = drawings.DrawingError
 pub type FillError = refusals.FillError

@@ -2,6 +2,7 @@
 
 part proofs/packings
 
+import ./circles { Circle, Measures, show }
 import ./drawings { Drawing }
 import ./family { Family, Id, Letter, Place, are_walls, touch }
 import ./figures { Figure, Start }
@@ -11,81 +12,8 @@ import ./plane { Shape, Window }
 import ./refusals { FillError }
 import ./routes { Route, gap_at, is_in_sight }
 import ./scales { Scale, rounding_keeps_order }
-import ./solids { Solid }
 import ./sources { Source }
 import ./views { View }
-
-pub type Circle {
-  pub readonly index: Int,      // Its position in its Packing's circles.
-  pub readonly letter: Letter,  // It can pick a color. A drawn circle's is :a, and means nothing.
-  pub readonly shape: Shape,
-  pub readonly radius: F64,            // A line's is infinite.
-  pub readonly curvature: F64,         // One over the radius, and negative for a ring.
-  pub readonly whole_curvature: Int?,  // The exact curvature, if the starting group is whole.
-  id: Id,
-
-  // Circles that read the same size may differ in this, so no answer can go by it. A drawn circle
-  // has no one bend, and this is 0.
-  bend: ProofOnly<i128>,
-}
-
-// A circle is the same whichever fill it came from, so this goes by all that a caller can read,
-// apart from the index.
-pub Circle is Equal {
-  fn equals(self, other: Self) -> Bool {
-    @letter == other.letter and @shape == other.shape and @is_same_size(other)
-  }
-}
-
-fn Circle.is_same_size(self, other: Circle) -> Bool {
-  @radius == other.radius
-    and @curvature == other.curvature
-    and @whole_curvature == other.whole_curvature
-}
-
-// For two discs. Sizes that are very close may differ in only one of these.
-fn Circle.is_larger(self, other: Circle) -> Bool {
-  @radius > other.radius
-    or @curvature < other.curvature
-    or (@whole_curvature is some(own) and other.whole_curvature is some(theirs) and own < theirs)
-}
-
-spec fn Circle.is_exact(self, figure: Figure) -> Bool {
-  if @whole_curvature is some(whole) {
-    figure.is_whole and whole == @bend
-  } else {
-    not figure.is_whole
-  }
-}
-
-// Whether this is how a caller sees a disc.
-internal spec fn Circle.shows(self, scale: Scale, int_circle: IntCircle) -> Bool {
-  opaque
-
-  @bend == int_circle.bend
-    and identical(@shape, :disc(scale.center_of(int_circle), scale.radius_of(int_circle.bend)))
-    and identical(@radius, scale.radius_of(int_circle.bend))
-    and identical(@curvature, scale.curvature_of(int_circle.bend))
-}
-
-// The same for one of a group's four circles, which may be a ring or a line.
-spec fn Circle.is_starter(self, group: Group, at: Int) -> Bool {
-  require 0 <= at < 4
-
-  @bend == group.bends[at]
-    and (if group.int_circles() returns int_circles {
-      identical(@shape, group.shape_of(int_circles[at]))
-    })
-    and identical(@radius, group.scale.radius_of(@bend))
-    and identical(@curvature, group.scale.curvature_of(@bend))
-}
-
-spec fn Circle.looks_like(self, other: Circle) -> Bool {
-  identical(@shape, other.shape)
-    and identical(@radius, other.radius)
-    and identical(@curvature, other.curvature)
-    and @whole_curvature == other.whole_curvature
-}
 
 // A figure that's being filled. Its circles are the starting ones, and then those that have been
 // added to gaps and reach the window or a close-up, largest first.
@@ -260,9 +188,8 @@ pub fn Packing.new(group: Group, window: Window, smallest_radius: F64) -> Packin
       circle.is_starter(group, at) and circle.is_exact(job.figure)
     }
 
-    circles.push(
-      job.show(edit family, family.starter(index), int_circle, group.shape_of(int_circle), index)
-    )
+    measures = Measures.of(job.figure, int_circle, group.shape_of(int_circle))
+    circles.push(show(edit family, family.starter(index), index, measures))
   }
 
   Packing.begin(source, job, family, circles)
@@ -289,7 +216,7 @@ pub fn Packing.of_drawing(drawing: Drawing, window: Window, smallest_radius: F64
       identical(circle.shape, drawing.solids[at].shape()) and circle.is_exact(job.figure)
     }
 
-    circles.push(show_drawn(edit family, solid, index))
+    circles.push(show(edit family, family.starter(index), index, Measures.of_drawn(solid)))
   }
 
   Packing.begin(source, job, family, circles)
@@ -698,7 +625,7 @@ fn Job.put_in_order(
   routes = proof_only(sorted[starter_count..].map(circle => routes[circle.index - starter_count]))
   for index in @figure.starter_count..circles.size {
     invariant every at, circle in circles {
-      identical(circle, if at < index { Circle { ..sorted[at], index: at } } else { sorted[at] })
+      identical(circle, if at < index { sorted[at].moved_to(at) } else { sorted[at] })
     }
 
     invariant every at in 0..index { family.positions()[Int(sorted[at].id)] == at }
@@ -706,8 +633,7 @@ fn Job.put_in_order(
       (position is none) == ((old family).positions()[id] is none)
     }
 
-    circles[index].index = index
-    family.move(circles[index].id, index)
+    circles[index].move_to(edit family, index)
   }
 }
 
@@ -727,50 +653,5 @@ fn Job.show_filler(self, edit family: Family, site: Site, circles: [Circle]) -> 
 
   filler = site.gap.filler
   shape = Shape.disc(@figure.scale.center_of(filler), @figure.scale.radius_of(filler.bend))
-  @show(edit family, site.filler, filler, shape, circles.size)
-}
-
-// Makes the Circle that the caller sees, and notes its position for the contact lists.
-fn Job.show(
-  self,
-  edit family: Family,
-  id: Id,
-  int_circle: IntCircle,
-  shape: Shape,
-  index: Int,
-) -> Circle {
-  claim result.bend == int_circle.bend and result.is_exact(@figure)
-  claim result.index == index
-    and result.id == id
-    and identical(result.radius, @figure.scale.radius_of(int_circle.bend))
-  claim family.places == old family.places and (old family).positions().get(Int(id)) is some(none)
-  claim family.positions() == (old family).positions().with_item_at(Int(id), index)
-
-  family.show(id, index, shape.location())
-  Circle {
-    index,
-    letter: family.letter(id),
-    shape,
-    radius: @figure.scale.radius_of(int_circle.bend),
-    curvature: @figure.scale.curvature_of(int_circle.bend),
-    whole_curvature: if @figure.is_whole { Int(int_circle.bend) } else { none },
-    id,
-    bend: proof_only(int_circle.bend),
-  }
-}
-
-// The same for a drawn circle, which is just as the caller gave it.
-fn show_drawn(edit family: Family, solid: Solid, index: Int) -> Circle {
-  id = family.starter(index)
-  family.show(id, index, solid.shape().location())
-  Circle {
-    index,
-    letter: family.letter(id),
-    shape: solid.shape(),
-    radius: solid.radius,
-    curvature: (if solid.is_ring { -1.0 } else { 1.0 }) / solid.radius,
-    whole_curvature: none,
-    id,
-    bend: proof_only(0),
-  }
+  show(edit family, site.filler, circles.size, Measures.of(@figure, filler, shape))
 }

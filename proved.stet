@@ -1,10 +1,11 @@
 // Laws about several calls. This file is only here for its proofs.
 
 import ./apollonian { fill, fill_drawing }
+import ./circles { Circle }
 import ./drawings { Drawing }
 import ./gaps { Gap, misfit }
 import ./groups { Group }
-import ./packings { Circle, Packing }
+import ./packings { Packing }
 import ./plane { Shape, Window }
 import ./refusals { FillError }
 import ./routes { Route, gap_at, is_in_sight }

@@ -100,10 +100,6 @@ spec fn Job.has_reordered(
     }
 }
 
-spec fn Circle.is_moved(self, earlier: Circle) -> Bool {
-  identical(self, Circle { ..earlier, index: @index })
-}
-
 // A wide gap is only queued for its filler's sake, and a narrow one for all that's in it.
 spec fn Site.owes(self, route: Route) -> Bool {
   if narrow(@gap) { @route.leads_to(route) } else { @route == route }
@@ -223,12 +219,6 @@ spec fn Job.are_in_order(self, circles: [Circle]) -> Bool {
       circles[at - 1].bend <= circles[at].bend or not circles[at].is_larger(circles[at - 1])
     }
   }
-}
-
-spec fn Circle.is_no_smaller(self, other: Circle) -> Bool {
-  @radius >= other.radius
-    and @curvature <= other.curvature
-    and (@whole_curvature else 0) <= (other.whole_curvature else 0)
 }
 
 // Whether no added circle, up to this one, has a larger one after it.
