@@ -21,7 +21,8 @@ pub type Packing {
   pub readonly circles: List<Circle>,
   internal readonly source: Source,
   job: Job,
-  close_ups: List<CloseUp>,
+  close_ups: ProofOnly<List<Job>>,
+  is_reordered: Bool = false,  // Whether a circle that was handed out may have moved since.
   family: Family,
   waiting: Heap<Site>,
   internal readonly routes: ProofOnly<List<Route>>,  // One for each added circle.
@@ -54,8 +55,10 @@ pub type Packing {
     if @job.is_due(route) { @routes.count_of(route) + owed(@waiting.items(), route) == 1 }
   }
 
-  // Each one that's due in a close-up has been added.
-  claim every close_up in @close_ups { @job.turned_to(close_up).is_done(@routes) }
+  // A close-up is of the same figure, and each circle that's due in it has been added.
+  claim every close_up in @close_ups {
+    identical(close_up.figure, @job.figure) and close_up.is_done(@routes)
+  }
 
   // The family knows each circle and each waiting gap.
   claim @job.has_shown(@family, @circles)
@@ -107,7 +110,7 @@ internal spec fn Packing.is_of_drawing(self, drawing: Drawing) -> Bool {
 internal spec fn Packing.starter_count(self) -> Int { @job.figure.starter_count }
 
 // Whether it was asked for all that an earlier one was, and for these close-ups too.
-internal spec fn Packing.follows(self, earlier: Packing, more: [CloseUp]) -> Bool {
+internal spec fn Packing.follows(self, earlier: Packing, more: [Job]) -> Bool {
   identical(@job, earlier.job)
     and identical(@source, earlier.source)
     and identical(@close_ups, earlier.close_ups + more)
@@ -119,7 +122,7 @@ internal spec fn Packing.is_close_up_of(
   window: Window,
   smallest_radius: F64,
 ) -> Bool {
-  @follows(earlier, [CloseUp { view: @source.view(window), smallest_radius }])
+  @follows(earlier, [Job { ..@job, view: @source.view(window), smallest_radius }])
 }
 
 // Whether each of its circles has the same index in a later list, unless a larger one is new there.
@@ -152,11 +155,8 @@ internal spec fn Packing.takes_in(self, other: Packing) -> Bool {
   }
 }
 
-// What the caller asked for.
-data Job { figure: Figure, view: View, smallest_radius: F64 }
-
-// What they asked for afterwards, in the same figure.
-internal data CloseUp { view: View, smallest_radius: F64 }
+// What the caller asked for, in a fill or a close-up.
+internal data Job { figure: Figure, view: View, smallest_radius: F64 }
 
 // A gap, and the ids of its walls and its filler. A large fill spends most of its time moving these
 // in the queue, so the gap is boxed, and the filler's bend is kept beside it.
@@ -236,7 +236,15 @@ fn Packing.begin(
 
   job.add_first_fillers(edit family)
   waiting = job.first_queue(edit family)
-  Packing { circles, source, job, close_ups: [], family, waiting, routes: proof_only([]) }
+  Packing {
+    circles,
+    source,
+    job,
+    close_ups: proof_only([]),
+    family,
+    waiting,
+    routes: proof_only([]),
+  }
 }
 
 // Adds the largest circle that's still missing and returns it, or returns none if there are no
@@ -302,18 +310,18 @@ pub fn Packing.add_close_up(edit self, window: Window, smallest_radius: F64) fai
   view = @source.checked_view(window, smallest_radius)
   while @add_next() is not none {}
 
-  close_up = CloseUp { view, smallest_radius }
-  job = @job.turned_to(close_up)
-  job.show_missing(edit @family, edit @circles, edit @routes)
-  @close_ups.push(close_up)
+  close_up = Job { ..@job, view, smallest_radius }
+  close_up.show_missing(edit @family, edit @circles, edit @routes)
+  @close_ups = proof_only(@close_ups + [close_up])
   prove every at, route in @routes {
     @job.accounts_for(@close_ups, route, @circles[starter_count + at])
   }
 
   spec unsorted = @circles
   spec unsorted_routes = @routes
-  job.put_in_order(edit @family, edit @circles, edit @routes)
-  proof job.routes_differ(@family, @circles, @routes)
+  @job.put_in_order(edit @family, edit @circles, edit @routes)
+  @is_reordered = true
+  proof @job.routes_differ(@family, @circles, @routes)
   prove @job.is_done(@routes)
   proof earlier.gives_way_to_larger(unsorted, unsorted_routes, @circles, @routes)
 }
@@ -368,7 +376,7 @@ inline fn Packing.find(self, circle: Circle) -> Id? {
   claim result is none or result == @id_at(circle)
 
   // A circle that was taken from this packing says where it is, which is quicker than the Map.
-  guess = if @close_ups.is_empty() { some(circle.index) } else { @family.position(circle.id) }
+  guess = if @is_reordered { @family.position(circle.id) } else { some(circle.index) }
   if guess is some(index) and @circles.get(index) is some(own) and own == circle { return own.id }
 
   id = try @family.shown.get(circle.shape.location())
@@ -389,10 +397,6 @@ fn Site.part(self, edit family: Family, side: Side, gap: Gap) -> Site {
   route: ProofOnly<Route> = proof_only(@route.then(side))
   filler = family.part(@filler, side, walls, proof_only(Place.filling(gap, walls, route)))
   Site.new(gap, walls, filler, route)
-}
-
-fn Job.turned_to(self, close_up: CloseUp) -> Job {
-  Job { figure: @figure, view: close_up.view, smallest_radius: close_up.smallest_radius }
 }
 
 fn Job.add_first_fillers(self, edit family: Family) {

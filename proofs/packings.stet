@@ -52,10 +52,10 @@ spec fn Job.is_at(self, route: Route, circle: Circle) -> Bool {
     and circle.shows(@figure.scale, gap.filler)
 }
 
-spec fn Job.accounts_for(self, close_ups: [CloseUp], route: Route, circle: Circle) -> Bool {
+spec fn Job.accounts_for(self, close_ups: [Job], route: Route, circle: Circle) -> Bool {
   @is_at(route, circle)
     and (@calls_for(route, circle)
-      or any close_up in close_ups { @turned_to(close_up).calls_for(route, circle) })
+      or any close_up in close_ups { close_up.calls_for(route, circle) })
 }
 
 spec fn Job.is_done(self, routes: [Route]) -> Bool {
@@ -536,7 +536,7 @@ internal proof fn Packing.joins(
   claim @is_union_of(earlier, alone)
 
   spec close_up = @close_ups[@close_ups.size - 1]
-  prove identical(@job.turned_to(close_up), alone.job)
+  prove identical(close_up, alone.job)
   prove every route: Route {
     @routes.has(route) == (earlier.routes.has(route) or alone.routes.has(route))
   }
