@@ -258,34 +258,12 @@ pub fn Packing.add_next(edit self) -> Circle? {
 
   claim @follows(old self, []) and (old @routes).is_prefix_of(@routes)
 
-  while @waiting.pop(has_larger_filler) is some(site) {
-    // A gap whose filler isn't seen adds no circle.
-    invariant identical(@circles, old @circles) and @routes == old @routes
-    invariant identical(@job, old @job) and @job.can_wait(@waiting.items())
-    invariant @job.has_first_gaps(@family) and @job.has_routes(@family.places, @circles, @routes)
-    invariant if @circles.size > @job.figure.starter_count {
-      none_before(@circles[@circles.size - 1].bend, @waiting.items())
-    }
-
-    invariant every route: Route {
-      if @job.is_due(route) { @routes.count_of(route) + owed(@waiting.items(), route) == 1 }
-    }
-
-    prove @job.reaches(site) and site.gap.filler.bend >= 0 and @job.is_large_enough(site.gap.filler)
-    @job.queue_parts(site, edit @family, edit @waiting)
-
-    // The window may see part of a gap and not its filler.
-    if @job.view.sees_circle(site.gap.filler) {
-      circle = @job.show_filler(edit @family, site, @circles)
-      prove circle.is_exact(@job.figure) and circle.radius >= @job.smallest_radius
-      prove @job.is_due(site.route)
-      @circles.push(circle)
-      @routes = proof_only(@routes + [site.route])
-      return circle
-    }
-  }
-
-  none
+  site = try @job.next_in_view(edit @family, edit @waiting)
+  circle = @job.show_filler(edit @family, site, @circles)
+  prove circle.is_exact(@job.figure) and circle.radius >= @job.smallest_radius
+  @circles.push(circle)
+  @routes = proof_only(@routes + [site.route])
+  circle
 }
 
 // Finishes the packing, and adds the circles that a fill of another window would. They go among the
@@ -488,6 +466,50 @@ fn Job.first_queue(self, edit family: Family) -> Heap<Site> {
   waiting
 }
 
+// Opens gaps, largest filler first, until it comes to one whose filler reaches the window.
+fn Job.next_in_view(self, edit family: Family, edit waiting: Heap<Site>) -> Site? {
+  spec before = (old waiting).items()
+
+  proved require @can_wait(waiting.items())
+  proved require @all_places_fit(family), has_sites(family, waiting.items())
+  claim @all_places_fit(family), has_sites(family, waiting.items()), family.adds_to(old family)
+  claim @can_wait(waiting.items())
+  claim if result is some(site) {
+    @reaches(site)
+      and @is_due(site.route)
+      and site.is_in(family.places)
+      and @is_large_enough(site.gap.filler)
+      and has_one_before(site.gap.filler.bend, before)
+      and none_before(site.gap.filler.bend, waiting.items())
+  } else {
+    waiting.is_empty()
+  }
+
+  claim every route: Route {
+    if @is_due(route) {
+      owed(waiting.items(), route) + Int(result is some(site) and site.route == route)
+        == owed(before, route)
+    }
+  }
+
+  while waiting.pop(has_larger_filler) is some(site) {
+    invariant @all_places_fit(family) and has_sites(family, waiting.items())
+    invariant @can_wait(waiting.items()) and family.adds_to(old family)
+    invariant every other in waiting.items() { has_one_before(other.gap.filler.bend, before) }
+    invariant every route: Route {
+      if @is_due(route) { owed(waiting.items(), route) == owed(before, route) }
+    }
+
+    prove @reaches(site) and site.gap.filler.bend >= 0 and @is_large_enough(site.gap.filler)
+    @queue_parts(site, edit family, edit waiting)
+
+    // The window may see part of a gap and not its filler.
+    if @view.sees_circle(site.gap.filler) { return site }
+  }
+
+  none
+}
+
 // Queues the parts that are wanted of a gap that has just left the queue.
 fn Job.queue_parts(self, site: Site, edit family: Family, edit waiting: Heap<Site>) {
   proved require @reaches(site), @is_wanted(site.gap), @can_wait(waiting.items())
@@ -577,15 +599,13 @@ fn Job.show_missing(
   claim @has_extended(old circles, old routes, circles, routes), @is_done(routes)
 
   var waiting = @first_queue(edit family)
-  while waiting.pop(has_larger_filler) is some(site) {
+  while @next_in_view(edit family, edit waiting) is some(site) {
     invariant @has_shown(family, circles) and @has_routes(family.places, circles, routes)
     invariant @has_extended(old circles, old routes, circles, routes) and @can_wait(waiting.items())
     invariant every route: Route {
       if @is_due(route) { routes.has(route) or owed(waiting.items(), route) >= 1 }
     }
 
-    @queue_parts(site, edit family, edit waiting)
-    if not @view.sees_circle(site.gap.filler) { continue }
     if family.position(site.filler) is none {
       circle = @show_filler(edit family, site, circles)
       circles.push(circle)

@@ -131,6 +131,11 @@ spec fn none_before(bend: Int, waiting: [Site]) -> Bool {
   every site in waiting { bend <= site.gap.filler.bend }
 }
 
+// Whether a circle of this bend is no larger than the filler at the head of the queue.
+spec fn has_one_before(bend: Int, waiting: [Site]) -> Bool {
+  waiting.first() is some(head) and head.gap.filler.bend <= bend
+}
+
 spec fn Site.place(self) -> Place { :filling(@gap, @walls, @route) }
 
 spec fn Site.is_in(self, places: [Place]) -> Bool { places.get(Int(@filler)) == @place() }
