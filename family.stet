@@ -213,8 +213,21 @@ pub fn Family.of_drawing(touching: [List<Int>]) -> Family {
 
 pub fn Family.starter(self, at: Int) -> Id { Id.at(@members, at) }
 
-// The circles that fill the figure's own gaps are the first to be added.
-pub fn Family.first_filler(self, start: Int) -> Id { Id.at(@members, @starter_count + start) }
+// The circle that fills one of the figure's own gaps. It's added, unless it's been worked out
+// before. These come straight after the starting circles, in order.
+pub fn Family.first_filler(edit self, start: Size, walls: [Id; 3], place: ProofOnly<Place>) -> Id {
+  spec is_new = (old @starter_count) + start == old @places.size
+
+  proved require @starter_count + start < @places.size
+    or (@starter_count + start == @places.size
+      and is_walled(@places, place)
+      and @is_next(walls, place))
+  claim Int(result) == @starter_count + start and @adds_to(old self)
+  claim @places == if is_new { old @places + [place] } else { old @places }
+
+  at = @starter_count + start
+  if at < @members.size { Id.at(@members, at) } else { @add(walls, place) }
+}
 
 // The circle that fills a part of another's gap. It's added, unless it's been worked out before.
 pub fn Family.part(

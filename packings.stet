@@ -234,7 +234,6 @@ fn Packing.begin(
   claim identical(result.source, source) and identical(result.job, old job)
   claim identical(result.circles, old circles) and result.close_ups.is_empty()
 
-  job.add_first_fillers(edit family)
   waiting = job.first_queue(edit family)
   Packing {
     circles,
@@ -377,19 +376,10 @@ fn Site.part(self, edit family: Family, side: Side, gap: Gap) -> Site {
   Site.new(gap, walls, filler, route)
 }
 
-fn Job.add_first_fillers(self, edit family: Family) {
-  proved require @has_starters(family)
-  claim @has_first_gaps(family) and @all_places_fit(family) and family.adds_to(old family)
-
-  for start, Start { gap, walls: [a, b, c] } in @figure.starts {
-    walls = [family.starter(a), family.starter(b), family.starter(c)]
-    _ = family.add(walls, proof_only(Place.filling(gap, walls, Route { start, sides: [] })))
-  }
-}
-
-// The figure's own gaps.
-fn Job.first_sites(self, family: Family) -> List<Site> {
-  proved require @has_first_gaps(family), @all_places_fit(family)
+// The figure's own gaps. A packing's first job adds them to the family, and a close-up finds them.
+fn Job.first_sites(self, edit family: Family) -> List<Site> {
+  proved require @has_starters(family) or @has_first_gaps(family), @all_places_fit(family)
+  claim @has_first_gaps(family), @all_places_fit(family), family.adds_to(old family)
   claim has_sites(family, result)
   claim every site in result { @reaches(site) }
   claim every route: Route {
@@ -398,12 +388,21 @@ fn Job.first_sites(self, family: Family) -> List<Site> {
 
   var sites = List<Site>()
   for start, Start { gap, walls: [a, b, c] } in @figure.starts {
+    invariant @all_places_fit(family) and family.adds_to(old family)
+    invariant every earlier in 0..start { @has_start(family, earlier) }
+    invariant if @has_starters(old family) {
+      family.places.size == family.starter_count + start
+    } else {
+      family.places == old family.places
+    }
+
     // Every route begins in just one of them.
     invariant every route: Route { holding(sites, route) == Int(0 <= route.start < start) }
 
     walls = [family.starter(a), family.starter(b), family.starter(c)]
     route: ProofOnly<Route> = proof_only(Route { start, sides: [] })
-    sites.push(Site.new(gap, walls, family.first_filler(start), route))
+    filler = family.first_filler(start, walls, proof_only(Place.filling(gap, walls, route)))
+    sites.push(Site.new(gap, walls, filler, route))
   }
 
   prove every route: Route {
@@ -418,14 +417,15 @@ fn Job.first_sites(self, family: Family) -> List<Site> {
 // A wide gap can lead to circles that are larger than its own filler. So it's split now or not at
 // all, and once a circle has been added, every gap that's split is narrow.
 fn Job.first_queue(self, edit family: Family) -> Heap<Site> {
-  proved require @has_first_gaps(family), @all_places_fit(family)
+  proved require @has_starters(family) or @has_first_gaps(family), @all_places_fit(family)
+  claim @has_first_gaps(family)
   claim @all_places_fit(family) and has_sites(family, result.items()) and family.adds_to(old family)
   claim @can_wait(result.items())
   claim every route: Route {
     if @is_due(route) { owed(result.items(), route) == 1 }
   }
 
-  var unsorted = @first_sites(family), waiting = Heap<Site>()
+  var unsorted = @first_sites(edit family), waiting = Heap<Site>()
   while unsorted.pop() is some(site) {
     invariant @all_places_fit(family)
       and has_sites(family, waiting.items())
