@@ -14,6 +14,7 @@ import ./routes { Route, gap_at, is_in_sight }
 import ./scales { Scale, rounding_keeps_order }
 import ./sources { Source }
 import ./views { View }
+import ./walks { Job, Site, has_larger_filler, has_sites, owed, way_is_open }
 
 // A figure that's being filled. Its circles are the starting ones, and then those that have been
 // added to gaps and reach the window or a close-up, largest first.
@@ -30,7 +31,7 @@ pub type Packing {
   // No added circle is larger than the one before it, and none that's still to come will be.
   claim @circles.size >= @job.figure.starter_count
   claim every at in @job.figure.starter_count..@circles.size { @circles[at].bend >= 0 }
-  claim @job.are_in_order(@circles)
+  claim are_in_order(@job.figure, @circles)
   claim is_heap(@waiting.items(), has_larger_filler)
   claim if @circles.size > @job.figure.starter_count {
     every site in @waiting.items() { @circles[@circles.size - 1].bend <= site.gap.filler.bend }
@@ -46,7 +47,7 @@ pub type Packing {
   // Each added circle is due, and meets the size limit, in the first window or in a close-up.
   claim @circles.size == @job.figure.starter_count + @routes.size
   claim every at, route in @routes {
-    @job.accounts_for(@close_ups, route, @circles[@job.figure.starter_count + at])
+    accounts_for(@job, @close_ups, route, @circles[@job.figure.starter_count + at])
   }
 
   // Each one that's due has been added once, or else is in just one of the gaps that are waiting.
@@ -61,10 +62,10 @@ pub type Packing {
   }
 
   // The family knows each circle and each waiting gap.
-  claim @job.has_shown(@family, @circles)
+  claim has_shown(@family, @circles)
     and @job.all_places_fit(@family)
     and has_sites(@family, @waiting.items())
-  claim @job.has_first_gaps(@family) and @job.has_routes(@family.places, @circles, @routes)
+  claim @job.has_first_gaps(@family) and has_routes(@job.figure, @family.places, @circles, @routes)
 
 // Whether it was made with these arguments.
 internal spec fn Packing.is_for_group(
@@ -155,18 +156,6 @@ internal spec fn Packing.takes_in(self, other: Packing) -> Bool {
   }
 }
 
-// What the caller asked for, in a fill or a close-up.
-internal data Job { figure: Figure, view: View, smallest_radius: F64 }
-
-// A gap, and the ids of its walls and its filler. A large fill spends most of its time moving these
-// in the queue, so the gap is boxed, and the filler's bend is kept beside it.
-data Site { gap: Box<Gap>, bend: i128, walls: [Id; 3], filler: Id, route: ProofOnly<Route> }
-  where bend == gap.filler.bend
-
-fn Site.new(gap: Gap, walls: [Id; 3], filler: Id, route: ProofOnly<Route>) -> Site {
-  Site { gap: Box.of(gap), bend: gap.filler.bend, walls, filler, route }
-}
-
 // Begins with just the starting group. Circles of exactly the smallest radius will be included.
 pub fn Packing.new(group: Group, window: Window, smallest_radius: F64) -> Packing fails FillError {
   claim if succeeds {
@@ -181,9 +170,7 @@ pub fn Packing.new(group: Group, window: Window, smallest_radius: F64) -> Packin
   int_circles = group.int_circles()
   var circles = List<Circle>(), family = Family.of_group(int_circles)
   for index, int_circle in int_circles {
-    invariant circles.size == index
-      and job.has_shown(family, circles)
-      and job.all_places_fit(family)
+    invariant circles.size == index and has_shown(family, circles) and job.all_places_fit(family)
     invariant every at, circle in circles {
       circle.is_starter(group, at) and circle.is_exact(job.figure)
     }
@@ -211,7 +198,7 @@ pub fn Packing.of_drawing(drawing: Drawing, window: Window, smallest_radius: F64
   job = Job { figure: drawing.figure, view, smallest_radius }
   var circles = List<Circle>(), family = Family.of_drawing(drawing.touching)
   for index, solid in drawing.solids {
-    invariant circles.size == index and job.has_shown(family, circles)
+    invariant circles.size == index and has_shown(family, circles)
     invariant every at, circle in circles {
       identical(circle.shape, drawing.solids[at].shape()) and circle.is_exact(job.figure)
     }
@@ -228,7 +215,7 @@ fn Packing.begin(
   take family: Family,
   take circles: List<Circle>,
 ) -> Packing {
-  proved require job.has_starters(family), job.has_shown(family, circles)
+  proved require job.has_starters(family), has_shown(family, circles)
   proved require circles.size == job.figure.starter_count,
     every circle in circles { circle.is_exact(job.figure) }
   claim identical(result.source, source) and identical(result.job, old job)
@@ -258,7 +245,7 @@ pub fn Packing.add_next(edit self) -> Circle? {
   claim @follows(old self, []) and (old @routes).is_prefix_of(@routes)
 
   site = try @job.next_in_view(edit @family, edit @waiting)
-  circle = @job.show_filler(edit @family, site, @circles)
+  circle = show_filler(@job.figure, edit @family, site, @circles)
   prove circle.is_exact(@job.figure) and circle.radius >= @job.smallest_radius
   @circles.push(circle)
   @routes = proof_only(@routes + [site.route])
@@ -288,17 +275,17 @@ pub fn Packing.add_close_up(edit self, window: Window, smallest_radius: F64) fai
   while @add_next() is not none {}
 
   close_up = Job { ..@job, view, smallest_radius }
-  close_up.show_missing(edit @family, edit @circles, edit @routes)
+  show_missing(close_up, edit @family, edit @circles, edit @routes)
   @close_ups = proof_only(@close_ups + [close_up])
   prove every at, route in @routes {
-    @job.accounts_for(@close_ups, route, @circles[starter_count + at])
+    accounts_for(@job, @close_ups, route, @circles[starter_count + at])
   }
 
   spec unsorted = @circles
   spec unsorted_routes = @routes
-  @job.put_in_order(edit @family, edit @circles, edit @routes)
+  put_in_order(@job.figure, edit @family, edit @circles, edit @routes)
   @is_reordered = true
-  proof @job.routes_differ(@family, @circles, @routes)
+  proof routes_differ(@job.figure, @family, @circles, @routes)
   prove @job.is_done(@routes)
   proof earlier.gives_way_to_larger(unsorted, unsorted_routes, @circles, @routes)
 }
@@ -360,254 +347,31 @@ inline fn Packing.find(self, circle: Circle) -> Id? {
   if @circles[try @family.position(id)] == circle { id } else { none }
 }
 
-fn has_larger_filler(a: Site, b: Site) -> Bool { a.bend < b.bend }
-
-// Gives ids to the part of this gap that's cut off from one side.
-fn Site.part(self, edit family: Family, side: Side, gap: Gap) -> Site {
-  proved require @is_in(family.places), @gap.part(side) returns _, @gap.part(side) == gap
-  claim result.gap == gap and result.route == @route.then(side)
-  claim result.is_in(family.places) and family.adds_to(old family)
-  claim family.places == old family.places or family.places == old family.places + [result.place()]
-
-  var walls = @walls
-  walls[side] = @filler
-  route: ProofOnly<Route> = proof_only(@route.then(side))
-  filler = family.part(@filler, side, walls, proof_only(Place.filling(gap, walls, route)))
-  Site.new(gap, walls, filler, route)
-}
-
-// The figure's own gaps. A packing's first job adds them to the family, and a close-up finds them.
-fn Job.first_sites(self, edit family: Family) -> List<Site> {
-  proved require @has_starters(family) or @has_first_gaps(family), @all_places_fit(family)
-  claim @has_first_gaps(family), @all_places_fit(family), family.adds_to(old family)
-  claim has_sites(family, result)
-  claim every site in result { @reaches(site) }
-  claim every route: Route {
-    if @is_due(route) { holding(result, route) == 1 }
-  }
-
-  var sites = List<Site>()
-  for start, Start { gap, walls: [a, b, c] } in @figure.starts {
-    invariant @all_places_fit(family) and family.adds_to(old family)
-    invariant every earlier in 0..start { @has_start(family, earlier) }
-    invariant if @has_starters(old family) {
-      family.places.size == family.starter_count + start
-    } else {
-      family.places == old family.places
-    }
-
-    // Every route begins in just one of them.
-    invariant every route: Route { holding(sites, route) == Int(0 <= route.start < start) }
-
-    walls = [family.starter(a), family.starter(b), family.starter(c)]
-    route: ProofOnly<Route> = proof_only(Route { start, sides: [] })
-    filler = family.first_filler(start, walls, proof_only(Place.filling(gap, walls, route)))
-    sites.push(Site.new(gap, walls, filler, route))
-  }
-
-  prove every route: Route {
-    if @is_due(route) { 0 <= route.start < @figure.starts.size }
-  } by {
-    outer_is_opened(self, route.first(0), route)
-  }
-
-  sites
-}
-
-// A wide gap can lead to circles that are larger than its own filler. So it's split now or not at
-// all, and once a circle has been added, every gap that's split is narrow.
-fn Job.first_queue(self, edit family: Family) -> Heap<Site> {
-  proved require @has_starters(family) or @has_first_gaps(family), @all_places_fit(family)
-  claim @has_first_gaps(family)
-  claim @all_places_fit(family) and has_sites(family, result.items()) and family.adds_to(old family)
-  claim @can_wait(result.items())
-  claim every route: Route {
-    if @is_due(route) { owed(result.items(), route) == 1 }
-  }
-
-  var unsorted = @first_sites(edit family), waiting = Heap<Site>()
-  while unsorted.pop() is some(site) {
-    invariant @all_places_fit(family)
-      and has_sites(family, waiting.items())
-      and has_sites(family, unsorted)
-    invariant @can_wait(waiting.items()) and every other in unsorted { @reaches(other) }
-    invariant every route: Route {
-      if @is_due(route) { holding(unsorted, route) + owed(waiting.items(), route) == 1 }
-    }
-
-    prove every route: Route {
-      if @is_due(route) and site.route.leads_to(route) and route != site.route { @opens(site.gap) }
-    } by {
-      outer_is_opened(self, site.route, route)
-    }
-
-    is_wide = not site.gap.is_narrow()
-    if is_wide and site.gap.filler.bend <= 0 { panic("a wide gap is in a ring, and holds a disc") }
-    if @wants(site.gap) { @enqueue(site, edit waiting) }
-    if is_wide and @splits(site.gap) {
-      for side in 0..3 {
-        invariant @all_places_fit(family)
-          and has_sites(family, waiting.items())
-          and has_sites(family, unsorted)
-        invariant site.is_in(family.places) and family.adds_to(old family)
-        invariant every route: Route {
-          if @is_due(route) {
-            holding(unsorted, route) + owed(waiting.items(), route) + site.left(side, route) == 1
-          }
-        }
-
-        part = site.gap.part(side)
-        proof part_is_reached(self, site, side)
-        unsorted.push(site.part(edit family, side, part))
-      }
-    }
-  }
-
-  waiting
-}
-
-// Opens gaps, largest filler first, until it comes to one whose filler reaches the window.
-fn Job.next_in_view(self, edit family: Family, edit waiting: Heap<Site>) -> Site? {
-  spec before = (old waiting).items()
-
-  proved require @can_wait(waiting.items())
-  proved require @all_places_fit(family), has_sites(family, waiting.items())
-  claim @all_places_fit(family), has_sites(family, waiting.items()), family.adds_to(old family)
-  claim @can_wait(waiting.items())
-  claim if result is some(site) {
-    @reaches(site)
-      and @is_due(site.route)
-      and site.is_in(family.places)
-      and @is_large_enough(site.gap.filler)
-      and has_one_before(site.gap.filler.bend, before)
-      and none_before(site.gap.filler.bend, waiting.items())
-  } else {
-    waiting.is_empty()
-  }
-
-  claim every route: Route {
-    if @is_due(route) {
-      owed(waiting.items(), route) + Int(result is some(site) and site.route == route)
-        == owed(before, route)
-    }
-  }
-
-  while waiting.pop(has_larger_filler) is some(site) {
-    invariant @all_places_fit(family) and has_sites(family, waiting.items())
-    invariant @can_wait(waiting.items()) and family.adds_to(old family)
-    invariant every other in waiting.items() { has_one_before(other.gap.filler.bend, before) }
-    invariant every route: Route {
-      if @is_due(route) { owed(waiting.items(), route) == owed(before, route) }
-    }
-
-    prove @reaches(site) and site.gap.filler.bend >= 0 and @is_large_enough(site.gap.filler)
-    @queue_parts(site, edit family, edit waiting)
-
-    // The window may see part of a gap and not its filler.
-    if @view.sees_circle(site.gap.filler) { return site }
-  }
-
-  none
-}
-
-// Queues the parts that are wanted of a gap that has just left the queue.
-fn Job.queue_parts(self, site: Site, edit family: Family, edit waiting: Heap<Site>) {
-  proved require @reaches(site), @is_wanted(site.gap), @can_wait(waiting.items())
-  proved require none_before(site.gap.filler.bend, waiting.items())
-  proved require @all_places_fit(family) and has_sites(family, waiting.items()),
-    site.is_in(family.places)
-  claim @all_places_fit(family)
-    and has_sites(family, waiting.items())
-    and family.adds_to(old family)
-  claim @can_wait(waiting.items()), none_before(site.gap.filler.bend, waiting.items())
-  claim every route: Route {
-    if @is_due(route) {
-      owed(waiting.items(), route) + Int(route == site.route)
-        == owed((old waiting).items(), route) + Int(site.owes(route))
-    }
-  }
-
-  if not site.gap.is_narrow() { return }
-  for side in 0..3 {
-    invariant @all_places_fit(family)
-      and has_sites(family, waiting.items())
-      and family.adds_to(old family)
-    invariant every route: Route {
-      if @is_due(route) {
-        owed(waiting.items(), route) + site.left(side, route)
-          == owed((old waiting).items(), route) + site.left(0, route)
-      }
-    }
-
-    part = site.gap.part(side)
-    proof part_is_reached(self, site, side)
-    prove every route: Route {
-      if @is_due(route) and site.route.then(side).leads_to(route) { @is_wanted(part) }
-    } by {
-      outer_is_opened(self, site.route.then(side), route)
-    }
-
-    if @wants(part) { @enqueue(site.part(edit family, side, part), edit waiting) }
-  }
-}
-
-inline fn Job.enqueue(self, site: Site, edit waiting: Heap<Site>) {
-  proved require @reaches(site), @is_wanted(site.gap), @can_wait(waiting.items())
-  proved require @is_large_enough(site.gap.filler), site.gap.filler.bend >= 0
-  claim @can_wait(waiting.items())
-  claim every other in waiting.items() { other == site or (old waiting).items().has(other) }
-  claim every route: Route {
-    owed(waiting.items(), route) == owed((old waiting).items(), route) + Int(site.owes(route))
-  }
-
-  waiting.push(site, has_larger_filler)
-}
-
-// A wide gap is only queued for its filler's sake, since its parts have been dealt with.
-fn Job.wants(self, gap: Gap) -> Bool {
-  claim if result { @is_large_enough(gap.filler) }
-
-  @is_large_enough(gap.filler)
-    and if gap.is_narrow() { @view.sees_gap(gap) } else { @view.sees_circle(gap.filler) }
-}
-
-// Whether a wide gap's parts may hold a circle that's wanted.
-fn Job.splits(self, gap: Gap) -> Bool {
-  if gap.crescent_bend() is some(least) and @figure.scale.radius_of(least) < @smallest_radius {
-    return false
-  }
-
-  @view.sees_gap(gap)
-}
-
-fn Job.is_large_enough(self, int_circle: IntCircle) -> Bool {
-  @figure.scale.radius_of(int_circle.bend) >= @smallest_radius
-}
-
 // Opens the same gaps as a fill of its own would, whatever the other windows see, and puts the
 // circles that are new at the end.
-fn Job.show_missing(
-  self,
+fn show_missing(
+  job: Job,
   edit family: Family,
   edit circles: List<Circle>,
   edit routes: ProofOnly<List<Route>>,
 ) {
-  proved require @has_first_gaps(family), @all_places_fit(family)
-  proved require @has_shown(family, circles), @has_routes(family.places, circles, routes)
-  claim @has_first_gaps(family), @all_places_fit(family)
-  claim @has_shown(family, circles), @has_routes(family.places, circles, routes)
-  claim @has_extended(old circles, old routes, circles, routes), @is_done(routes)
+  proved require job.has_first_gaps(family), job.all_places_fit(family)
+  proved require has_shown(family, circles), has_routes(job.figure, family.places, circles, routes)
+  claim job.has_first_gaps(family), job.all_places_fit(family)
+  claim has_shown(family, circles), has_routes(job.figure, family.places, circles, routes)
+  claim has_extended(job, old circles, old routes, circles, routes), job.is_done(routes)
 
-  var waiting = @first_queue(edit family)
-  while @next_in_view(edit family, edit waiting) is some(site) {
-    invariant @has_shown(family, circles) and @has_routes(family.places, circles, routes)
-    invariant @has_extended(old circles, old routes, circles, routes) and @can_wait(waiting.items())
+  var waiting = job.first_queue(edit family)
+  while job.next_in_view(edit family, edit waiting) is some(site) {
+    invariant has_shown(family, circles) and has_routes(job.figure, family.places, circles, routes)
+    invariant has_extended(job, old circles, old routes, circles, routes)
+      and job.can_wait(waiting.items())
     invariant every route: Route {
-      if @is_due(route) { routes.has(route) or owed(waiting.items(), route) >= 1 }
+      if job.is_due(route) { routes.has(route) or owed(waiting.items(), route) >= 1 }
     }
 
     if family.position(site.filler) is none {
-      circle = @show_filler(edit family, site, circles)
+      circle = show_filler(job.figure, edit family, site, circles)
       circles.push(circle)
       routes = proof_only(routes + [site.route])
     }
@@ -617,37 +381,37 @@ fn Job.show_missing(
 }
 
 // The sort is stable, so a circle only moves to make room for larger ones.
-fn Job.put_in_order(
-  self,
+fn put_in_order(
+  figure: Figure,
   edit family: Family,
   edit circles: List<Circle>,
   edit routes: ProofOnly<List<Route>>,
 ) {
-  spec starter_count = @figure.starter_count
+  spec starter_count = figure.starter_count
 
-  proved require @has_shown(family, circles), @has_routes(family.places, circles, routes)
-  proved require @are_measured(circles)
-  claim @has_shown(family, circles), @has_routes(family.places, circles, routes)
+  proved require has_shown(family, circles), has_routes(figure, family.places, circles, routes)
+  proved require are_measured(figure, circles)
+  claim has_shown(family, circles), has_routes(figure, family.places, circles, routes)
   claim family.places == old family.places and circles.size == old circles.size
   claim identical(circles[..starter_count], (old circles)[..starter_count])
-  claim @are_in_order(circles)
-  claim if @figure.has_ordered_sizes() { @keeps_settled(old circles, circles) }
-  claim @has_reordered(old circles, old routes, circles, routes)
+  claim are_in_order(figure, circles)
+  claim if figure.has_ordered_sizes() { keeps_settled(figure, old circles, circles) }
+  claim has_reordered(figure, old circles, old routes, circles, routes)
 
-  circles[@figure.starter_count..].sort_with(Circle.is_larger)
+  circles[figure.starter_count..].sort_with(Circle.is_larger)
   spec sorted = circles
-  proof sort_keeps_all(self, family, old circles, sorted)
-  proof @sizes_can_be_sorted(old circles)
+  proof sort_keeps_all(figure, family, old circles, sorted)
+  proof sizes_can_be_sorted(figure, old circles)
   prove every at in starter_count..sorted.size {
-    if @figure.has_ordered_sizes() and is_settled(old circles, starter_count, at) {
+    if figure.has_ordered_sizes() and is_settled(old circles, starter_count, at) {
       sorted[at].index == at
     }
   } by {
-    settled_stays(self, family, old circles, sorted, at)
+    settled_stays(figure, family, old circles, sorted, at)
   }
 
   routes = proof_only(sorted[starter_count..].map(circle => routes[circle.index - starter_count]))
-  for index in @figure.starter_count..circles.size {
+  for index in figure.starter_count..circles.size {
     invariant every at, circle in circles {
       identical(circle, if at < index { sorted[at].moved_to(at) } else { sorted[at] })
     }
@@ -661,21 +425,21 @@ fn Job.put_in_order(
   }
 }
 
-fn Job.show_filler(self, edit family: Family, site: Site, circles: [Circle]) -> Circle {
+fn show_filler(figure: Figure, edit family: Family, site: Site, circles: [Circle]) -> Circle {
   spec walls = site.gap.walls
 
-  proved require @figure.fits(site.gap)
-  proved require @has_shown(family, circles), site.is_in(family.places)
-  claim @has_shown(family, circles + [result]) and family.places == old family.places
+  proved require figure.fits(site.gap)
+  proved require has_shown(family, circles), site.is_in(family.places)
+  claim has_shown(family, circles + [result]) and family.places == old family.places
   claim result.id == site.filler
-  claim result.shows(@figure.scale, site.gap.filler) and result.bend == site.gap.filler.bend
-  claim result.is_exact(@figure) and identical(result.radius, @figure.scale.radius_of(result.bend))
-  claim if @figure.is_whole {
+  claim result.shows(figure.scale, site.gap.filler) and result.bend == site.gap.filler.bend
+  claim result.is_exact(figure) and identical(result.radius, figure.scale.radius_of(result.bend))
+  claim if figure.is_whole {
     result.whole_curvature is some(whole)
       and misfit(walls[0].bend, walls[1].bend, walls[2].bend, whole) == 0
   }
 
   filler = site.gap.filler
-  shape = Shape.disc(@figure.scale.center_of(filler), @figure.scale.radius_of(filler.bend))
-  show(edit family, site.filler, circles.size, Measures.of(@figure, filler, shape))
+  shape = Shape.disc(figure.scale.center_of(filler), figure.scale.radius_of(filler.bend))
+  show(edit family, site.filler, circles.size, Measures.of(figure, filler, shape))
 }

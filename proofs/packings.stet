@@ -2,95 +2,51 @@
 
 part of packings
 
-spec fn Job.is_wanted(self, gap: Gap) -> Bool {
-  opaque
-
-  if @wants(gap) returns answer { answer }
-}
-
-spec fn Job.is_split(self, gap: Gap) -> Bool {
-  opaque
-
-  if @splits(gap) returns answer { answer }
-}
-
-// Whether a gap's parts are looked at.
-spec fn Job.opens(self, gap: Gap) -> Bool {
-  if narrow(gap) { @is_wanted(gap) } else { @is_split(gap) }
-}
-
-// Whether that's so of every gap before the one at the end of a route.
-spec fn Job.opens_all(self, route: Route) -> Bool {
-  decreases route.sides.size
-
-  if route.sides.is_empty() { return true }
-  outer = route.first(route.sides.size - 1)
-  @opens_all(outer) and gap_at(@figure, outer) is some(gap) and @opens(gap)
-}
-
-spec fn Job.reaches(self, site: Site) -> Bool {
-  gap_at(@figure, site.route) == site.gap and @opens_all(site.route) and @figure.fits(site.gap)
-}
-
-// Whether the circle at the end of a route is one to add.
-spec fn Job.is_due(self, route: Route) -> Bool {
-  @opens_all(route)
-    and gap_at(@figure, route) is some(gap)
-    and @is_wanted(gap)
-    and @view.admits_circle(gap.filler)
-}
-
-spec fn Job.calls_for(self, route: Route, circle: Circle) -> Bool {
-  @is_due(route) and circle.radius >= @smallest_radius
+spec fn calls_for(job: Job, route: Route, circle: Circle) -> Bool {
+  job.is_due(route) and circle.radius >= job.smallest_radius
 }
 
 // Whether a circle is the one at the end of a route.
-spec fn Job.is_at(self, route: Route, circle: Circle) -> Bool {
+spec fn is_at(figure: Figure, route: Route, circle: Circle) -> Bool {
   circle.bend >= 0
-    and circle.is_exact(@figure)
-    and gap_at(@figure, route) is some(gap)
-    and circle.shows(@figure.scale, gap.filler)
+    and circle.is_exact(figure)
+    and gap_at(figure, route) is some(gap)
+    and circle.shows(figure.scale, gap.filler)
 }
 
-spec fn Job.accounts_for(self, close_ups: [Job], route: Route, circle: Circle) -> Bool {
-  @is_at(route, circle)
-    and (@calls_for(route, circle)
-      or any close_up in close_ups { close_up.calls_for(route, circle) })
-}
-
-spec fn Job.is_done(self, routes: [Route]) -> Bool {
-  every route: Route {
-    if @is_due(route) { routes.has(route) }
-  }
+spec fn accounts_for(job: Job, close_ups: [Job], route: Route, circle: Circle) -> Bool {
+  is_at(job.figure, route, circle)
+    and (calls_for(job, route, circle)
+      or any close_up in close_ups { calls_for(close_up, route, circle) })
 }
 
 // Whether the lists have only grown, and by circles that this job calls for.
-spec fn Job.has_extended(
-  self,
+spec fn has_extended(
+  job: Job,
   old_circles: [Circle],
   old_routes: [Route],
   circles: [Circle],
   routes: [Route],
 ) -> Bool {
-  circles.size == @figure.starter_count + routes.size
+  circles.size == job.figure.starter_count + routes.size
     and old_circles.size <= circles.size
     and (every at, circle in old_circles { identical(circles[at], circle) })
     and old_routes.is_prefix_of(routes)
     and every at in old_routes.size..routes.size {
-      @calls_for(routes[at], circles[@figure.starter_count + at])
-        and @is_at(routes[at], circles[@figure.starter_count + at])
+      calls_for(job, routes[at], circles[job.figure.starter_count + at])
+        and is_at(job.figure, routes[at], circles[job.figure.starter_count + at])
     }
 }
 
 // Whether the lists have the same routes as before, each with the same circle.
-spec fn Job.has_reordered(
-  self,
+spec fn has_reordered(
+  figure: Figure,
   old_circles: [Circle],
   old_routes: [Route],
   circles: [Circle],
   routes: [Route],
 ) -> Bool {
-  starter_count = @figure.starter_count
+  starter_count = figure.starter_count
   starter_count + old_routes.size == old_circles.size == circles.size == starter_count + routes.size
     and (every route in old_routes { routes.has(route) })
     and every at, route in routes {
@@ -100,85 +56,8 @@ spec fn Job.has_reordered(
     }
 }
 
-// A wide gap is only queued for its filler's sake, and a narrow one for all that's in it.
-spec fn Site.owes(self, route: Route) -> Bool {
-  if narrow(@gap) { @route.leads_to(route) } else { @route == route }
-}
-
-// How many of the waiting gaps will lead to a circle.
-spec fn owed(waiting: [Site], route: Route) -> Int { waiting.count(site => site.owes(route)) }
-
-// The same for gaps that haven't been sorted into narrow and wide.
-spec fn holding(sites: [Site], route: Route) -> Int {
-  sites.count(site => site.route.leads_to(route))
-}
-
-// It's 1 if a route goes into the part at this side or a later one, and otherwise 0.
-spec fn Site.left(self, side: Int, route: Route) -> Int {
-  Int(@route.turns_toward(route) is some(turn) and turn >= side)
-}
-
-spec fn Job.can_wait(self, waiting: [Site]) -> Bool {
-  is_heap(waiting, has_larger_filler) and every site in waiting {
-    @reaches(site)
-      and @is_wanted(site.gap)
-      and @is_large_enough(site.gap.filler)
-      and site.gap.filler.bend >= 0
-  }
-}
-
-spec fn none_before(bend: Int, waiting: [Site]) -> Bool {
-  every site in waiting { bend <= site.gap.filler.bend }
-}
-
-// Whether a circle of this bend is no larger than the filler at the head of the queue.
-spec fn has_one_before(bend: Int, waiting: [Site]) -> Bool {
-  waiting.first() is some(head) and head.gap.filler.bend <= bend
-}
-
-spec fn Site.place(self) -> Place { :filling(@gap, @walls, @route) }
-
-spec fn Site.is_in(self, places: [Place]) -> Bool { places.get(Int(@filler)) == @place() }
-
-// The family has just the starting circles, which are the walls of the figure's own gaps.
-spec fn Job.has_starters(self, family: Family) -> Bool {
-  family.places.size == family.starter_count
-    and (every place in family.places { place.route() is none })
-    and @all_places_fit(family)
-    and every start in @figure.starts {
-      @figure.fits(start.gap) and are_walls(family.places, start.walls, start.gap)
-    }
-}
-
-// The family has each of the figure's own gaps, just after the starting circles.
-spec fn Job.has_first_gaps(self, family: Family) -> Bool {
-  every start in 0..@figure.starts.size { @has_start(family, start) }
-}
-
-spec fn Job.has_start(self, family: Family, start: Int) -> Bool {
-  @figure.starts.get(start) is some(own)
-    and family.places.get(family.starter_count + start) is some(:filling(gap, [a, b, c], route))
-    and gap == own.gap
-    and [Int(a), Int(b), Int(c)] == own.walls
-    and route == Route { start, sides: [] }
-}
-
-// The family has these gaps under their ids.
-spec fn has_sites(family: Family, sites: [Site]) -> Bool {
-  every site in sites { site.is_in(family.places) }
-}
-
-// In a whole figure, each gap that the family has meets Descartes' equation.
-spec fn Job.all_places_fit(self, family: Family) -> Bool {
-  every place in family.places { @place_fits(place) }
-}
-
-spec fn Job.place_fits(self, place: Place) -> Bool {
-  if place is :filling(gap, _, _) { @figure.fits(gap) } else { not @figure.is_whole }
-}
-
 // The circles and the family point to each other.
-spec fn Job.has_shown(self, family: Family, circles: [Circle]) -> Bool {
+spec fn has_shown(family: Family, circles: [Circle]) -> Bool {
   opaque
 
   (every at, circle in circles {
@@ -194,11 +73,11 @@ spec fn Job.has_shown(self, family: Family, circles: [Circle]) -> Bool {
 }
 
 // The family has the same route for each added circle, and none for a starting one.
-spec fn Job.has_routes(self, places: [Place], circles: [Circle], routes: [Route]) -> Bool {
-  circles.size == @figure.starter_count + routes.size and every at, circle in circles {
+spec fn has_routes(figure: Figure, places: [Place], circles: [Circle], routes: [Route]) -> Bool {
+  circles.size == figure.starter_count + routes.size and every at, circle in circles {
     places.get(Int(circle.id)) is some(place)
       and place.route()
-        == if at < @figure.starter_count { none } else { some(routes[at - @figure.starter_count]) }
+        == if at < figure.starter_count { none } else { some(routes[at - figure.starter_count]) }
   }
 }
 
@@ -206,21 +85,21 @@ spec fn Job.has_routes(self, places: [Place], circles: [Circle], routes: [Route]
 spec fn Packing.id_at(self, circle: Circle) -> Id? { @family.shown.get(circle.shape.location()) }
 
 // Whether a disc's size, as a caller reads it, is that of its bend.
-spec fn Job.measures(self, circle: Circle) -> Bool {
+spec fn is_measured(figure: Figure, circle: Circle) -> Bool {
   circle.bend >= 0
-    and circle.is_exact(@figure)
-    and identical(circle.radius, @figure.scale.radius_of(circle.bend))
-    and identical(circle.curvature, @figure.scale.curvature_of(circle.bend))
+    and circle.is_exact(figure)
+    and identical(circle.radius, figure.scale.radius_of(circle.bend))
+    and identical(circle.curvature, figure.scale.curvature_of(circle.bend))
 }
 
-spec fn Job.are_measured(self, circles: [Circle]) -> Bool {
-  every at in @figure.starter_count..circles.size { @measures(circles[at]) }
+spec fn are_measured(figure: Figure, circles: [Circle]) -> Bool {
+  every at in figure.starter_count..circles.size { is_measured(figure, circles[at]) }
 }
 
 // A fill goes by bends, and a close-up by the sizes that a caller reads.
-spec fn Job.are_in_order(self, circles: [Circle]) -> Bool {
-  every at in @figure.starter_count + 1..circles.size {
-    if @figure.has_ordered_sizes() {
+spec fn are_in_order(figure: Figure, circles: [Circle]) -> Bool {
+  every at in figure.starter_count + 1..circles.size {
+    if figure.has_ordered_sizes() {
       circles[at - 1].bend <= circles[at].bend or not circles[at].is_larger(circles[at - 1])
     }
   }
@@ -235,43 +114,49 @@ spec fn is_settled(circles: [Circle], starter_count: Int, at: Int) -> Bool {
   }
 }
 
-spec fn Job.keeps_settled(self, old_circles: [Circle], circles: [Circle]) -> Bool {
+spec fn keeps_settled(figure: Figure, old_circles: [Circle], circles: [Circle]) -> Bool {
   circles.size == old_circles.size and every at, circle in old_circles {
-    if is_settled(old_circles, @figure.starter_count, at) { identical(circles[at], circle) }
+    if is_settled(old_circles, figure.starter_count, at) { identical(circles[at], circle) }
   }
 }
 
 // The three readings of a size never disagree.
-proof fn Job.sizes_compare(self, a: Circle, b: Circle) {
-  require @figure.has_ordered_sizes(), @measures(a), @measures(b)
+proof fn sizes_compare(figure: Figure, a: Circle, b: Circle) {
+  require figure.has_ordered_sizes(), is_measured(figure, a), is_measured(figure, b)
   claim a.is_no_smaller(b) == not b.is_larger(a)
   claim if a.bend <= b.bend { a.is_no_smaller(b) }
 
-  @figure.scale.sizes_follow_bends(min(a.bend, b.bend), max(a.bend, b.bend))
+  figure.scale.sizes_follow_bends(min(a.bend, b.bend), max(a.bend, b.bend))
 }
 
-proof fn Job.sizes_can_be_sorted(self, circles: [Circle]) {
-  require @figure.starter_count <= circles.size, @are_measured(circles)
-  claim if @figure.has_ordered_sizes() {
-    is_strict_weak_order(circles[@figure.starter_count..], Circle.is_larger)
+proof fn sizes_can_be_sorted(figure: Figure, circles: [Circle]) {
+  require figure.starter_count <= circles.size, are_measured(figure, circles)
+  claim if figure.has_ordered_sizes() {
+    is_strict_weak_order(circles[figure.starter_count..], Circle.is_larger)
   }
 
-  if not @figure.has_ordered_sizes() { return }
-  prove every a in circles[@figure.starter_count..] {
-    every b in circles[@figure.starter_count..] {
+  if not figure.has_ordered_sizes() { return }
+  prove every a in circles[figure.starter_count..] {
+    every b in circles[figure.starter_count..] {
       a.is_no_smaller(b) == (not b.is_larger(a)) and (a.is_no_smaller(b) or b.is_no_smaller(a))
     }
   } by {
-    @sizes_compare(a, b)
-    @sizes_compare(b, a)
+    sizes_compare(figure, a, b)
+    sizes_compare(figure, b, a)
   }
 }
 
 // A stable sort leaves the settled circles where they are.
-proof fn settled_stays(job: Job, family: Family, circles: [Circle], sorted: [Circle], at: Int) {
-  spec starter_count = job.figure.starter_count
+proof fn settled_stays(
+  figure: Figure,
+  family: Family,
+  circles: [Circle],
+  sorted: [Circle],
+  at: Int,
+) {
+  spec starter_count = figure.starter_count
 
-  require job.has_shown(family, circles), starter_count <= at < circles.size == sorted.size
+  require has_shown(family, circles), starter_count <= at < circles.size == sorted.size
   require identical(sorted[..starter_count], circles[..starter_count]),
     is_settled(circles, starter_count, at)
   require sorted[starter_count..].sorted(Circle.is_larger),
@@ -280,8 +165,8 @@ proof fn settled_stays(job: Job, family: Family, circles: [Circle], sorted: [Cir
 
   claim every before in 0..at + 1 { sorted[before].index == before }
 
-  sort_keeps_all(job, family, circles, sorted)
-  if at > starter_count { settled_stays(job, family, circles, sorted, at - 1) }
+  sort_keeps_all(figure, family, circles, sorted)
+  if at > starter_count { settled_stays(figure, family, circles, sorted, at - 1) }
   if sorted.find_where(circle => circle.index == at) is some(now) and now > at {
     tied_items_kept_order(
       sorted[starter_count..],
@@ -298,7 +183,7 @@ proof fn Packing.only_new_ones_unsettle(self, circles: [Circle], at: Int) {
   spec starter_count = @job.figure.starter_count
 
   require @job.figure.has_ordered_sizes(), starter_count <= at < @circles.size <= circles.size
-  require @job.are_measured(circles), not is_settled(circles, starter_count, at)
+  require are_measured(@job.figure, circles), not is_settled(circles, starter_count, at)
   require every index, circle in @circles { identical(circles[index], circle) }
 
   claim any new in @circles.size..circles.size { circles[new].is_larger(circles[at]) }
@@ -319,11 +204,11 @@ proof fn Packing.gives_way_to_larger(
 ) {
   spec starter_count = @job.figure.starter_count
 
-  require @job.has_reordered(unsorted, unsorted_routes, circles, routes),
-    @job.are_measured(unsorted)
+  require has_reordered(@job.figure, unsorted, unsorted_routes, circles, routes),
+    are_measured(@job.figure, unsorted)
   require @routes.is_prefix_of(unsorted_routes), are_distinct(unsorted_routes)
   require every at, circle in @circles { identical(unsorted[at], circle) }
-  require if @job.figure.has_ordered_sizes() { @job.keeps_settled(unsorted, circles) }
+  require if @job.figure.has_ordered_sizes() { keeps_settled(@job.figure, unsorted, circles) }
 
   claim if @job.figure.has_ordered_sizes() { @keeps_indexes_in(circles, routes) }
 
@@ -352,17 +237,17 @@ spec fn are_distinct(routes: [Route]) -> Bool {
 }
 
 // Each circle has its own place in the family, and each place has its own route.
-proof fn Job.routes_differ(self, family: Family, circles: [Circle], routes: [Route]) {
-  require @has_shown(family, circles), @has_routes(family.places, circles, routes)
+proof fn routes_differ(figure: Figure, family: Family, circles: [Circle], routes: [Route]) {
+  require has_shown(family, circles), has_routes(figure, family.places, circles, routes)
   claim are_distinct(routes)
   claim every route: Route { routes.count_of(route) <= 1 }
 }
 
 // Until the circles are renumbered, each one's index says where it came from.
-proof fn sort_keeps_all(job: Job, family: Family, circles: [Circle], sorted: [Circle]) {
-  spec starter_count = job.figure.starter_count
+proof fn sort_keeps_all(figure: Figure, family: Family, circles: [Circle], sorted: [Circle]) {
+  spec starter_count = figure.starter_count
 
-  require job.has_shown(family, circles), starter_count <= circles.size == sorted.size
+  require has_shown(family, circles), starter_count <= circles.size == sorted.size
   require identical(sorted[..starter_count], circles[..starter_count]),
     is_permutation(sorted[starter_count..], circles[starter_count..])
 
@@ -383,31 +268,6 @@ proof fn sort_keeps_all(job: Job, family: Family, circles: [Circle], sorted: [Ci
   }
 }
 
-// Going one gap further in.
-proof fn part_is_reached(job: Job, site: Site, side: Side) {
-  require job.reaches(site), job.opens(site.gap), site.gap.part(side) returns _
-  claim gap_at(job.figure, site.route.then(side)) == site.gap.part(side)
-  claim job.opens_all(site.route.then(side))
-  claim every route: Route {
-    site.left(side, route)
-      == site.left(side + 1, route) + Int(site.route.then(side).leads_to(route))
-  }
-
-  prove site.route.then(side).first(site.route.sides.size) == site.route
-}
-
-// Each gap on the way to a circle that's due is opened.
-proof fn outer_is_opened(job: Job, outer: Route, route: Route) {
-  decreases route.sides.size
-  claim if job.opens_all(route) and outer.leads_to(route) and outer != route {
-    gap_at(job.figure, outer) is some(gap) and job.opens(gap)
-  }
-
-  if route.sides.size > 0 {
-    outer_is_opened(job, outer, route.first(route.sides.size - 1))
-  }
-}
-
 internal proof fn Packing.sizes_are_in_order(self, first: Int, second: Int) {
   spec earlier = @circles[first]
   spec later = @circles[second]
@@ -421,54 +281,7 @@ internal proof fn Packing.sizes_are_in_order(self, first: Int, second: Int) {
   if not @job.figure.has_ordered_sizes() { return }
   before = max(first, second - 1)
   if first < second { @sizes_are_in_order(first, before) }
-  @job.sizes_compare(@circles[before], later)
-}
-
-// What bounds the circles in a gap does so however far in you go. That's why a narrow gap whose
-// filler is too small can be dropped.
-proof fn bound_holds_inside(figure: Figure, outer: Route, route: Route, least: Int) {
-  require outer.leads_to(route),
-    gap_at(figure, outer) is some(around) and around.has_none_below(least)
-  decreases route.sides.size
-  claim if gap_at(figure, route) is some(gap) {
-    gap.has_none_below(least) and gap.filler.bend >= least
-  }
-
-  if route != outer {
-    before = route.first(route.sides.size - 1)
-    bound_holds_inside(figure, outer, before, least)
-    if gap_at(figure, before) is some(gap) {
-      gap.parts_have_none_below(least, route.sides[route.sides.size - 1])
-    }
-  }
-
-  if gap_at(figure, route) is some(gap) { gap.parts_have_none_below(least, 0) }
-}
-
-// Nothing on the way to a circle that meets the size limit is dropped for its size.
-proof fn way_is_open(job: Job, route: Route, gap: Gap, goal: Route, bend: i128) {
-  require gap_at(job.figure, route) == gap, is_in_sight(job.view, job.figure, route)
-  require route.leads_to(goal), gap_at(job.figure, goal) is some(last) and last.filler.bend == bend
-  require job.figure.scale.radius_of(bend) >= job.smallest_radius
-  require bend <= Int.max_value() or rounding_keeps_order()
-  decreases route.sides.size
-  claim job.opens_all(route) and job.opens(gap)
-
-  prove route.first(route.sides.size) == route
-  prove job.view.admits_gap(gap)
-
-  if narrow(gap) {
-    bound_holds_inside(job.figure, route, goal, gap.filler.bend)
-    job.figure.scale.sizes_follow_bends(gap.filler.bend, bend)
-  } else if gap.crescent_bend() returns some(least) {
-    bound_holds_inside(job.figure, route, goal, least)
-    job.figure.scale.sizes_follow_bends(least, bend)
-  }
-
-  if route.sides.size > 0 {
-    outer = route.first(route.sides.size - 1)
-    if gap_at(job.figure, outer) is some(around) { way_is_open(job, outer, around, goal, bend) }
-  }
+  sizes_compare(@job.figure, @circles[before], later)
 }
 
 internal proof fn Packing.has_added(self, route: Route, gap: Gap) {
