@@ -99,6 +99,8 @@ internal fn Circle.move_to(edit self, edit family: Family, index: Int) {
   family.move(@id, index)
 }
 
+// The rest are terms of the laws in proved.stet, and of the public claims.
+
 // Whether this is how a caller sees a disc.
 internal spec fn Circle.shows(self, scale: Scale, int_circle: IntCircle) -> Bool {
   opaque

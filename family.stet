@@ -1,6 +1,6 @@
 // Which gap each circle came from, and so its address and the circles that it touches.
 
-import ./gaps { IntCircle, Gap, Side, misfit }
+import ./gaps { Gap, IntCircle, Side, misfit }
 import ./plane { Location }
 import ./routes { Route }
 import ./sources { Source }

@@ -2,7 +2,7 @@
 // any misfit, so this is done in big integers, to far more bits than are kept.
 
 import big { Integer }
-import ./gaps { IntCircle, Gap }
+import ./gaps { Gap, IntCircle }
 import ./scales { Scale, bend_bits, fraction_bits }
 import ./solids { Solid }
 

@@ -3,7 +3,7 @@
 import big { Integer }
 import ./completing { complete }
 import ./figures { Figure, Start }
-import ./gaps { IntCircle, Gap, misfit, other_circle }
+import ./gaps { Gap, IntCircle, misfit, other_circle }
 import ./plane { Shape, Window }
 import ./refusals { FillError }
 import ./scales { Scale, Unit, one }

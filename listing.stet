@@ -8,7 +8,7 @@ import ./figures { Figure }
 import ./gaps { misfit }
 import ./plane { Shape }
 import ./routes { Route, gap_at }
-import ./walks { Job, Site, has_sites, owed }
+import ./walks { Job, Site, owed }
 
 pub fn show_filler(figure: Figure, edit family: Family, site: Site, circles: [Circle]) -> Circle {
   spec walls = site.gap.walls

@@ -1,21 +1,22 @@
-// Filling a figure's gaps, from the largest circle to the smallest.
+// A packing, and what a caller can do with one. walks.stet finds the circles to add, and
+// listing.stet keeps the list of them.
 
 part proofs/packings
 
 import ./circles { Circle, Measures, show }
 import ./drawings { Drawing }
-import ./family { Family, Id, Letter, Place, are_walls, touch }
-import ./figures { Figure, Start }
-import ./gaps { IntCircle, Gap, Side, misfit, narrow }
+import ./family { Family, Id, touch }
+import ./figures { Figure }
+import ./gaps { Gap, misfit }
 import ./groups { Group }
 import ./listing {
   are_distinct, are_in_order, are_measured, calls_for, has_reordered, has_routes, has_shown, is_at,
   is_settled, keeps_settled, put_in_order, routes_differ, show_filler, show_missing, sizes_compare,
 }
-import ./plane { Shape, Window }
+import ./plane { Window }
 import ./refusals { FillError }
 import ./routes { Route, gap_at, is_in_sight }
-import ./scales { Scale, rounding_keeps_order }
+import ./scales { rounding_keeps_order }
 import ./sources { Source }
 import ./views { View }
 import ./walks { Job, Site, has_larger_filler, has_sites, owed, way_is_open }
@@ -70,95 +71,6 @@ pub type Packing {
     and @job.all_places_fit(@family)
     and has_sites(@family, @waiting.items())
   claim @job.has_first_gaps(@family) and has_routes(@job.figure, @family.places, @circles, @routes)
-
-// Whether it was made with these arguments.
-internal spec fn Packing.is_for_group(
-  self,
-  group: Group,
-  window: Window,
-  smallest_radius: F64,
-) -> Bool {
-  @is_of_group(group)
-    and @fills(group.figure(), group.view(window), smallest_radius)
-    and @circles.size >= 4
-    and every at in 0..4 { @circles[at].is_starter(group, at) }
-}
-
-// The same for a drawing.
-internal spec fn Packing.is_for_drawing(
-  self,
-  drawing: Drawing,
-  window: Window,
-  smallest_radius: F64,
-) -> Bool {
-  @is_of_drawing(drawing)
-    and @fills(drawing.figure, drawing.precision.view(window), smallest_radius)
-    and @circles.size >= drawing.solids.size
-    and every at, solid in drawing.solids { identical(@circles[at].shape, solid.shape()) }
-}
-
-internal spec fn Packing.fills(self, figure: Figure, view: View, smallest_radius: F64) -> Bool {
-  identical(@job, Job { figure, view, smallest_radius }) and @close_ups.is_empty()
-}
-
-// Whether it came from this group, whatever its windows are.
-internal spec fn Packing.is_of_group(self, group: Group) -> Bool {
-  group.figure() returns _
-    and identical(@job.figure, group.figure())
-    and identical(@source, Source.group(group))
-}
-
-internal spec fn Packing.is_of_drawing(self, drawing: Drawing) -> Bool {
-  identical(@job.figure, drawing.figure) and identical(@source, Source.drawing(drawing.precision))
-}
-
-internal spec fn Packing.starter_count(self) -> Int { @job.figure.starter_count }
-
-// Whether it was asked for all that an earlier one was, and for these close-ups too.
-internal spec fn Packing.follows(self, earlier: Packing, more: [Job]) -> Bool {
-  identical(@job, earlier.job)
-    and identical(@source, earlier.source)
-    and identical(@close_ups, earlier.close_ups + more)
-}
-
-internal spec fn Packing.is_close_up_of(
-  self,
-  earlier: Packing,
-  window: Window,
-  smallest_radius: F64,
-) -> Bool {
-  @follows(earlier, [Job { ..@job, view: @source.view(window), smallest_radius }])
-}
-
-// Whether each of its circles has the same index in a later list, unless a larger one is new there.
-spec fn Packing.keeps_indexes_in(self, circles: [Circle], routes: [Route]) -> Bool {
-  every at, circle in @circles {
-    identical(circles.get(at), some(circle)) or any other, route in routes {
-      not @routes.has(route)
-        and circles.get(@starter_count() + other) is some(new)
-        and new.is_larger(circle)
-    }
-  }
-}
-
-// Whether `add_next` has nothing more to add.
-internal spec fn Packing.is_full(self) -> Bool { @waiting.is_empty() }
-
-// Whether its added circles are just those of two others, each in the same place and the same size.
-internal spec fn Packing.is_union_of(self, first: Packing, second: Packing) -> Bool {
-  @takes_in(first)
-    and @takes_in(second)
-    and every route in @routes { first.routes.has(route) or second.routes.has(route) }
-}
-
-internal spec fn Packing.takes_in(self, other: Packing) -> Bool {
-  every from, route in other.routes {
-    any at, own in @routes {
-      own == route
-        and @circles[@starter_count() + at].looks_like(other.circles[other.starter_count() + from])
-    }
-  }
-}
 
 // Begins with just the starting group. Circles of exactly the smallest radius will be included.
 pub fn Packing.new(group: Group, window: Window, smallest_radius: F64) -> Packing fails FillError {
@@ -322,11 +234,6 @@ pub fn Packing.contacts(self, circle: Circle) -> List<Circle> {
   @family.contacts(@id_of(circle)).map(index => @circles[index])
 }
 
-// Whether either circle is one of the three around the other's gap, or they're drawn touching.
-internal spec fn Packing.touch(self, first: Circle, second: Circle) -> Bool {
-  @id_at(first) is some(a) and @id_at(second) is some(b) and touch(@family.places, Int(a), Int(b))
-}
-
 // Whether one of this packing's circles is equal to this one, which may be from any fill.
 pub fn Packing.has(self, circle: Circle) -> Bool {
   claim result == @circles.has(circle)
@@ -350,3 +257,102 @@ inline fn Packing.find(self, circle: Circle) -> Id? {
   id = try @family.shown.get(circle.shape.location())
   if @circles[try @family.position(id)] == circle { id } else { none }
 }
+
+// The rest are the terms in which the public claims above, and the laws in proved.stet, are worded.
+
+internal spec fn Packing.starter_count(self) -> Int { @job.figure.starter_count }
+
+// Whether `add_next` has nothing more to add.
+internal spec fn Packing.is_full(self) -> Bool { @waiting.is_empty() }
+
+// Whether it came from this group, whatever its windows are.
+internal spec fn Packing.is_of_group(self, group: Group) -> Bool {
+  group.figure() returns _
+    and identical(@job.figure, group.figure())
+    and identical(@source, Source.group(group))
+}
+
+internal spec fn Packing.is_of_drawing(self, drawing: Drawing) -> Bool {
+  identical(@job.figure, drawing.figure) and identical(@source, Source.drawing(drawing.precision))
+}
+
+// Whether it was made with these arguments.
+internal spec fn Packing.is_for_group(
+  self,
+  group: Group,
+  window: Window,
+  smallest_radius: F64,
+) -> Bool {
+  @is_of_group(group)
+    and @fills(group.figure(), group.view(window), smallest_radius)
+    and @circles.size >= 4
+    and every at in 0..4 { @circles[at].is_starter(group, at) }
+}
+
+// The same for a drawing.
+internal spec fn Packing.is_for_drawing(
+  self,
+  drawing: Drawing,
+  window: Window,
+  smallest_radius: F64,
+) -> Bool {
+  @is_of_drawing(drawing)
+    and @fills(drawing.figure, drawing.precision.view(window), smallest_radius)
+    and @circles.size >= drawing.solids.size
+    and every at, solid in drawing.solids { identical(@circles[at].shape, solid.shape()) }
+}
+
+internal spec fn Packing.fills(self, figure: Figure, view: View, smallest_radius: F64) -> Bool {
+  identical(@job, Job { figure, view, smallest_radius }) and @close_ups.is_empty()
+}
+
+// Whether it was asked for all that an earlier one was, and for these close-ups too.
+internal spec fn Packing.follows(self, earlier: Packing, more: [Job]) -> Bool {
+  identical(@job, earlier.job)
+    and identical(@source, earlier.source)
+    and identical(@close_ups, earlier.close_ups + more)
+}
+
+internal spec fn Packing.is_close_up_of(
+  self,
+  earlier: Packing,
+  window: Window,
+  smallest_radius: F64,
+) -> Bool {
+  @follows(earlier, [Job { ..@job, view: @source.view(window), smallest_radius }])
+}
+
+// Whether each of its circles has the same index in a later list, unless a larger one is new there.
+spec fn Packing.keeps_indexes_in(self, circles: [Circle], routes: [Route]) -> Bool {
+  every at, circle in @circles {
+    identical(circles.get(at), some(circle)) or any other, route in routes {
+      not @routes.has(route)
+        and circles.get(@starter_count() + other) is some(new)
+        and new.is_larger(circle)
+    }
+  }
+}
+
+// Whether its added circles are just those of two others, each in the same place and the same size.
+internal spec fn Packing.is_union_of(self, first: Packing, second: Packing) -> Bool {
+  @takes_in(first)
+    and @takes_in(second)
+    and every route in @routes { first.routes.has(route) or second.routes.has(route) }
+}
+
+internal spec fn Packing.takes_in(self, other: Packing) -> Bool {
+  every from, route in other.routes {
+    any at, own in @routes {
+      own == route
+        and @circles[@starter_count() + at].looks_like(other.circles[other.starter_count() + from])
+    }
+  }
+}
+
+// Whether either circle is one of the three around the other's gap, or they're drawn touching.
+internal spec fn Packing.touch(self, first: Circle, second: Circle) -> Bool {
+  @id_at(first) is some(a) and @id_at(second) is some(b) and touch(@family.places, Int(a), Int(b))
+}
+
+// The id of the packing's own circle that's in the same place as this one.
+spec fn Packing.id_at(self, circle: Circle) -> Id? { @family.shown.get(circle.shape.location()) }

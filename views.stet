@@ -2,7 +2,7 @@
 // every doubt is settled in favor of "it can": a wrong "yes" costs a little, and a wrong "no" would
 // leave a hole in the picture.
 
-import ./gaps { IntCircle, Gap }
+import ./gaps { Gap, IntCircle }
 import ./plane { Point, Window }
 import ./scales { Scale }
 import ./solids { Solid, cover_outline }

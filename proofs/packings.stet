@@ -8,9 +8,6 @@ spec fn accounts_for(job: Job, close_ups: [Job], route: Route, circle: Circle) -
       or any close_up in close_ups { calls_for(close_up, route, circle) })
 }
 
-// The id of the packing's own circle that's in the same place as this one.
-spec fn Packing.id_at(self, circle: Circle) -> Id? { @family.shown.get(circle.shape.location()) }
-
 // When circles are put after a packing's own, just a larger one can unsettle one of those.
 proof fn Packing.only_new_ones_unsettle(self, circles: [Circle], at: Int) {
   spec starter_count = @job.figure.starter_count

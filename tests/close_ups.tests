@@ -1,6 +1,6 @@
 // Adding close-ups to a packing. unions.tests has the generated ones.
 
-import apollonian { Circle, Drawing, Group, Packing, Window, fill, fill_drawing }
+import apollonian { Drawing, Group, Packing, fill, fill_drawing }
 import ./helpers {
   addresses, alphabetical, beside_d, circle_at, classic, contacts_of, everywhere, overview,
   rectangle, square,

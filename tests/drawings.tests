@@ -1,6 +1,6 @@
 // Filling a drawing.
 
-import apollonian { Circle, Drawing, Packing, Point, Shape, Window, fill_drawing }
+import apollonian { Drawing, Packing, Point, Window, fill_drawing }
 import ./helpers { addresses, circle_at, contacts_of, everywhere, filled }
 import ./measures { distance }
 import ./sketches { disc, halves, parts, rose, square_of_four, three_discs, two_in_ring }

@@ -1,9 +1,7 @@
 // Generated drawings. Each is some of the circles of a group's packing, in any order, so filling
 // its gaps has to give back the rest of that packing there.
 
-import apollonian {
-  Circle, Drawing, GapName, Group, Packing, Point, Shape, Window, fill, fill_drawing,
-}
+import apollonian { Drawing, GapName, Group, Point, Shape, Window, fill, fill_drawing }
 import random
 import ./helpers { by_address, everywhere, filled }
 import ./measures { clearance, distance, room_to }

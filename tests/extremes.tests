@@ -1,6 +1,6 @@
 // Drawings at their limits: the worst measurements, the most uneven sizes and the deepest zooms.
 
-import apollonian { Drawing, Packing, Point, Shape, Window, fill_drawing }
+import apollonian { Drawing, Packing, Point, Window, fill_drawing }
 import ./measures { clearance, room_to }
 import ./sketches { disc, parts, ring, rose, trio }
 

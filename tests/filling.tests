@@ -1,6 +1,6 @@
 // Filling a group, with the whole plane in view.
 
-import apollonian { Group, Packing, Window, fill }
+import apollonian { Group, Packing, fill }
 import ./helpers { everywhere }
 import ./measures { clearance, whole }
 
