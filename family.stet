@@ -338,6 +338,9 @@ pub fn Family.position(self, id: Id) -> Int? {
   (try @members.get(Int(id))).index
 }
 
+// The position of the circle that's shown at a location, if there is one.
+pub fn Family.position_at(self, location: Location) -> Int? { @position(try @shown.get(location)) }
+
 // Notes a new position for a circle that's already shown.
 pub fn Family.move(edit self, id: Id, index: Int) {
   claim @places == old @places

@@ -212,15 +212,17 @@ pub fn Packing.gaps_opened(self) -> Int { @family.gap_count() }
 // The starting circles are "A" to "D", and those that fill the group's own gaps are "a" to "d".
 // Any other has the address of the circle that left its gap, followed by its own letter.
 // In a drawing, the starting circles are "1" and up, and the one that fills gap 1-4-3 is "1-4-3:d".
+// It panics unless the packing has the circle.
 pub fn Packing.address(self, circle: Circle) -> Text {
-  require @has(circle)
+  claim @has(circle)
 
   @family.address(@id_of(circle), @source)
 }
 
 // The circles that touch this one, out of those that have been added so far, and in the same order.
+// It panics unless the packing has the circle.
 pub fn Packing.contacts(self, circle: Circle) -> List<Circle> {
-  require @has(circle)
+  claim @has(circle)
   claim every other in result {
     @circles.get(other.index) is some(own) and identical(own, other) and @touch(circle, other)
   }
@@ -241,21 +243,33 @@ pub fn Packing.has(self, circle: Circle) -> Bool {
   @find(circle) is not none
 }
 
-// An equal circle from another fill has that fill's id, which means nothing here.
+// This panic stands in for a `require @has(circle)`, which would search a second time.
 fn Packing.id_of(self, circle: Circle) -> Id {
   @find(circle) else panic("the packing doesn't have this circle")
 }
 
+// The id of the packing's own circle that's equal to this one. The search by location would do by
+// itself, but it's at least ten times as slow as a right guess. These are inline because a call
+// would cost about as much as the guess does.
 inline fn Packing.find(self, circle: Circle) -> Id? {
   claim (result is not none) == @circles.has(circle)
   claim result is none or result == @id_at(circle)
 
-  // A circle that was taken from this packing says where it is, which is quicker than the Map.
-  guess = if @is_reordered { @family.position(circle.id) } else { some(circle.index) }
-  if guess is some(index) and @circles.get(index) is some(own) and own == circle { return own.id }
+  @id_if_at(@guess_position(circle), circle)
+    else @id_if_at(@family.position_at(circle.shape.location()), circle)
+}
 
-  id = try @family.shown.get(circle.shape.location())
-  if @circles[try @family.position(id)] == circle { id } else { none }
+// It's right for any circle that was taken from this packing. The circle's index costs no lookup,
+// but a close-up can put it out of date.
+inline fn Packing.guess_position(self, circle: Circle) -> Int? {
+  if @is_reordered { @family.position(circle.id) } else { circle.index }
+}
+
+// The id of the circle at a position, if that's equal to this one. This one's own id may be another
+// fill's, which means nothing here.
+inline fn Packing.id_if_at(self, position: Int?, circle: Circle) -> Id? {
+  own = try @circles.get(try position)
+  if own == circle { own.id } else { none }
 }
 
 // The rest are the terms in which the public claims above, and the laws in proved.stet, are worded.

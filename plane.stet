@@ -10,7 +10,9 @@ pub type Shape =
 // Where a shape is, in a form that can be a Map's key. Equal shapes have the same one.
 internal data Location { x: u64, y: u64 }
 
-// A disc goes by its center. A ring may share its center with a disc, so it's put at infinity.
+// A disc goes by its center. A ring may share its center with a disc, so it's put at infinity in
+// both x and y. A line has no center, so it's put at infinity in x, and its height tells it from
+// the other line of a strip.
 internal fn Shape.location(self) -> Location {
   (x, y) = match self {
     :disc(center, _) => (center.x, center.y)

@@ -23,6 +23,7 @@ pub fn View.new(scale: Scale, extent: F64, window: Window) -> View {
 }
 
 pub fn View.sees_circle(self, circle: IntCircle) -> Bool {
+  // The second test covers the first, which is there to spare most circles a slow `hypot`.
   center = @scale.center_of(circle)
   @window.has(center) or @window.least_distance(center) <= @scale.radius_of(circle.bend)
 }
