@@ -82,8 +82,9 @@ pub fn Measures.of_drawn(solid: Solid) -> Measures {
   }
 }
 
-// Makes the Circle that the caller sees, and notes its position for the contact lists.
-pub fn show(edit family: Family, id: Id, index: Int, measures: Measures) -> Circle {
+// Makes the Circle that the caller sees, and notes its position for the contact lists. It's inline
+// so that a fill doesn't copy each circle's measures.
+pub inline fn show(edit family: Family, id: Id, index: Int, measures: Measures) -> Circle {
   claim result.index == index and result.id == id
   claim family.places == old family.places and (old family).positions().get(Int(id)) is some(none)
   claim family.positions() == (old family).positions().with_item_at(Int(id), index)

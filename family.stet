@@ -4,7 +4,7 @@ import ./gaps { Gap, IntCircle, Side, misfit }
 import ./plane { Location }
 import ./routes { Route }
 import ./sources { Source }
-import ./trios { are_contacts }
+import ./trios { GapName, are_contacts, name_of }
 
 // A group's circles are a to d, and a drawing's count as a to c in each of their gaps. Every other
 // has the letter that its three walls lack, so it shares none with a circle that it touches.
@@ -338,9 +338,6 @@ pub fn Family.position(self, id: Id) -> Int? {
   (try @members.get(Int(id))).index
 }
 
-// The position of the circle that's shown at a location, if there is one.
-pub fn Family.position_at(self, location: Location) -> Int? { @position(try @shown.get(location)) }
-
 // Notes a new position for a circle that's already shown.
 pub fn Family.move(edit self, id: Id, index: Int) {
   claim @places == old @places
@@ -355,18 +352,33 @@ pub fn Family.letter(self, id: Id) -> Letter { @members[id].letter else :a }
 // An address is worked out on demand because, where two circles meet, it can be a million letters
 // long.
 pub fn Family.address(self, id: Id, source: Source) -> Text {
-  if Int(id) < @starter_count { return source.starter_address(Int(id)) }
+  if Int(id) < @starter_count {
+    return match source {
+      :group(_) => @letter(id).name.upper_ascii()
+      :drawing(_) => "{Int(id) + 1}"
+    }
+  }
 
-  var letters: List<Letter> = [@letter(id)], eldest = id
+  var bytes: List<u8> = [@letter(id).ascii()], eldest = id
   while @members[eldest].parent is some(parent) {
-    letters.push(@letter(parent))
+    bytes.push(@letter(parent).ascii())
     eldest = parent
   }
 
-  walls = @members[eldest].touching
-  var address = source.address_prefix([Int(walls[0]), Int(walls[1]), Int(walls[2])])
-  for letter in reverse letters { address.add(letter.name) }
-  address
+  bytes.reverse()
+  letters = bytes.into_text() else panic("the letters are ASCII")
+  match source {
+    :group(_) => letters
+    :drawing(_) => "{@name_of_gap(eldest)}:{letters}"
+  }
+}
+
+fn Letter.ascii(self) -> u8 { 'a' + u8(Int(self)) }
+
+// For a circle that fills one of a drawing's own gaps.
+fn Family.name_of_gap(self, filler: Id) -> GapName {
+  walls = @members[filler].touching
+  name_of([Int(walls[0]), Int(walls[1]), Int(walls[2])])
 }
 
 // The positions of the circles that touch this one and are shown, lowest first.

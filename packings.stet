@@ -249,27 +249,27 @@ fn Packing.id_of(self, circle: Circle) -> Id {
 }
 
 // The id of the packing's own circle that's equal to this one. The search by location would do by
-// itself, but it's at least ten times as slow as a right guess. These are inline because a call
-// would cost about as much as the guess does.
+// itself, but it takes several times as long as the shortcut. All three are inline, because the
+// shortcut is only a few instructions, and a call would add much to it.
 inline fn Packing.find(self, circle: Circle) -> Id? {
   claim (result is not none) == @circles.has(circle)
   claim result is none or result == @id_at(circle)
 
-  @id_if_at(@guess_position(circle), circle)
-    else @id_if_at(@family.position_at(circle.shape.location()), circle)
+  @find_own(circle) else @find_by_location(circle)
 }
 
-// It's right for any circle that was taken from this packing. The circle's index costs no lookup,
-// but a close-up can put it out of date.
-inline fn Packing.guess_position(self, circle: Circle) -> Int? {
-  if @is_reordered { @family.position(circle.id) } else { circle.index }
-}
-
-// The id of the circle at a position, if that's equal to this one. This one's own id may be another
-// fill's, which means nothing here.
-inline fn Packing.id_if_at(self, position: Int?, circle: Circle) -> Id? {
-  own = try @circles.get(try position)
+// A circle that was taken from this packing says where it is. Its index is far quicker than its id,
+// which has to be looked up, but a close-up can put the index out of date.
+inline fn Packing.find_own(self, circle: Circle) -> Id? {
+  position = if @is_reordered { try @family.position(circle.id) } else { circle.index }
+  own = try @circles.get(position)
   if own == circle { own.id } else { none }
+}
+
+// Another fill's circle has that fill's index and id, which mean nothing here.
+inline fn Packing.find_by_location(self, circle: Circle) -> Id? {
+  id = try @family.shown.get(circle.shape.location())
+  if @circles[try @family.position(id)] == circle { id } else { none }
 }
 
 // The rest are the terms in which the public claims above, and the laws in proved.stet, are worded.

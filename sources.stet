@@ -4,7 +4,6 @@ import ./drawings { Precision }
 import ./groups { Group }
 import ./plane { Window }
 import ./refusals { FillError }
-import ./trios { Trio, name_of }
 import ./views { View }
 
 pub type Source = group(Group) | drawing(Precision)
@@ -14,22 +13,6 @@ pub fn Source.checked_view(self, window: Window, smallest_radius: F64) -> View f
   match self {
     :group(group) => group.checked_view(window, smallest_radius)
     :drawing(precision) => precision.checked_view(window, smallest_radius)
-  }
-}
-
-// The address of the starting circle at this position.
-pub fn Source.starter_address(self, at: Int) -> Text {
-  match self {
-    :group(_) => ["A", "B", "C", "D"][at]
-    :drawing(_) => "{at + 1}"
-  }
-}
-
-// What comes before the letters of an address, in the gap between these starting circles.
-pub fn Source.address_prefix(self, walls: Trio) -> Text {
-  match self {
-    :group(_) => ""
-    :drawing(_) => "{name_of(walls)}:"
   }
 }
 
