@@ -125,6 +125,8 @@ internal fn Precision.is_too_fine(self, radius: F64) -> Bool {
 // Refuses a fill that's past the drawing's limit.
 internal fn Precision.checked_view(self, window: Window, smallest_radius: F64) -> View
     fails FillError {
+  claim if succeeds { @view(window) returns _ and identical(result, @view(window)) }
+
   if @is_too_fine(smallest_radius) { fail :too_fine(@finest_radius()) }
   @view(window)
 }

@@ -147,6 +147,8 @@ pub fn Group.finest_radius(self, window: Window) -> F64 {
 
 // Refuses a fill that's past one of the group's limits.
 internal fn Group.checked_view(self, window: Window, smallest_radius: F64) -> View fails FillError {
+  claim if succeeds { @view(window) returns _ and identical(result, @view(window)) }
+
   if not smallest_radius > 0.0 { fail :bad_smallest_radius }
   if @extent(window) > @largest_radius() * max_strip_radii { fail :too_far_along_strip }
 

@@ -245,6 +245,8 @@ pub fn Packing.has(self, circle: Circle) -> Bool {
 
 // This panic stands in for a `require @has(circle)`, which would search a second time.
 fn Packing.id_of(self, circle: Circle) -> Id {
+  claim @circles.has(circle) and result == @id_at(circle)
+
   @find(circle) else panic("the packing doesn't have this circle")
 }
 
