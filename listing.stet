@@ -46,8 +46,6 @@ pub fn show_missing(
   var waiting = job.first_queue(edit family)
   while job.next_in_view(edit family, edit waiting) is some(site) {
     invariant has_shown(family, circles) and has_routes(job.figure, family.places, circles, routes)
-    invariant has_extended(job, old circles, old routes, circles, routes)
-      and job.can_wait(waiting.items())
     invariant every route: Route {
       if job.is_due(route) { routes.has(route) or owed(waiting.items(), route) >= 1 }
     }

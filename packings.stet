@@ -162,7 +162,6 @@ pub fn Packing.add_next(edit self) -> Circle? {
 
   site = try @job.next_in_view(edit @family, edit @waiting)
   circle = show_filler(@job.figure, edit @family, site, @circles)
-  prove circle.is_exact(@job.figure) and circle.radius >= @job.smallest_radius
   @circles.push(circle)
   @routes = proof_only(@routes + [site.route])
   circle

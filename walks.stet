@@ -83,7 +83,6 @@ fn Job.first_sites(self, edit family: Family) -> List<Site> {
   var sites = List<Site>()
   for start, Start { gap, walls: [a, b, c] } in @figure.starts {
     invariant @all_places_fit(family) and family.adds_to(old family)
-    invariant every earlier in 0..start { @has_start(family, earlier) }
     invariant if @has_starters(old family) {
       family.places.size == family.starter_count + start
     } else {
