@@ -20,7 +20,6 @@ None.
 
 ## Other rules
 - A circle reaches the window if any point on it or inside it is in the window or on its edge.
-- A fill that has to go a long way along a thin crescent isn't refused, so it can run out of memory. Where a circle leaves a crescent a ten-millionth of its ring wide, a window a quarter turn from the starting group opens ten million gaps and takes 800 MB, and the thinnest that's accepted takes a hundred times that. A window on the crescent's tip, at the finest radius, takes 1.5 GB even when the width is a hundredth. If the group isn't at the widest part, `Packing.new` goes there first, provided that the window and the size limit admit it.
 - A circle that misses the window by about 1e-14 of the figure's extent or less may be included, so that rounding never drops one that touches it. The extent is the largest circle's radius, or between two lines, the distance to the window's far end if that's more. A drawing's is its farthest reach from the origin.
 - The size limit is compared with a circle's `radius` as it's reported, and an equal one is included.
 - Added circles of the same size come in no particular order, but the same call always gives the same order.
@@ -41,7 +40,7 @@ None.
 - If two circles span a ring to within rounding, as radii 0.3 and 0.7 do in 1, the smaller is resized to span it exactly. Three circles of a whole group are never resized.
 - A group from `of_three` or `in_ring` is whole only if the curvatures that were given are exactly whole, and all four fit in an Int.
 - Given a ring and two circles, `Group.of_three` takes the larger of the two circles that fit as the fourth.
-- The list of whole groups leaves out multiples, such as -2, 4, 4, 6, though `Group.whole` accepts them.
+- `Group.whole` accepts a group with a common factor, such as -2, 4, 4, 6, though none is listed.
 
 ### Drawings
 - Rounding doesn't part two circles that miss by just the tolerance. For that test, 2e-15 of the drawing's farthest reach is added to the tolerance, which is at most a five-hundredth of it.
@@ -50,5 +49,5 @@ None.
 - The lowest-numbered pair is the one with the lowest first number, and then the lowest second, so 1 and 9 come before 2 and 3.
 - A drawing with several faults is refused for the first of these: one circle's own (a line, its center, its radius, or being a second ring), uneven sizes, the tolerance, an overlap.
 - A ratio of sizes, a tolerance or a smallest radius that's past its limit only by rounding (1e-15 of it) is accepted.
-- A gap is filled as if its three circles kept their centers, just as they're given, and changed their radii to touch exactly. No radius changes by more than about one and a half times the tolerance.
+- A gap is filled as if its three circles changed their radii to touch exactly. No radius changes by more than about one and a half times the tolerance.
 - A drawn circle's `letter` is always `:a`.

@@ -1,7 +1,10 @@
 # apollonian
-Fills the gaps between touching circles with ever smaller ones. You give it a starting group or a drawing of your own, a window and a smallest radius. It adds circles from the largest to the smallest, opens only the gaps that the window can see, and keeps whole-number curvatures exact. (A circle's *curvature* is one over its radius.)
+This Stet package fills the gaps between touching circles with ever smaller ones, which makes the figure that's known as an Apollonian gasket. It's for programs that draw ornament, such as a rose window, and for teachers who want to show the whole numbers in these figures.
 
-Add it to a Stet program with `stet add DIR circles/apollonian`, where DIR is this folder.
+You give it four touching circles or a drawing of your own, a rectangular window to look through, and a smallest radius. It returns the circles that reach the window, from the largest to the smallest, and can tell you each one's address and which others it touches. A circle's *curvature* is one over its radius. If the four that you start with have whole curvatures, so do all the rest, and the package keeps them exact.
+
+## A first example
+Add the package to a Stet program with `stet add DIR circles/apollonian`, where DIR is this folder. Then put this in src/main.stet, and run it with `stet run`. It starts with three circles in a ring of radius 1, and fills the ring's upper right quarter down to a radius of 0.07. It then lists the whole-number starting groups for a ring of curvature -6.
 
 ```stet
 import circles/apollonian { Group, Window, fill, whole_groups_in }
@@ -30,13 +33,39 @@ bc: 14, touching A D b
 [-6, 11, 14, 15]
 ```
 
-The demo draws a packing as SVG:
+In this folder, the demo draws a packing as SVG:
 
     stet build demo/main.stet -o tmp/demo
     tmp/demo > tmp/whole.svg
     tmp/demo 1 1 1 > tmp/gap.svg
     tmp/demo -1 2 2 0.2905 0.0935 0.01 > tmp/zoom.svg
     tmp/demo rose > demo/rose.svg
+
+## What's proved and what's only tested
+The arithmetic and the bookkeeping are proved, and the geometry is only tested.
+
+**These are proved** of every call that doesn't panic or run out of memory, for circles whose numbers fit in 128 bits:
+- No gap is filled twice.
+- No circle that meets the size limit is skipped, unless the package's test of the window turns down that circle or a gap around it. Every added circle meets the limit and passes that test.
+- The starting circles come first, with the whole curvatures or the drawn shapes that you gave. Added circles follow, largest first, and a circle keeps its index unless a larger one is added.
+- In a whole group, every curvature is whole and exactly meets Descartes' equation for four touching circles. `Group.whole` says `cannot_touch` just when your four don't meet it, or their sum isn't positive. A drawing has no whole curvatures.
+- An added circle's contacts are just those of the packing's circles that are around its gap, or have it around theirs. Contact is always mutual.
+- A packing has a circle just when one of its own is equal to it.
+- A close-up finishes the packing and adds just what its own fill would, in the same places and sizes. It's refused just when that fill is, and then nothing changes.
+- A drawing's gaps are listed in order and once each, and circles are added only to those.
+- `whole_groups_in` lists, in order and once each, just the groups a ≤ b ≤ c ≤ d in its ring that share no factor and have a + b + c ≥ d. That this gives one for each packing is a published theorem, which isn't proved here.
+
+**These are only tested,** largely against plain models on generated figures:
+- Circles are in the right places, don't overlap, and really touch their contacts.
+- The test of the window picks just the circles that reach the window.
+- A drawing's gaps and contacts are the right ones, and its added circles fit and shift within the limits given below.
+- Addresses, letters and `==` are right, and stay the same from one fill or close-up to another.
+- Contact lists are in order with no repeats. Earlier circles keep their order in a close-up, and move only as far as they have to.
+- `of_three`, `in_ring` and `whole_groups` give the right groups.
+- A call within the limits succeeds, one past them gives the right failure, and few gaps are opened needlessly.
+- Rounding a 128-bit integer to an F64 never puts two numbers out of order. The proofs about skipping, order and indexes suppose this, except in a whole group whose curvatures fit in an Int.
+
+The proofs also rest on four checks that are made as the code runs, and would panic: that nothing overflows, that a gap running over halfway around a ring holds a disc, that no circle is listed twice, and that no two discs share a center.
 
 ## Starting groups
 A group is four circles that all touch. A *ring*, which holds the others inside it, has a negative curvature, and a straight line has 0.
@@ -60,11 +89,7 @@ A group is four circles that all touch. A *ring*, which holds the others inside 
 - **Two circles are equal** when all that you can read of them is the same, apart from `index`, whichever fills they came from.
 - **`packing.has(circle)`** says whether one of the packing's own circles is equal to it. `address` and `contacts` then answer for that one, and they panic for any other circle.
 
-Centers are F64s, so the smallest radius can be as little as a trillionth of the largest circle's. NOTES.md has the other limits. Going past one is a failure that says which.
-
-A million circles take a few seconds and a few hundred megabytes. A zoom costs what it shows, plus the circles on the way to it. A window that has the point where two circles meet also pays for the chain of circles that runs into that point, down to the size limit, even if it shows none of them. bench/main.stet times these.
-
-Where one circle nearly fills its ring, the way along the crescent that's left can be too long for memory, and no limit refuses that. NOTES.md has the sizes.
+Centers are F64s, so the smallest radius can be as little as a trillionth of the largest circle's. NOTES.md has the other limits. Going past one is a failure that says which. A fill within the limits can still run out of memory, as [Time and memory](#time-and-memory) explains.
 
 ## Your own drawing
 A rose window with a ring, a hub and six petals has twelve gaps, and one call fills them all.
@@ -120,8 +145,6 @@ fn main() {
 | A tolerance over a hundredth of the smallest drawn radius, or under a trillionth of the drawing's farthest reach from the origin | `:tolerance_too_large` or `:tolerance_too_small`, with the limit |
 | A smallest radius under ten times the tolerance | `:too_fine`, from the fill, with the limit. `drawing.finest_radius()` gives it too |
 
-For a panel of ten thousand circles, `Drawing.new` takes about a tenth of a second, so keep the drawing between zooms. Each fill then takes a hundredth to look at the drawing's own gaps, and otherwise costs what a group's does, thin crescents included. test/panel.stet times two such drawings.
-
 ### How exactly to measure
 A gap goes by its three circles' centers, just as you give them. So if you move, turn or scale a drawing exactly, with its tolerance, and the same circles still touch, each address names the same circle in its new place. But an error in the centers, from measuring or from rounding them after a turn, shifts the added circles. They still fit to within twice the tolerance, but **the tolerance doesn't limit how far they shift.**
 
@@ -175,8 +198,6 @@ ab: 38, touching C D a
 - **`packing.add_close_up(window, smallest_radius)`** finishes the packing if it's part-filled, and adds the circles that a fill of that window would. It works on a group's packing or a drawing's, anywhere and as often as you like. The window and the radius are refused just as that fill's would be, and then the packing is as it was.
 - **The added circles are still largest first,** so a close-up's may go in among the earlier ones, after any of the same size. An `index` goes up only when a larger circle is added. Addresses, places and sizes never change, and a `Circle` that you kept from before is still equal to the packing's, though its `index` may be out of date.
 
-A close-up costs about what its own fill would, plus a pass to put the packing's circles in order, which is a few hundredths of a second for a million. test/close_ups.stet times some.
-
 ### A figure that was stopped by count
 **A close-up finishes the packing first, which can use up all your memory.** It goes on down to the smallest radius that you began with, however few circles you've added so far. The whole plane at 1e-12 can never be finished, and nothing refuses it.
 
@@ -203,51 +224,17 @@ A B C D d c b dc db a ad ac ab
 
 The new fill has every circle that you counted, and also any others of the same radius as the last. Circles of the same size may come in another order there, so go by `==` or the address, and not by `index`. For a drawing, do the same with `fill_drawing`.
 
-## What's proved
-The proofs are about arithmetic and bookkeeping. They know a circle by its *route*: which starting gap it's in, and then which of the three smaller gaps at each step. proved.stet has the main ones. They all leave out the same things:
+## Time and memory
+- **A fill** of a million circles takes a few seconds and a few hundred megabytes.
+- **A zoom** costs what it shows, plus the circles on the way to it. A window that has the point where two circles meet also pays for the chain of circles that runs into that point, down to the size limit, even if it shows none of them.
+- **A thin crescent can use up your memory, and no limit refuses it.** Where one circle nearly fills its ring, a fill has to go along the crescent that's left, a gap at a time. If that's a ten-millionth of the ring wide, a window a quarter turn from the starting group opens ten million gaps and takes 800 MB, and the thinnest that's accepted takes a hundred times that. A window on the crescent's tip, at the finest radius, takes 1.5 GB even when the width is a hundredth. If the group isn't at the widest part, `Packing.new` goes there first, provided that the window and the size limit admit it.
+- **A close-up** costs about what its own fill would, plus a pass to put the packing's circles in order, which is a few hundredths of a second for a million. It also finishes the packing first, which [can use up your memory](#a-figure-that-was-stopped-by-count).
+- **Addresses grow very long near the point where two circles meet,** so they can cost far more than the fill. In -1, 2, 2, 3, the square that reaches 0.0001 from the origin takes 0.03 s to fill at 1e-9, but the addresses of its 35,416 circles come to about 300 MB. An address is only worked out when you ask for it.
+- **`Drawing.new`** takes about a tenth of a second for a panel of ten thousand circles, so keep the drawing between zooms. Its time can grow with the square of the number of circles, and it took about half a minute for 100,000 beads along a crescent.
+- **A drawing's fill** takes a hundredth of a second to look at that panel's own gaps, and otherwise costs what a group's does, thin crescents included.
+- **`whole_groups_in`** takes time by the square of the ring's curvature. `whole_groups_in(100000)` took about seven seconds.
 
-- **Geometry is only tested.** That means where circles are, that they don't overlap, that contacts really touch, and that the window's test picks just the circles that reach the window.
-- **Nothing is proved of a call that panics or runs out of memory,** or of a circle whose numbers don't fit in 128 bits.
+bench/main.stet, test/close_ups.stet and test/panel.stet time some of these.
 
-With those limits, these are proved:
-
-- **No circle comes twice.** No two added circles have the same route, and each is the circle that its route leads to.
-- **No circle is skipped.** `fill` and `fill_drawing` return every circle that meets the size limit, unless the window's test turns down that circle or a gap around it.
-- **No other circle is added.** Each one meets the size limit and passed the window's test.
-- **Added circles come largest first,** by `radius`, `curvature` and `whole_curvature` alike. The order among circles of the same size isn't proved.
-- **Whole curvatures are exact.** A packing from `Group.whole` begins with the four curvatures that you gave, and all its circles have whole ones. Each added circle meets Descartes' equation with the three around its gap, and so do any four that are in each other's contact lists. `Group.whole` says `cannot_touch` just when your four don't meet that equation, or their sum isn't positive.
-- **A packing has a circle just when one of its own is equal to it,** and then lists the contacts of that one. That it gives that one's address, and that `==` goes by all that you can read but the index, are only tested.
-- **A contact list follows the gaps.** Of the circles in the packing, it has just the three around this one's gap, and those that have this one around theirs. A group's four circles list each other, and contact is always mutual. Which drawn circles list each other, and that a list is in order with no repeats, are only tested.
-- **A close-up adds just what its own fill would.** Afterwards the packing is finished. It has the circles that it would have had anyway, those of the separate fill, and no others, with the same places and sizes. The rules above still hold, with each circle held to the window and the size limit that called for it. That addresses and letters stay the same, and so that a kept `Circle` is still equal to the packing's, is only tested.
-- **A circle keeps its index unless a larger one is added,** by `radius`, `curvature` or `whole_curvature`. How far it then moves is only tested.
-- **A close-up is refused just when its own fill is,** and then nothing changes. That it gives the same failure is only tested.
-- **A drawing's gaps are listed in order and once each,** and circles are added only to those. Finding the right gaps is only tested: the proof says just that the list has every three circles that pass the package's own tests for touching and for closing in an empty space.
-- **The drawn circles come first,** with exactly the shapes that you gave. No circle of a drawing has a whole curvature.
-- **`whole_groups_in` misses no group.** For its ring, it lists just the whole curvatures a ≤ b ≤ c ≤ d that can touch, share no factor and have a + b + c ≥ d, in order and once each. That every whole-number packing with no common factor has just one such group, its four largest circles, is a published theorem and isn't proved here. Joining the lists in `whole_groups` is only tested.
-
-"No circle is skipped", "largest first" and "keeps its index" suppose one fact, which is only tested: that rounding a 128-bit integer to an F64 never puts two numbers out of order. A whole group doesn't need it while its curvatures fit in an Int.
-
-### Why the window's test is trusted for wide gaps
-A *wide* gap runs more than halfway around a ring. The proof that no circle is skipped could do without the window's test for those in two ways, and neither works with cheap zooms.
-- **Open every wide gap,** and ask the window only about the narrow ones that it leaves. But each leaves another wide gap, until the crescent's widest part. In `Group.of_three(-1.0, 1.000001, 1e7)`, a zoom on the fourth circle opens 4 gaps in microseconds. That way it opens nine million, in about five seconds, and the count grows as the crescent thins.
-- **Prove the test right,** so that a wide gap that it turns down has no circle that reaches the window. That takes the geometry of circles whose numbers are rounded, through square roots and `hypot`. The prover can't follow `hypot` by itself, and its bounds on rounding need values under 1e60, where ours go past 1e100.
-
-So views.tests tries the test on wide gaps, of both groups and drawings, with windows that just touch a circle inside them.
-
-## What's checked at run time
-- Overflow. The limits are chosen to keep clear of it.
-- That the circle in a gap that runs more than halfway around a ring has a positive curvature. The order of the radii rests on that.
-- That no circle is given two positions in `packing.circles`. The contact lists rest on that.
-- That no two discs of a packing have exactly the same center. Finding another fill's circle rests on that.
-
-## What's only tested
-- The window's tests, which are in floats. They're tried on windows that just touch a circle, down to the finest radius. Whole fills are compared with a plain version on generated groups and windows, with Ford's circles in a zoom of a billion times, and with a plain count of a million circles.
-- Positions, and that no circles overlap. The proofs use the package's own formulas for a circle's shape, radius and curvature as F64s.
-- Addresses and letters, and that they stay the same when a packing gets a close-up.
-- That an address goes with a drawing that's moved, turned or scaled, and the limit on how much an error in the centers is magnified. That limit was measured, and is tried on generated sizes and errors.
-- What a close-up costs, and that earlier circles keep their order. Generated close-ups are compared with the separate fills, and their contact lists with the circles that touch in the plane.
-- That a circle is equal to itself in every fill of a figure, and to no other circle there. Generated packings are compared in pairs.
-- A drawing's geometry. Generated drawings are compared with a plain search for gaps, and with the packings that they were taken from. The bound of twice the tolerance is tried with the worst measurements and the most uneven sizes, down to the finest radius.
-- The groups that `of_three` and `in_ring` make, and that any three circles of a whole group give a whole one.
-- That few gaps are opened beyond those that are shown or on the way.
-- The limits here and in NOTES.md, and that a call within them isn't refused and doesn't panic. No claim says when `fill` or `Drawing.new` has to succeed, or that a close-up can't panic.
+## Changing the package
+AGENTS.md has a map of the code and the tests, NOTES.md has the rules to keep, and proved.stet has the main proofs.

@@ -36,7 +36,8 @@ pub proof fn none_is_out_of_order(packing: Packing, first: Int, second: Int) {
 }
 
 // Take any circle of the packing that meets the size limit. It's in what `fill` returns, unless the
-// window's own tests turn down that circle or a gap around it.
+// window's own tests turn down that circle or a gap around it. `Job.splits` says why those tests
+// are trusted even for wide gaps.
 pub proof fn none_is_skipped(group: Group, window: Window, smallest: F64, route: Route, gap: Gap) {
   spec view = group.view(window)
   spec figure = group.figure()

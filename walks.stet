@@ -213,6 +213,21 @@ fn Job.wants(self, gap: Gap) -> Bool {
 }
 
 // Whether a wide gap's parts may hold a circle that's wanted.
+//
+// This trusts the window's test, so `none_is_skipped` has to as well. That law could do without the
+// test for wide gaps in two ways, and neither works with cheap zooms.
+// - Open every wide gap, and ask the window only about the narrow ones that it leaves. But each
+//   leaves another wide gap, until the crescent's widest part. In
+//   `Group.of_three(-1.0, 1.000001, 1e7)`, a zoom on the fourth circle opens 4 gaps in
+//   microseconds. That way it opens nine million, in about five seconds, and the count grows as the
+//   crescent thins.
+// - Prove the test right, so that a wide gap that it turns down has no circle that reaches the
+//   window. That takes the geometry of circles whose numbers are rounded, through square roots and
+//   `hypot`. The prover can't follow `hypot` by itself, and its bounds on rounding need values
+//   under 1e60, where ours go past 1e100.
+//
+// So views.tests tries the test on wide gaps, of both groups and drawings, with windows that just
+// touch a circle inside them.
 fn Job.splits(self, gap: Gap) -> Bool {
   if gap.crescent_bend() is some(least) and @figure.scale.radius_of(least) < @smallest_radius {
     return false
