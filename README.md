@@ -46,8 +46,8 @@ The arithmetic and the bookkeeping are proved, and the geometry is only tested.
 
 **These are proved** of every call that doesn't panic or run out of memory, for circles whose numbers fit in 128 bits:
 - No gap is filled twice.
-- No circle that meets the size limit is skipped, unless the package's test of the window turns down that circle or a gap around it. Every added circle meets the limit and passes that test.
-- The starting circles come first, with the whole curvatures or the drawn shapes that you gave. Added circles follow, largest first, and a circle keeps its index unless a larger one is added.
+- No circle that meets the size limit is skipped, unless the package's test of the window turns down that circle or a gap around it. Every added circle meets the limit and passes that test, in the fill or in a close-up.
+- The starting circles come first, with the curvatures that you gave `Group.whole` or the shapes that you drew. Added circles follow, largest first, and a circle keeps its index unless a larger one is added.
 - In a whole group, every curvature is whole and exactly meets Descartes' equation for four touching circles. `Group.whole` says `cannot_touch` just when your four don't meet it, or their sum isn't positive. A drawing has no whole curvatures.
 - An added circle's contacts are just those of the packing's circles that are around its gap, or have it around theirs. Contact is always mutual.
 - A packing has a circle just when one of its own is equal to it.
